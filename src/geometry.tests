@@ -1,6 +1,4 @@
-fn back(wheel: Wheel, column: Column, row: Row) -> Gear {
-  Gear { peg: Peg { column, row }, layer: :back, wheel }
-}
+import ./fixtures { at, back }
 
 test fit {
   back(:t6, 4, 4), back(:t6, 4, 4)   => :overlapping
@@ -19,7 +17,7 @@ test "gears on different layers never touch" (a: Gear, b: Gear) {
 }
 
 test "the fit agrees with a ruler" {
-  for a in [Peg { column: 0, row: 0 }, Peg { column: 6, row: 5 }] {
+  for a in [at(0, 0), at(6, 5)] {
     for b in all_pegs() {
       across = 2.0 * F64(a.column - b.column) + F64(a.row % 2 - b.row % 2)
       down = 3.0.sqrt() * F64(a.row - b.row)
@@ -48,7 +46,7 @@ test "any two kinds of gear can mesh" {
 }
 
 test "a post stops only a gear that reaches it" {
-  post = Peg { column: 4, row: 4 }
+  post = at(4, 4)
   expect back(:t6, 4, 4).hits_post(post) and not back(:t6, 5, 4).hits_post(post)
   expect back(:t18, 5, 5).hits_post(post) and not back(:t18, 6, 4).hits_post(post)
 }
@@ -61,7 +59,7 @@ test "the smallest gear fits on every peg, and a larger one needs room" {
 }
 
 test "a step stops at the edge" {
-  corner = Peg { column: 11, row: 0 }
-  expect corner.step(-1, 1) == Peg { column: 10, row: 1 }
+  corner = at(11, 0)
+  expect corner.step(-1, 1) == at(10, 1)
   expect corner.step(1, 0) is none and corner.step(0, -1) is none
 }

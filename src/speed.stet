@@ -1,0 +1,48 @@
+// Speeds, as exact fractions.
+import ./geometry { Teeth }
+
+pub type Positive = Int where it > 0
+
+// So many turns in so many minutes, in lowest terms. Clockwise turns are positive.
+pub type Speed { pub readonly turns: Int, pub readonly minutes: Positive }
+
+pub fn Speed.new(turns: Int, minutes: Positive = 1) -> Speed {
+  claim result.turns * minutes == turns * result.minutes
+
+  common = turns.gcd(minutes)
+  Speed { turns: turns / common, minutes: minutes / common }
+}
+
+pub fn Speed.is_clockwise(self) -> Bool { @turns > 0 }
+
+// Meshed gears pass the same number of teeth each minute, in opposite directions.
+pub spec fn roll_together(a: Speed, a_teeth: Int, b: Speed, b_teeth: Int) -> Bool {
+  a.turns * a_teeth * b.minutes == -b.turns * b_teeth * a.minutes
+}
+
+pub spec fn are_equal(a: Speed, b: Speed) -> Bool { a.turns * b.minutes == b.turns * a.minutes }
+
+pub fn Speed.equals(self, other: Speed) -> Bool {
+  claim result == are_equal(self, other)
+
+  @turns * other.minutes == other.turns * @minutes
+}
+
+// Returns the speed that a gear at this speed gives to one that it meshes with.
+pub fn Speed.through(self, driver: Teeth, driven: Teeth) -> Speed {
+  claim roll_together(self, driver, result, driven)
+
+  Speed(-@turns * driver, @minutes * driven)
+}
+
+pub Speed is Shown {
+  fn text(self) -> Text {
+    direction = if @is_clockwise() { "↻ cw" } else { "↺ ccw" }
+    fraction = if @minutes == 1 { "" } else { "/{@minutes}" }
+    "{direction} {@turns.abs()}{fraction}"
+  }
+}
+
+expect Speed(1).through(6, 30) == Speed(-1, 5)
+expect Speed(-2, 3).through(18, 12) == Speed(1)
+expect "{Speed(-60)}" == "↺ ccw 60" and "{Speed(2, 1440)}" == "↻ cw 1/720"
