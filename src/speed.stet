@@ -35,6 +35,38 @@ pub fn Speed.through(self, driver: Teeth, driven: Teeth) -> Speed {
   Speed(-@turns * driver, @minutes * driven)
 }
 
+// One gear's speed leaves just one speed for a gear that it meshes with.
+pub proof fn rolling_is_forced(
+  a: Speed,
+  same: Speed,
+  a_teeth: Teeth,
+  b: Speed,
+  other: Speed,
+  b_teeth: Teeth,
+) {
+  require are_equal(a, same), roll_together(a, a_teeth, b, b_teeth)
+  claim roll_together(same, a_teeth, other, b_teeth) == are_equal(b, other)
+
+  prove roll_together(same, a_teeth, b, b_teeth)
+
+  scaling_keeps_order(
+    same.turns * a_teeth * other.minutes,
+    -other.turns * b_teeth * same.minutes,
+    b.minutes,
+  )
+  multiply_both_sides(
+    same.turns * a_teeth * b.minutes,
+    -b.turns * b_teeth * same.minutes,
+    other.minutes,
+  )
+  scaling_keeps_order(b.turns * other.minutes, other.turns * b.minutes, b_teeth * same.minutes)
+}
+
+pub proof fn equality_carries_over(a: Speed, b: Speed, c: Speed) {
+  require are_equal(a, c), are_equal(b, c)
+  claim are_equal(a, b)
+}
+
 pub Speed is Shown {
   fn text(self) -> Text {
     direction = if @is_clockwise() { "↻ cw" } else { "↺ ccw" }
