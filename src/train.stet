@@ -91,3 +91,33 @@ pub fn turn(meshes: [Mesh], drive: Peg, drive_speed: Speed) -> Speeds? {
   speeds = spread(meshes, drive, drive_speed)
   if meshes.any(mesh => mesh.fights(speeds)) { none } else { speeds }
 }
+
+fn Mesh.touches(self, peg: Peg) -> Bool { @from.peg == peg or @to.peg == peg }
+
+// Returns `mesh` and the meshes that share a loop with it. Those are the ones that stay connected
+// to it whichever single axle is taken away.
+fn loops_through(mesh: Mesh, meshes: [Mesh]) -> List<Mesh> {
+  var kept = copy meshes
+  for axle in Set.of(meshes.map(m => m.from.peg)) {
+    start = if mesh.from.peg == axle { mesh.to.peg } else { mesh.from.peg }
+    connected = spread(kept.filter(m => not m.touches(axle)), start, Speed(1))
+    kept.retain(m => connected.has(m.from.peg) or connected.has(m.to.peg))
+  }
+
+  kept
+}
+
+// Returns the gears that are in a loop that jams the drive. A gear that only leads to such a loop,
+// or hangs off it, isn't to blame.
+pub fn offending_gears(meshes: [Mesh], drive: Peg) -> Set<Gear> {
+  driven = spread(meshes, drive, Speed(1))
+  var unjudged = meshes.filter(mesh => driven.has(mesh.from.peg)), offenders = Set<Gear>()
+  while unjudged.first() is some(mesh) {
+    // If one of these loops jams, each of their meshes is in some loop that does.
+    loops = loops_through(mesh, unjudged)
+    if turn(loops, mesh.from.peg, Speed(1)) is none { offenders.extend(loops.map(m => m.from)) }
+    unjudged.retain(m => not loops.has(m))
+  }
+
+  offenders
+}
