@@ -1,0 +1,110 @@
+// A puzzle and the gears that have been set down on it. Every change to those goes through here.
+import ./geometry { Gear, Layer, Peg, Wheel, fit }
+import ./puzzle { Hand, Puzzle }
+import ./speed { are_equal }
+import ./train { Mesh, Speeds, is_possible }
+
+pub table Refusal | message: Str {
+  none_left       | "There are no more of those in the tray."
+  peg_taken       | "This peg already has a gear on this layer."
+  hits_post       | "A post is in the way."
+  over_edge       | "That gear would hang over the edge."
+  overlaps        | "That gear would run into another on this layer."
+  grazes          | "Its teeth would graze another gear's, without meshing."
+}
+
+pub type Board { pub readonly puzzle: Puzzle, pub readonly gears: List<Gear> = [] }
+  // Every gear came from the tray.
+  claim every wheel: Wheel {
+    @gears.count(gear => gear.wheel == wheel) <= @puzzle.tray.count(kind => kind == wheel)
+  }
+  claim every gear in @gears { has_room(gear, @puzzle.posts) }
+  // Any two gears are either meshed or plainly apart.
+  claim every a in @gears {
+    every b in @gears { a == b or get_along(a, b) }
+  }
+  claim every gear in @gears { @gears.count(other => other == gear) == 1 }
+
+spec fn has_room(gear: Gear, posts: [Peg]) -> Bool {
+  gear.is_within_edge() and every post in posts { not gear.hits_post(post) }
+}
+
+spec fn get_along(a: Gear, b: Gear) -> Bool { fit(a, b) is :meshed | :apart }
+
+pub fn Board.new(take puzzle: Puzzle) -> Board { Board { puzzle } }
+
+// The tray isn't stored. It holds whatever isn't on the board.
+pub fn Board.in_tray(self, wheel: Wheel) -> Int {
+  claim result >= 0
+
+  @puzzle.tray.count(kind => kind == wheel) - @gears.count(gear => gear.wheel == wheel)
+}
+
+pub fn Board.gear_at(self, peg: Peg, layer: Layer) -> Gear? {
+  @gears.first_where(gear => gear.peg == peg and gear.layer == layer)
+}
+
+// Returns why this gear can't be set down, or none if it can.
+pub fn Board.refusal(self, gear: Gear) -> Refusal? {
+  claim (result is none)
+    == (@in_tray(gear.wheel) > 0
+      and has_room(gear, @puzzle.posts)
+      and every other in @gears { get_along(gear, other) })
+
+  if @gear_at(gear.peg, gear.layer) is not none { return :peg_taken }
+  if @in_tray(gear.wheel) == 0 { return :none_left }
+  if @puzzle.posts.any(post => gear.hits_post(post)) { return :hits_post }
+  if not gear.is_within_edge() { return :over_edge }
+  if @gears.any(other => fit(gear, other) is :overlapping) { return :overlaps }
+  if @gears.any(other => fit(gear, other) is :grazing) { return :grazes }
+  none
+}
+
+pub fn Board.set_down(edit self, gear: Gear) {
+  claim succeeds == ((old self).refusal(gear) is none)
+  claim @gears == if succeeds { old @gears + [gear] } else { old @gears }
+
+  if @refusal(gear) is some(reason) { fail reason }
+  @gears.push(gear)
+}
+
+pub fn Board.lift(edit self, gear: Gear) {
+  claim @gears == (old @gears).filter(other => other != gear)
+
+  @gears.retain(other => other != gear)
+}
+
+pub fn Board.clear(edit self) { @gears.clear() }
+
+pub fn Board.meshes(self) -> List<Mesh> { train.find_meshes(@gears) }
+
+// Returns none if the train jams.
+pub fn Board.speeds(self) -> Speeds? { train.turn(@meshes(), @puzzle.drive, @puzzle.drive_speed) }
+
+pub fn Board.offending_gears(self) -> Set<Gear> { train.offending_gears(@meshes(), @puzzle.drive) }
+
+pub fn is_satisfied(hand: Hand, speeds: Speeds) -> Bool {
+  speeds.get(hand.peg) is some(speed) and speed.equals(hand.needs)
+}
+
+spec fn meets_goal(speeds: Speeds, hands: [Hand]) -> Bool {
+  every hand in hands {
+    speeds.get(hand.peg) is some(speed) and are_equal(speed, hand.needs)
+  }
+}
+
+pub fn Board.is_solved(self) -> Bool {
+  // It's solved when the train can turn, and can't turn without giving each hand what it needs.
+  claim result
+    == ((any speeds: Speeds {
+      is_possible(speeds, @meshes(), @puzzle.drive, @puzzle.drive_speed)
+    })
+      and every speeds: Speeds {
+        if is_possible(speeds, @meshes(), @puzzle.drive, @puzzle.drive_speed) {
+          meets_goal(speeds, @puzzle.hands)
+        }
+      })
+
+  speeds = @speeds() else return false
+  @puzzle.hands.all(hand => is_satisfied(hand, speeds))
+}

@@ -1,0 +1,48 @@
+// What a puzzle gives the tinkerer, and what it asks for.
+import ./geometry { Peg, Wheel, all_pegs }
+import ./speed { Speed }
+
+pub table HandKind | letter: Str {
+  second           | "S"
+  minute           | "M"
+  hour             | "H"
+}
+
+pub data Hand { kind: HandKind, peg: Peg, needs: Speed }
+
+pub data Puzzle {
+  name: Text,
+  brief: Text,
+  drive: Peg,
+  drive_speed: Speed,
+  hands: List<Hand>,
+  posts: List<Peg>,
+  tray: List<Wheel>,
+}
+
+// `map` has a word for each peg: D for the drive, a hand's letter, # for a post, or else a dot.
+pub fn Puzzle.from_map(
+  name: Str,
+  brief: Str,
+  drive_speed: Speed,
+  needs: [(HandKind, Speed)],
+  tray: [Wheel],
+  map: Str,
+) -> Puzzle {
+  marks = map.lines().flat_map(line => line.words().list())
+  pegs = all_pegs()
+  if marks.size != pegs.size { panic("a map needs one mark for each peg") }
+
+  var posts = List<Peg>()
+  for index, mark in marks {
+    if mark == "#" { posts.push(pegs[index]) }
+  }
+
+  drive = pegs[marks.find("D") else panic("a map needs a drive")]
+  hands = needs.map(((kind, speed)) => {
+    peg = pegs[marks.find(kind.letter) else panic("a map needs each of its hands")]
+    Hand { kind, peg, needs: speed }
+  })
+
+  Puzzle { name, brief, drive, drive_speed, hands, posts, tray: copy tray }
+}
