@@ -8,7 +8,7 @@ fn board_with(gears: [Gear]) -> Board {
       "",
       Speed(3),
       [(:second, Speed(-1))],
-      [:t6, :t6, :t6, :t6, :t6, :t12, :t18],
+      [(:t6, 5), (:t12, 1), (:t18, 1)],
       """
         . . . . . . . . . . . .
          . . . . . . . . . . . .

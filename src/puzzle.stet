@@ -26,7 +26,7 @@ pub fn Puzzle.from_map(
   brief: Str,
   drive_speed: Speed,
   needs: [(HandKind, Speed)],
-  tray: [Wheel],
+  tray: [(Wheel, Size)],
   map: Str,
 ) -> Puzzle {
   marks = map.lines().flat_map(line => line.words().list())
@@ -44,5 +44,6 @@ pub fn Puzzle.from_map(
     Hand { kind, peg, needs: speed }
   })
 
-  Puzzle { name, brief, drive, drive_speed, hands, posts, tray: copy tray }
+  wheels = tray.flat_map(((wheel, count)) => List.filled(count, wheel))
+  Puzzle { name, brief, drive, drive_speed, hands, posts, tray: wheels }
 }
