@@ -74,8 +74,6 @@ pub fn Board.lift(edit self, gear: Gear) {
   @gears.retain(other => other != gear)
 }
 
-pub fn Board.clear(edit self) { @gears.clear() }
-
 pub fn Board.meshes(self) -> List<Mesh> { train.find_meshes(@gears) }
 
 // Returns none if the train jams.

@@ -1,0 +1,130 @@
+// The state of play, and what the tinkerer can do to it. This knows nothing about the screen.
+import ./board { Board, Refusal }
+import ./catalog { puzzles }
+import ./geometry { Gear, Layer, Peg, Wheel }
+
+pub type Step = Int where -1 <= it <= 1
+
+pub type Action =
+  | move(Step, Step)  // right, and down
+  | pick(Wheel)
+  | set_down
+  | lift
+  | switch_layer
+  | undo
+  | clear
+  | toggle_drive
+  | next_puzzle
+  | previous_puzzle
+
+// Why the last action did nothing.
+pub type Notice = refused(Refusal) | nothing_to_lift | nothing_to_undo
+
+pub type Status = stopped | turning | jammed | solved
+
+// One puzzle's work, which is kept while the tinkerer tries another.
+type Bench { board: Board, history: List<Board> = [], has_been_solved: Bool = false }
+
+pub type Game {
+  benches: List<Bench>,
+  pub readonly puzzle_index: Size = 0,
+  pub readonly cursor: Peg,
+  pub readonly layer: Layer = :back,
+  pub readonly held: Wheel,
+  pub readonly is_running: Bool = false,
+  pub readonly notice: Notice? = none,
+} where puzzle_index < benches.size
+
+pub fn Game.new() -> Game {
+  open(puzzles.map(puzzle => Bench { board: Board(puzzle) }), 0)
+}
+
+fn open(take benches: List<Bench>, puzzle_index: Size) -> Game {
+  puzzle = benches[puzzle_index].board.puzzle
+  Game { benches, puzzle_index, cursor: puzzle.drive, held: puzzle.tray[0] }
+}
+
+pub fn Game.board(self) -> read Board { @benches[@puzzle_index].board }
+
+// Whether each puzzle has been solved since the program started.
+pub fn Game.progress(self) -> List<Bool> { @benches.map(bench => bench.has_been_solved) }
+
+pub fn Game.status(self) -> Status {
+  claim (result is :solved) == (@is_running and @board().is_solved())
+  claim (result is :jammed) == (@is_running and @board().speeds() is none)
+
+  if not @is_running { return :stopped }
+  if @board().speeds() is none { return :jammed }
+  if @board().is_solved() { :solved } else { :turning }
+}
+
+// The gear that `set_down` would try. If this layer is taken at the cursor, that's a stack.
+pub fn Game.next_gear(self) -> Gear {
+  is_taken = @board().gear_at(@cursor, @layer) is not none
+  Gear { peg: @cursor, layer: if is_taken { @layer.other() } else { @layer }, wheel: @held }
+}
+
+pub fn Game.apply(edit self, action: Action) {
+  @notice = none
+  match action {
+    :move(right, down) => @cursor = @cursor.step(right, down) else @cursor
+    :pick(wheel) => @held = wheel
+    :set_down => @set_down()
+    :lift => @lift()
+    :switch_layer => @layer = @layer.other()
+    :undo => @undo()
+    :clear => @clear()
+    :toggle_drive => @is_running = not @is_running
+    :next_puzzle => self = open(@benches, (@puzzle_index + 1) % @benches.size)
+    :previous_puzzle => self = open(@benches, (@puzzle_index - 1).floor_mod(@benches.size))
+  }
+
+  if @status() is :solved { @benches[@puzzle_index].has_been_solved = true }
+}
+
+fn Game.set_down(edit self) {
+  gear = @next_gear()
+  var board = copy @board()
+  board.set_down(gear) catch reason {
+    @notice = :refused(reason)
+    return
+  }
+
+  @change_to(board)
+  @layer = gear.layer
+}
+
+// The lifted gear stays in hand, ready to go down on the same layer somewhere else.
+fn Game.lift(edit self) {
+  var board = copy @board()
+  gear = board.gear_at(@cursor, @layer) else board.gear_at(@cursor, @layer.other()) else {
+    @notice = :nothing_to_lift
+    return
+  }
+
+  board.lift(gear)
+  @change_to(board)
+  (@held, @layer) = (gear.wheel, gear.layer)
+}
+
+fn Game.clear(edit self) {
+  if @board().gears.is_empty() {
+    @notice = :nothing_to_lift
+  } else {
+    @change_to(Board(@board().puzzle))
+  }
+}
+
+fn Game.change_to(edit self, take board: Board) {
+  edit bench = @benches[@puzzle_index]
+  bench.history.push(replace(edit bench.board, board))
+}
+
+fn Game.undo(edit self) {
+  edit bench = @benches[@puzzle_index]
+  if bench.history.pop() is some(earlier) {
+    bench.board = earlier
+  } else {
+    @notice = :nothing_to_undo
+  }
+}

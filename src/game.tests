@@ -1,0 +1,55 @@
+import ./fixtures { at, back, front }
+import ./playing { game_with }
+import ./solutions { solutions }
+
+fn after(take game: Game, actions: [Action]) -> Game {
+  for action in actions { game.apply(action) }
+  game
+}
+
+test "a puzzle counts as solved once the drive has run it" {
+  built = game_with(1, solutions[0])
+  expect built.status() == :stopped and not built.progress()[0]
+  expect after(built, [:toggle_drive]).status() == :solved
+
+  taken_apart = after(built, [:toggle_drive, :lift])
+  expect taken_apart.status() == :turning and taken_apart.progress().count(solved => solved) == 1
+}
+
+test "a second gear on a peg is stacked, and a third is refused" {
+  stacked = after(game_with(5, []), [:pick(:t30), :set_down, :pick(:t6), :set_down])
+  expect stacked.board().gears == [back(:t30, 2, 4), front(:t6, 2, 4)] and stacked.layer == :front
+
+  refused = after(stacked, [:set_down])
+  expect refused.notice == :refused(:peg_taken) and refused.board().gears.size == 2
+  expect after(refused, [:move(1, 0)]).notice is none
+}
+
+test "lifting takes this layer's gear first, and holds it" {
+  stacked = game_with(5, [back(:t30, 2, 4), front(:t6, 2, 4)])
+  expect after(stacked, [:lift]).board().gears == [back(:t30, 2, 4)]
+  expect after(stacked, [:lift, :lift, :set_down]).board().gears == [back(:t30, 2, 4)]
+  expect after(stacked, [:lift, :lift, :lift]).notice == :nothing_to_lift
+}
+
+test "a jam lasts until a gear is lifted from its loop" {
+  jammed = after(game_with(6, [back(:t6, 5, 4), back(:t6, 6, 4), back(:t6, 5, 5)]), [:toggle_drive])
+  expect jammed.status() == :jammed and after(jammed, [:lift]).status() == :turning
+}
+
+test "each change can be undone" {
+  cleared = after(game_with(2, solutions[1]), [:lift, :clear, :clear])
+  expect cleared.board().gears.is_empty()
+  expect after(cleared, [:undo, :undo]).board().gears == solutions[1]
+  expect after(game_with(2, []), [:undo]).notice == :nothing_to_undo
+}
+
+test "each puzzle keeps its gears while another is open" {
+  away = after(game_with(1, solutions[0]), [:toggle_drive, :previous_puzzle])
+  expect away.puzzle_index == puzzles.size - 1 and away.status() == :stopped
+  expect after(away, [:next_puzzle]).board().gears == solutions[0]
+}
+
+test "the cursor stops at the edge" {
+  expect after(game_with(12, []), [:move(-1, 0), :move(0, -1), :move(0, -1)]).cursor == at(0, 0)
+}
