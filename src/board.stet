@@ -81,10 +81,6 @@ pub fn Board.speeds(self) -> Speeds? { train.turn(@meshes(), @puzzle.drive, @puz
 
 pub fn Board.offending_gears(self) -> Set<Gear> { train.offending_gears(@meshes(), @puzzle.drive) }
 
-pub fn is_satisfied(hand: Hand, speeds: Speeds) -> Bool {
-  speeds.get(hand.peg) is some(speed) and speed.equals(hand.needs)
-}
-
 spec fn meets_goal(speeds: Speeds, hands: [Hand]) -> Bool {
   every hand in hands {
     speeds.get(hand.peg) is some(speed) and are_equal(speed, hand.needs)
@@ -104,5 +100,5 @@ pub fn Board.is_solved(self) -> Bool {
       })
 
   speeds = @speeds() else return false
-  @puzzle.hands.all(hand => is_satisfied(hand, speeds))
+  @puzzle.hands.all(hand => hand.is_satisfied(speeds))
 }

@@ -1,6 +1,7 @@
 // What a puzzle gives the tinkerer, and what it asks for.
 import ./geometry { Peg, Wheel, all_pegs }
 import ./speed { Speed }
+import ./train { Speeds }
 
 pub table HandKind | letter: Str {
   second           | "S"
@@ -9,6 +10,10 @@ pub table HandKind | letter: Str {
 }
 
 pub data Hand { kind: HandKind, peg: Peg, needs: Speed }
+
+pub fn Hand.is_satisfied(self, speeds: Speeds) -> Bool {
+  speeds.get(@peg) is some(speed) and speed.equals(@needs)
+}
 
 pub data Puzzle {
   name: Text,

@@ -15,6 +15,10 @@ pub fn Speed.new(turns: Int, minutes: Positive = 1) -> Speed {
 
 pub fn Speed.is_clockwise(self) -> Bool { @turns > 0 }
 
+pub fn Speed.arrow(self) -> Str {
+  if @is_clockwise() { "↻" } else { "↺" }
+}
+
 // Meshed gears pass the same number of teeth each minute, in opposite directions.
 pub spec fn roll_together(a: Speed, a_teeth: Int, b: Speed, b_teeth: Int) -> Bool {
   a.turns * a_teeth * b.minutes == -b.turns * b_teeth * a.minutes
@@ -69,9 +73,9 @@ pub proof fn equality_carries_over(a: Speed, b: Speed, c: Speed) {
 
 pub Speed is Shown {
   fn text(self) -> Text {
-    direction = if @is_clockwise() { "↻ cw" } else { "↺ ccw" }
+    direction = if @is_clockwise() { "cw" } else { "ccw" }
     fraction = if @minutes == 1 { "" } else { "/{@minutes}" }
-    "{direction} {@turns.abs()}{fraction}"
+    "{@arrow()} {direction} {@turns.abs()}{fraction}"
   }
 }
 

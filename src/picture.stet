@@ -1,0 +1,164 @@
+// Draws the pegboard and everything on it.
+import math { tau }
+import extra/tui { Frame, Style }
+import ./canvas { Canvas }
+import ./game { Game }
+import ./geometry { Gear, Layer, Peg, all_pegs }
+import ./palette
+import ./pose { Point, center }
+import ./puzzle { Hand }
+import ./train { Mesh, Speeds }
+
+// How far a tooth reaches past a gear's radius, and a gap inside it.
+const tooth_depth = 0.32
+
+// Half of a tooth's width, as a share of the distance from one tooth to the next.
+const half_tooth = 0.23
+const spoke_count = 3.0
+
+// What one picture is drawn from.
+type Scene {
+  game: read Game,
+  time: Duration,
+  meshes: List<Mesh>,
+  speeds: Speeds,
+  resting_angles: Map<Gear, F64>,
+  offenders: Set<Gear>,
+}
+
+pub fn draw(edit frame: Frame, game: Game, time: Duration) {
+  board = game.board()
+  meshes = board.meshes()
+  scene = Scene {
+    game,
+    time,
+    meshes,
+    speeds: board.speeds() else Speeds(),
+    resting_angles: pose.resting_angles(board.gears, meshes),
+    offenders: if game.status() is :jammed { board.offending_gears() } else { Set() },
+  }
+
+  var canvas = Canvas(frame.columns, frame.rows)
+  for peg in all_pegs() { canvas.write(center(peg), "•", Style { color: palette.peg }) }
+
+  // The layer that's being worked on is drawn over the other, whichever of them is in front.
+  scene.draw_layer(edit canvas, game.layer.other())
+  scene.draw_layer(edit canvas, game.layer)
+  for hand in board.puzzle.hands { scene.draw_hand(edit canvas, hand) }
+  scene.draw_labels(edit canvas)
+  canvas.write(center(game.cursor), "[ ]", Style { color: palette.highlight, bold: true })
+  canvas.copy_to(edit frame)
+}
+
+fn Scene.draw_layer(self, edit canvas: Canvas, layer: Layer) {
+  gears = @game.board().gears.filter(gear => gear.layer == layer)
+
+  // A margin around these teeth keeps them from seeming to mesh with the layer underneath.
+  for gear in gears {
+    (hub, radius, margin) = (center(gear.peg), F64(gear.wheel.radius), tooth_depth + canvas.dot())
+    canvas.erase(hub, radius + margin, point => hub.distance_to(point) > radius - margin)
+  }
+
+  for gear in gears { @draw_gear(edit canvas, gear) }
+
+  // The teeth glint where they mesh.
+  for mesh in @meshes {
+    if mesh.from.layer == layer and not @offenders.has(mesh.from) {
+      canvas.recolor(contact(mesh), Style { color: palette.highlight, dim: layer != @game.layer })
+    }
+  }
+}
+
+fn contact(mesh: Mesh) -> Point {
+  (from, to) = (center(mesh.from.peg), center(mesh.to.peg))
+  share = F64(mesh.from.wheel.radius) / F64(mesh.from.wheel.radius + mesh.to.wheel.radius)
+  from.toward(from.angle_to(to), share * from.distance_to(to))
+}
+
+fn Scene.ink(self, gear: Gear) -> Style {
+  if @offenders.has(gear) { return Style { color: palette.jam, bold: true } }
+  is_clockwise = @speeds.get(gear.peg) is some(speed) and speed.is_clockwise()
+  Style { color: palette.metal(gear.layer, is_clockwise), dim: gear.layer != @game.layer }
+}
+
+fn Scene.draw_gear(self, edit canvas: Canvas, gear: Gear) {
+  (hub, radius, dot) = (center(gear.peg), F64(gear.wheel.radius), canvas.dot())
+  face = if @offenders.has(gear) { palette.jam_face } else { palette.face(gear.layer) }
+  canvas.tint(hub, radius - tooth_depth, face)
+
+  angle = @resting_angles[gear] + pose.axle_angle(gear.peg, @speeds, @time)
+  canvas.paint(hub, radius + tooth_depth, @ink(gear), point => is_on_gear(gear, angle, point, dot))
+}
+
+// Whether a point that's within the gear's reach is on its teeth, its rim or a spoke.
+fn is_on_gear(gear: Gear, angle: F64, point: Point, dot: F64) -> Bool {
+  hub = center(gear.peg)
+  (distance, direction) = (hub.distance_to(point), hub.angle_to(point))
+  root = F64(gear.wheel.radius) - tooth_depth
+  if distance > root {
+    return pose.distance_from_tooth(gear, angle, direction) < half_tooth
+  }
+
+  if gear.wheel is :t6 or distance > root - 1.2 * dot { return true }
+
+  spokes = (direction - angle) * spoke_count
+  distance * ((spokes - spokes.round()).abs() / spoke_count * tau).sin() < 0.55 * dot
+}
+
+fn Scene.hand_ink(self, hand: Hand) -> Style {
+  is_right = hand.is_satisfied(@speeds)
+  Style { color: if is_right { palette.good } else { palette.highlight }, bold: true }
+}
+
+fn Scene.draw_hand(self, edit canvas: Canvas, hand: Hand) {
+  (hub, angle) = (center(hand.peg), pose.axle_angle(hand.peg, @speeds, @time))
+  (length, dots_wide) = match hand.kind {
+    :second => (2.9, 1.2)
+    :minute => (2.9, 2.0)
+    :hour => (2.2, 2.6)
+  }
+
+  half_width = dots_wide * canvas.dot() / 2.0
+  canvas.erase(hub, length, point => is_on_ray(hub, angle, half_width, point))
+  canvas.paint(hub, length, @hand_ink(hand), point => is_on_ray(hub, angle, half_width, point))
+}
+
+fn is_on_ray(start: Point, angle: F64, half_width: F64, point: Point) -> Bool {
+  start.toward(angle, start.distance_to(point)).distance_to(point) < half_width
+}
+
+fn Scene.draw_labels(self, edit canvas: Canvas) {
+  board = @game.board()
+  for gear in board.gears {
+    if gear.layer == @game.layer and gear.wheel is not :t6 {
+      below_hub = center(gear.peg).toward(0.5, max(F64(gear.wheel.radius) - 1.8, 0.8))
+      canvas.write(below_hub, "{gear.wheel.teeth}", @ink(gear))
+    }
+  }
+
+  for gear in board.gears {
+    canvas.write(center(gear.peg), @hub_symbol(gear.peg), Style { color: palette.text })
+  }
+
+  for post in board.puzzle.posts {
+    canvas.write(center(post), "▐█▌", Style { color: palette.post })
+  }
+
+  canvas.write(center(board.puzzle.drive), "D", Style {
+    color: palette.highlight,
+    bold: true,
+    reverse: true,
+  })
+
+  for hand in board.puzzle.hands {
+    canvas.write(center(hand.peg), hand.kind.letter, Style { ..@hand_ink(hand), reverse: true })
+  }
+}
+
+// The arrow shows which way an axle turns, even if it's too slow to watch.
+fn Scene.hub_symbol(self, peg: Peg) -> Str {
+  gears = @game.board().gears.filter(gear => gear.peg == peg)
+  if gears.any(gear => @offenders.has(gear)) { return "✗" }
+  if @game.is_running and @speeds.get(peg) is some(speed) { return speed.arrow() }
+  if gears.size > 1 { "◉" } else { "●" }
+}

@@ -1,0 +1,94 @@
+import extra/tui { Color }
+import ./dots { Projection, min_columns, min_rows }
+import ./fixtures { at, back, front }
+import ./geometry { Wheel, fit }
+import ./playing { game_with }
+import ./solutions { solutions }
+
+fn picture_of(game: Game) -> Frame {
+  var frame = Frame.new((min_columns, min_rows))
+  draw(edit frame, game, 0s)
+  frame
+}
+
+fn text_in(frame: Frame, color: Color) -> Text {
+  frame.runs()
+    .flat_map(row => row.filter(run => run.style.color == color))
+    .map(run => run.text)
+    .join("")
+}
+
+// Every dot that the gear's teeth pass through as it turns, on the smallest screen.
+fn swept_dots(gear: Gear) -> List<(Int, Int)> {
+  (projection, hub) = (Projection(min_columns, min_rows), center(gear.peg))
+  (reach, dot) = (F64(gear.wheel.radius) + tooth_depth, 1.0 / projection.dots_per_unit())
+  var swept = List<(Int, Int)>()
+  projection.trace(
+    hub,
+    reach,
+    point => {
+      is_swept =
+        [0.0, 0.33, 0.67].any(step => is_on_gear(gear, step / F64(gear.wheel.teeth), point, dot))
+      if is_swept { swept.push(projection.dot_at(point)) }
+      false
+    },
+    (_, _, _) => {},
+  )
+  swept
+}
+
+test "meshed gears touch on the screen, and others have at least two blank dots between them" {
+  first = back(each(Wheel.all), 3 + each(0, 1), 4)
+  wheel = each(Wheel.all)
+  first_dots = Set.of(swept_dots(first))
+  for peg in all_pegs() {
+    second = Gear { peg, layer: :back, wheel }
+    is_near =
+      center(peg).distance_to(center(first.peg)) < F64(first.wheel.radius + wheel.radius + 3)
+    if not is_near or not second.is_within_edge() { continue }
+    match fit(first, second) {
+      :meshed => expect comes_within(1, first_dots, swept_dots(second))
+      :apart => expect not comes_within(2, first_dots, swept_dots(second))
+      :overlapping | :grazing => {}  // The board refuses these.
+    }
+  }
+}
+
+fn comes_within(steps: Int, first: Set<(Int, Int)>, second: [(Int, Int)]) -> Bool {
+  for (x, y) in second {
+    for right in -steps..=steps {
+      for down in -steps..=steps {
+        if first.has((x + right, y + down)) { return true }
+      }
+    }
+  }
+
+  false
+}
+
+test "teeth glint only where gears mesh" {
+  glints = [back(:t30, 5, 4), front(:t30, 5, 4)].map(second => {
+    frame = picture_of(game_with(3, [back(:t6, 2, 4), second]))
+    glint = Style { color: palette.highlight }
+    frame.runs()
+      .sum(row => row.count(run => Style { ..run.style, background: :usual, dim: false } == glint))
+  })
+
+  expect glints == [1, 0]
+}
+
+test "the drive, the hands, the posts, the stacks and the cursor are all shown" {
+  text = picture_of(game_with(12, solutions[11])).text()
+  expect ["D", "S", "M", "[H]", "◉", "24"].all(mark => text.contains(mark))
+  expect text.count("▐█▌") == 10
+}
+
+test "gears are red only while they jam the running drive" {
+  var game = game_with(4, [back(:t6, 2, 6), back(:t6, 3, 6), back(:t6, 4, 6), back(:t6, 3, 7)])
+  expect text_in(picture_of(game), palette.jam).is_empty()
+
+  game.apply(:toggle_drive)
+  frame = picture_of(game)
+  expect not text_in(frame, palette.jam).is_empty() and frame.text().count("✗") == 3
+  expect not text_in(frame, palette.metal(:back, false)).is_empty()
+}
