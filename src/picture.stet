@@ -140,6 +140,11 @@ fn Scene.draw_labels(self, edit canvas: Canvas) {
     canvas.write(center(gear.peg), @hub_symbol(gear.peg), Style { color: palette.text })
   }
 
+  // This marks a jam even where the hub has a letter, or the terminal has no colors.
+  for gear in @offenders {
+    canvas.write(center(gear.peg).toward(0.0, 0.8), "✗", @ink(gear))
+  }
+
   for post in board.puzzle.posts {
     canvas.write(center(post), "▐█▌", Style { color: palette.post })
   }
@@ -157,8 +162,6 @@ fn Scene.draw_labels(self, edit canvas: Canvas) {
 
 // The arrow shows which way an axle turns, even if it's too slow to watch.
 fn Scene.hub_symbol(self, peg: Peg) -> Str {
-  gears = @game.board().gears.filter(gear => gear.peg == peg)
-  if gears.any(gear => @offenders.has(gear)) { return "✗" }
   if @game.is_running and @speeds.get(peg) is some(speed) { return speed.arrow() }
-  if gears.size > 1 { "◉" } else { "●" }
+  if @game.board().gears.count(gear => gear.peg == peg) > 1 { "◉" } else { "●" }
 }

@@ -3,10 +3,10 @@ import ./geometry { Peg, Wheel, all_pegs }
 import ./speed { Speed }
 import ./train { Speeds }
 
-pub table HandKind | letter: Str {
-  second           | "S"
-  minute           | "M"
-  hour             | "H"
+pub table HandKind | letter: Str | title: Str {
+  second           | "S"         | "Second hand"
+  minute           | "M"         | "Minute hand"
+  hour             | "H"         | "Hour hand"
 }
 
 pub data Hand { kind: HandKind, peg: Peg, needs: Speed }

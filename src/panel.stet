@@ -1,0 +1,105 @@
+// The column beside the board, with the drive, each hand and the tray.
+import extra/term_ui as ui
+import extra/tui { Run, Style }
+import ./game { Game }
+import ./geometry { Wheel }
+import ./palette
+import ./puzzle { Hand }
+import ./speed { Speed }
+import ./train { Speeds }
+
+pub const width = 22
+
+const muted = Style { color: palette.muted }
+
+pub fn show(game: Game) {
+  puzzle = game.board().puzzle
+  speeds = game.board().speeds()
+  ui.column(width: :fixed(width), () => {
+    ui.label("{game.puzzle_index + 1}. {puzzle.name}", style: Style { bold: true })
+    progress(game)
+    ui.label("")
+    heading("D", "Drive", drive_state(game))
+    speed_row("turns", speed_text(puzzle.drive_speed), Style {})
+    for hand in puzzle.hands { hand_card(hand, speeds) }
+    ui.label("")
+    tray(game)
+  })
+}
+
+fn line(take runs: List<Run>) { ui.styled_text(runs, wraps: false) }
+
+fn progress(game: Game) {
+  var marks = List<Run>()
+  for index, is_solved in game.progress() {
+    style = Style {
+      color: if is_solved { palette.good } else { palette.muted },
+      reverse: index == game.puzzle_index,
+    }
+
+    marks.push(Run { text: if is_solved { "✓" } else { "·" }, style })
+  }
+
+  line(marks)
+}
+
+fn drive_state(game: Game) -> Run {
+  match game.status() {
+    :stopped => Run { text: "stopped", style: muted }
+    :turning | :solved => Run { text: "running", style: Style { color: palette.good } }
+    :jammed => Run { text: "locked up", style: Style { color: palette.jam, bold: true } }
+  }
+}
+
+fn heading(letter: Str, title: Str, take state: Run) {
+  line([
+    Run { text: letter, style: Style { bold: true, reverse: true } },
+    Run { text: " {title} ", style: Style { bold: true } },
+    state,
+  ])
+}
+
+fn speed_row(label: Str, value: Str, style: Style) {
+  line([Run { text: label.pad_end(6), style: muted }, Run { text: value, style }])
+}
+
+// A long fraction gives up its unit, so that none of its digits is cut off.
+fn speed_text(speed: Speed) -> Text {
+  with_unit = "{speed} rpm"
+  if with_unit.char_count() < width - 6 { with_unit } else { "{speed}" }
+}
+
+// `speeds` is none if the train is jammed.
+fn hand_card(hand: Hand, speeds: Speeds?) {
+  is_right = speeds is some(turning) and hand.is_satisfied(turning)
+  style = Style { color: if is_right { palette.good } else { palette.text } }
+  gets = if speeds is some(turning) {
+    turning.get(hand.peg).map(speed => speed_text(speed)) else "nothing"
+  } else {
+    "jammed"
+  }
+
+  heading(hand.kind.letter, hand.kind.title, Run { text: if is_right { "✓" } else { "" }, style })
+  speed_row("needs", speed_text(hand.needs), Style {})
+  speed_row("gets", gets, style)
+}
+
+fn tray(game: Game) {
+  metal = Style { color: palette.metal(game.layer, true) }
+  line([
+    Run { text: "Tray  ", style: Style { bold: true } },
+    Run { text: "{game.layer.name} layer", style: metal },
+  ])
+  for wheel in Wheel.all {
+    if not game.board().puzzle.tray.has(wheel) { continue }
+    left = game.board().in_tray(wheel)
+    style = Style { ..if left > 0 { metal } else { muted }, reverse: wheel == game.held }
+    teeth = "{wheel.teeth}".pad_start(2)
+    line([
+      Run { text: "{wheel_key(wheel)} ", style: muted },
+      Run { text: " {teeth} teeth × {left} ", style },
+    ])
+  }
+}
+
+pub fn wheel_key(wheel: Wheel) -> Char { Char('0' + u8(wheel.radius)) }
