@@ -2,6 +2,7 @@
 import ./board { Board, Refusal }
 import ./catalog { puzzles }
 import ./geometry { Gear, Layer, Peg, Wheel }
+import ./time_lapse { TimeLapse }
 
 pub type Step = Int where -1 <= it <= 1
 
@@ -14,6 +15,8 @@ pub type Action =
   | undo
   | clear
   | toggle_drive
+  | faster
+  | slower
   | next_puzzle
   | previous_puzzle
 
@@ -32,6 +35,8 @@ pub type Game {
   pub readonly layer: Layer = :back,
   pub readonly held: Wheel,
   pub readonly is_running: Bool = false,
+  pub readonly time_lapse: TimeLapse,
+  pub readonly clock_time: Duration = 0s,  // how long the hands think that the drive has run
   pub readonly notice: Notice? = none,
 } where puzzle_index < benches.size
 
@@ -41,7 +46,8 @@ pub fn Game.new() -> Game {
 
 fn open(take benches: List<Bench>, puzzle_index: Size) -> Game {
   puzzle = benches[puzzle_index].board.puzzle
-  Game { benches, puzzle_index, cursor: puzzle.drive, held: puzzle.tray[0] }
+  time_lapse = TimeLapse.suited_to(puzzle)
+  Game { benches, puzzle_index, cursor: puzzle.drive, held: puzzle.tray[0], time_lapse }
 }
 
 pub fn Game.board(self) -> read Board { @benches[@puzzle_index].board }
@@ -75,11 +81,19 @@ pub fn Game.apply(edit self, action: Action) {
     :undo => @undo()
     :clear => @clear()
     :toggle_drive => @is_running = not @is_running
+    :faster => @time_lapse = @time_lapse.faster()
+    :slower => @time_lapse = @time_lapse.slower()
     :next_puzzle => self = open(@benches, (@puzzle_index + 1) % @benches.size)
     :previous_puzzle => self = open(@benches, (@puzzle_index - 1).floor_mod(@benches.size))
   }
 
   if @status() is :solved { @benches[@puzzle_index].has_been_solved = true }
+}
+
+pub fn Game.is_moving(self) -> Bool { @status() is :turning | :solved }
+
+pub fn Game.pass_time(edit self, real_time: Duration) {
+  if @is_moving() { @clock_time += real_time * @time_lapse.factor }
 }
 
 fn Game.set_down(edit self) {

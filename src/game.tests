@@ -53,3 +53,19 @@ test "each puzzle keeps its gears while another is open" {
 test "the cursor stops at the edge" {
   expect after(game_with(12, []), [:move(-1, 0), :move(0, -1), :move(0, -1)]).cursor == at(0, 0)
 }
+
+test "the clock runs at the time-lapse, and only while the train turns" {
+  var game = game_with(12, [back(:t6, 0, 1), back(:t6, 1, 0)])
+  game.pass_time(1s)
+  expect game.clock_time == 0s
+
+  game.apply(:toggle_drive)
+  game.pass_time(1s)
+  game.apply(:faster)
+  game.pass_time(1s)
+  expect game.clock_time == 10s + 30s
+
+  game = after(game, [:move(-1, 0), :set_down])
+  game.pass_time(1s)
+  expect game.status() == :jammed and game.clock_time == 40s
+}

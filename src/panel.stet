@@ -46,7 +46,10 @@ fn progress(game: Game) {
 fn drive_state(game: Game) -> Run {
   match game.status() {
     :stopped => Run { text: "stopped", style: muted }
-    :turning | :solved => Run { text: "running", style: Style { color: palette.good } }
+    :turning | :solved => Run {
+      text: "running ×{game.time_lapse.factor}",
+      style: Style { color: palette.good },
+    }
     :jammed => Run { text: "locked up", style: Style { color: palette.jam, bold: true } }
   }
 }

@@ -19,19 +19,17 @@ const spoke_count = 3.0
 // What one picture is drawn from.
 type Scene {
   game: read Game,
-  time: Duration,
   meshes: List<Mesh>,
   speeds: Speeds,
   resting_angles: Map<Gear, F64>,
   offenders: Set<Gear>,
 }
 
-pub fn draw(edit frame: Frame, game: Game, time: Duration) {
+pub fn draw(edit frame: Frame, game: Game) {
   board = game.board()
   meshes = board.meshes()
   scene = Scene {
     game,
-    time,
     meshes,
     speeds: board.speeds() else Speeds(),
     resting_angles: pose.resting_angles(board.gears, meshes),
@@ -86,7 +84,7 @@ fn Scene.draw_gear(self, edit canvas: Canvas, gear: Gear) {
   face = if @offenders.has(gear) { palette.jam_face } else { palette.face(gear.layer) }
   canvas.tint(hub, radius - tooth_depth, face)
 
-  angle = @resting_angles[gear] + pose.axle_angle(gear.peg, @speeds, @time)
+  angle = @resting_angles[gear] + pose.axle_angle(gear.peg, @speeds, @game.clock_time)
   canvas.paint(hub, radius + tooth_depth, @ink(gear), point => is_on_gear(gear, angle, point, dot))
 }
 
@@ -111,7 +109,7 @@ fn Scene.hand_ink(self, hand: Hand) -> Style {
 }
 
 fn Scene.draw_hand(self, edit canvas: Canvas, hand: Hand) {
-  (hub, angle) = (center(hand.peg), pose.axle_angle(hand.peg, @speeds, @time))
+  (hub, angle) = (center(hand.peg), pose.axle_angle(hand.peg, @speeds, @game.clock_time))
   (length, dots_wide) = match hand.kind {
     :second => (2.9, 1.2)
     :minute => (2.9, 2.0)

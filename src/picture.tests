@@ -7,7 +7,7 @@ import ./solutions { solutions }
 
 fn picture_of(game: Game) -> Frame {
   var frame = Frame.new((min_columns, min_rows))
-  draw(edit frame, game, 0s)
+  draw(edit frame, game)
   frame
 }
 

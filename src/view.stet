@@ -11,6 +11,8 @@ import ./picture
 const min_columns = panel.width + dots.min_columns
 const min_rows = dots.min_rows + 3
 
+const frame_time = 40ms
+
 const bindings: List<(Key, Action)> = [
   (:left, :move(-1, 0)),
   (:right, :move(1, 0)),
@@ -28,6 +30,9 @@ const bindings: List<(Key, Action)> = [
   (:char('u'), :undo),
   (:char('c'), :clear),
   (:char('g'), :toggle_drive),
+  (:char('+'), :faster),
+  (:char('='), :faster),
+  (:char('-'), :slower),
   (:char('n'), :next_puzzle),
   (:char('p'), :previous_puzzle),
 ]
@@ -45,6 +50,7 @@ pub fn show(edit game: Game) {
     }
 
     handle_keys(edit game)
+    if game.is_moving() and ui.every("frame", frame_time) { game.pass_time(frame_time) }
     workbench(game)
   })
 }
@@ -68,7 +74,7 @@ fn workbench(game: Game) {
         panel.show(game)
         ui.column(width: :fill, () => {
           ui.label(game.board().puzzle.brief, style: Style { italic: true }, align: :center)
-          ui.canvas((edit frame) => picture.draw(edit frame, game, 0s))
+          ui.canvas((edit frame) => picture.draw(edit frame, game))
         })
       })
 

@@ -87,3 +87,16 @@ test "a screen of any size can be drawn" (columns: u8, rows: u8) {
   _ = player.press("gq")
   expect player.session.has_quit()
 }
+
+test "the picture moves while the drive turns, and rests when it's stopped or jammed" {
+  (keys, should_move) = each((" lll g", true), (" lll gg", false), ("nnnnn l jh g", false))
+  var player = Player {}
+  before = player.press(keys)
+  for _ in 0..5 {
+    player.session.advance(frame_time)
+    _ = player.look()
+  }
+
+  expect (player.look() != before) == should_move
+  expect (player.session.next_timeout() is not none) == should_move
+}
