@@ -60,6 +60,11 @@ pub fn Board.refusal(self, gear: Gear) -> Refusal? {
   none
 }
 
+// How many gears this one would mesh with.
+pub fn Board.partners(self, gear: Gear) -> Int {
+  @gears.count(other => fit(gear, other) is :meshed)
+}
+
 pub fn Board.set_down(edit self, gear: Gear) {
   claim succeeds == ((old self).refusal(gear) is none)
   claim @gears == if succeeds { old @gears + [gear] } else { old @gears }

@@ -41,6 +41,18 @@ pub fn Canvas.erase(edit self, middle: Point, reach: F64, covers: fn(Point) -> B
   projection.trace(middle, reach, covers, (column, row, _) => { @cell(column, row).dots = 0 })
 }
 
+// Like `paint`, but the shape has its cells to itself.
+pub fn Canvas.paint_over(
+  edit self,
+  middle: Point,
+  reach: F64,
+  ink: Style,
+  covers: fn(Point) -> Bool,
+) {
+  @erase(middle, reach, covers)
+  @paint(middle, reach, ink, covers)
+}
+
 // Colors the background of the cells that are mostly inside a circle.
 pub fn Canvas.tint(edit self, middle: Point, radius: F64, color: Color) {
   projection = @projection

@@ -1,7 +1,7 @@
 // The state of play, and what the tinkerer can do to it. This knows nothing about the screen.
 import ./board { Board, Refusal }
 import ./catalog { puzzles }
-import ./geometry { Gear, Layer, Peg, Wheel }
+import ./geometry { Gear, Layer, Peg, Wheel, all_pegs }
 import ./time_lapse { TimeLapse }
 
 pub type Step = Int where -1 <= it <= 1
@@ -21,7 +21,7 @@ pub type Action =
   | previous_puzzle
 
 // Why the last action did nothing.
-pub type Notice = refused(Refusal) | nothing_to_lift | nothing_to_undo
+pub type Notice = refused(Refusal) | not_in_puzzle | nothing_to_lift | nothing_to_undo
 
 pub type Status = stopped | turning | jammed | solved
 
@@ -70,11 +70,25 @@ pub fn Game.next_gear(self) -> Gear {
   Gear { peg: @cursor, layer: if is_taken { @layer.other() } else { @layer }, wheel: @held }
 }
 
+// The gear to show in outline. There's none right after one is set down, so that it can be seen.
+pub fn Game.preview(self) -> Gear? {
+  is_under_cursor = @board().gears.any(gear => gear.peg == @cursor and gear.wheel == @held)
+  if is_under_cursor or @board().in_tray(@held) == 0 { none } else { @next_gear() }
+}
+
+// The pegs where the held gear could be set down on this layer, and would mesh.
+pub fn Game.meshing_pegs(self) -> List<Peg> {
+  all_pegs().filter(peg => {
+    gear = Gear { peg, layer: @layer, wheel: @held }
+    @board().partners(gear) > 0 and @board().refusal(gear) is none
+  })
+}
+
 pub fn Game.apply(edit self, action: Action) {
   @notice = none
   match action {
     :move(right, down) => @cursor = @cursor.step(right, down) else @cursor
-    :pick(wheel) => @held = wheel
+    :pick(wheel) => @pick(wheel)
     :set_down => @set_down()
     :lift => @lift()
     :switch_layer => @layer = @layer.other()
@@ -94,6 +108,10 @@ pub fn Game.is_moving(self) -> Bool { @status() is :turning | :solved }
 
 pub fn Game.pass_time(edit self, real_time: Duration) {
   if @is_moving() { @clock_time += real_time * @time_lapse.factor }
+}
+
+fn Game.pick(edit self, wheel: Wheel) {
+  if @board().puzzle.tray.has(wheel) { @held = wheel } else { @notice = :not_in_puzzle }
 }
 
 fn Game.set_down(edit self) {

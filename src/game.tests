@@ -69,3 +69,17 @@ test "the clock runs at the time-lapse, and only while the train turns" {
   game.pass_time(1s)
   expect game.status() == :jammed and game.clock_time == 40s
 }
+
+test "a size that the puzzle doesn't have can't be picked" {
+  game = after(game_with(1, []), [:pick(:t6)])
+  expect game.held == :t18 and game.notice == :not_in_puzzle
+}
+
+test "the marked pegs are the ones where the held gear would mesh" {
+  game = game_with(4, [back(:t6, 4, 6)])
+  expect game.meshing_pegs() == [at(3, 5), at(4, 5), at(3, 6), at(5, 6), at(3, 7), at(4, 7)]
+
+  // The posts leave no room for a larger one on the right.
+  expect after(game, [:pick(:t12)]).meshing_pegs() == [at(4, 4), at(2, 5), at(2, 7), at(4, 8)]
+  expect after(game, [:switch_layer]).meshing_pegs().is_empty()
+}

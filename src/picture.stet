@@ -43,6 +43,7 @@ pub fn draw(edit frame: Frame, game: Game) {
   scene.draw_layer(edit canvas, game.layer.other())
   scene.draw_layer(edit canvas, game.layer)
   for hand in board.puzzle.hands { scene.draw_hand(edit canvas, hand) }
+  if game.status() is not :solved { scene.draw_guides(edit canvas) }
   scene.draw_labels(edit canvas)
   canvas.write(center(game.cursor), "[ ]", Style { color: palette.highlight, bold: true })
   canvas.copy_to(edit frame)
@@ -117,12 +118,36 @@ fn Scene.draw_hand(self, edit canvas: Canvas, hand: Hand) {
   }
 
   half_width = dots_wide * canvas.dot() / 2.0
-  canvas.erase(hub, length, point => is_on_ray(hub, angle, half_width, point))
-  canvas.paint(hub, length, @hand_ink(hand), point => is_on_ray(hub, angle, half_width, point))
+  canvas.paint_over(hub, length, @hand_ink(hand), point => is_on_ray(hub, angle, half_width, point))
 }
 
 fn is_on_ray(start: Point, angle: F64, half_width: F64, point: Point) -> Bool {
   start.toward(angle, start.distance_to(point)).distance_to(point) < half_width
+}
+
+// The held gear is only a thin circle, with no teeth that could look meshed.
+fn Scene.draw_guides(self, edit canvas: Canvas) {
+  if @game.preview() is some(gear) {
+    (hub, radius, dot) = (center(gear.peg), F64(gear.wheel.radius), canvas.dot())
+    color = if @game.board().refusal(gear) is not none {
+      palette.refused
+    } else if @game.board().partners(gear) > 0 {
+      palette.good
+    } else {
+      palette.text
+    }
+
+    canvas.paint_over(
+      hub,
+      radius + dot / 2.0,
+      Style { color },
+      point => hub.distance_to(point) > radius - dot / 2.0,
+    )
+  }
+
+  for peg in @game.meshing_pegs() {
+    canvas.write(center(peg), "+", Style { color: palette.good, bold: true })
+  }
 }
 
 fn Scene.draw_labels(self, edit canvas: Canvas) {

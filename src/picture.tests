@@ -92,3 +92,16 @@ test "gears are red only while they jam the running drive" {
   expect not text_in(frame, palette.jam).is_empty() and frame.text().count("✗") == 3
   expect not text_in(frame, palette.metal(:back, false)).is_empty()
 }
+
+test "the held gear's outline says whether it would mesh or be refused" {
+  var game = game_with(1, [back(:t18, 4, 4)])
+  var colors = List<(Bool, Bool)>()
+  for _ in 0..5 {
+    frame = picture_of(game)
+    is_green = text_in(frame, palette.good).chars.any(symbol => symbol != '+')
+    colors.push((is_green, not text_in(frame, palette.refused).is_empty()))
+    game.apply(:move(1, 0))
+  }
+
+  expect colors == [(false, false), (false, true), (false, true), (true, false), (false, false)]
+}

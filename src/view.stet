@@ -101,6 +101,7 @@ fn message(game: Game) -> (Text, tui.Color) {
 fn notice_text(notice: Notice) -> Text {
   match notice {
     :refused(reason) => reason.message
+    :not_in_puzzle => "This puzzle has no gear of that size."
     :nothing_to_lift => "There's no gear to lift. Move to a gear's hub."
     :nothing_to_undo => "There's nothing to undo."
   }
@@ -108,10 +109,19 @@ fn notice_text(notice: Notice) -> Text {
 
 fn describe_axle(game: Game) -> Text {
   gears = game.board().gears.filter(gear => gear.peg == game.cursor)
-  if gears.is_empty() { return "" }
+  if gears.is_empty() { return describe_held_gear(game) }
 
   stack = gears.map(gear => "{gear.wheel.teeth} teeth at the {gear.layer.name}").join(", ")
   speeds = game.board().speeds() else return "{stack}: jammed"
   speed = speeds.get(game.cursor) else return "{stack}: not driven"
   "{stack}: {speed} rpm"
+}
+
+fn describe_held_gear(game: Game) -> Text {
+  gear = game.next_gear()
+  if game.board().refusal(gear) is some(reason) { return reason.message }
+
+  partners = game.board().partners(gear)
+  outcome = if partners == 0 { "nothing" } else { partners.with_noun("gear", "gears") }
+  "Here, {gear.wheel.teeth} teeth at the {gear.layer.name} would mesh with {outcome}."
 }

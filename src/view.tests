@@ -100,3 +100,9 @@ test "the picture moves while the drive turns, and rests when it's stopped or ja
   expect (player.look() != before) == should_move
   expect (player.session.next_timeout() is not none) == should_move
 }
+
+test "an empty peg says what the held gear would do there" {
+  expect screen_after(" lll").contains("Here, 18 teeth at the back would mesh with 1 gear.")
+  expect screen_after(" llll").contains("would mesh with nothing.")
+  expect screen_after("kkkk").contains("would hang over the edge")
+}
