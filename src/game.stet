@@ -19,6 +19,7 @@ pub type Action =
   | slower
   | next_puzzle
   | previous_puzzle
+  | toggle_help
 
 // Why the last action did nothing.
 pub type Notice = refused(Refusal) | not_in_puzzle | nothing_to_lift | nothing_to_undo
@@ -37,6 +38,7 @@ pub type Game {
   pub readonly is_running: Bool = false,
   pub readonly time_lapse: TimeLapse,
   pub readonly clock_time: Duration = 0s,  // how long the hands think that the drive has run
+  pub readonly is_help_open: Bool = false,
   pub readonly notice: Notice? = none,
 } where puzzle_index < benches.size
 
@@ -97,6 +99,7 @@ pub fn Game.apply(edit self, action: Action) {
     :toggle_drive => @is_running = not @is_running
     :faster => @time_lapse = @time_lapse.faster()
     :slower => @time_lapse = @time_lapse.slower()
+    :toggle_help => @is_help_open = not @is_help_open
     :next_puzzle => self = open(@benches, (@puzzle_index + 1) % @benches.size)
     :previous_puzzle => self = open(@benches, (@puzzle_index - 1).floor_mod(@benches.size))
   }

@@ -4,6 +4,7 @@ import extra/tui { Key, Style }
 import ./dots
 import ./game { Action, Game, Notice }
 import ./geometry { Wheel }
+import ./help
 import ./palette
 import ./panel
 import ./picture
@@ -35,9 +36,11 @@ const bindings: List<(Key, Action)> = [
   (:char('-'), :slower),
   (:char('n'), :next_puzzle),
   (:char('p'), :previous_puzzle),
+  (:char('?'), :toggle_help),
 ]
 
-const key_summary = "←↑↓→ move  1-5 pick  Space set  x lift  Tab layer  g go  n next  q quit"
+const key_summary =
+  "←↑↓→ move  1-5 pick  Space set  x lift  Tab layer  g go  n next  ? help  q quit"
 
 // This runs again after every key or timer, so the game changes only inside a handler.
 pub fn show(edit game: Game) {
@@ -52,6 +55,7 @@ pub fn show(edit game: Game) {
     handle_keys(edit game)
     if game.is_moving() and ui.every("frame", frame_time) { game.pass_time(frame_time) }
     workbench(game)
+    if game.is_help_open and help.show() { game.apply(:toggle_help) }
   })
 }
 

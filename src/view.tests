@@ -106,3 +106,26 @@ test "an empty peg says what the held gear would do there" {
   expect screen_after(" llll").contains("would mesh with nothing.")
   expect screen_after("kkkk").contains("would hang over the edge")
 }
+
+test "the help fits on the screen, and keeps keys from the board until it's closed" {
+  var player = Player {}
+  screen = player.press("? ")
+  expect screen.contains("two ways at once")
+    and screen.contains("to go back")
+    and not screen.contains("…")
+  expect player.game.board().gears.is_empty()
+  expect not player.press(each("?", "q", "\r")).contains("to go back")
+    and not player.session.has_quit()
+}
+
+test "no keys can make the screen fail, or lose a gear" (choices: List<u8>) {
+  set_time_limit(120s)
+  var player = Player { game: playing.game_with(11, solutions[10]) }
+  for choice in choices.first_items(20) {
+    _ = player.look()
+    events = player.session.active_events()
+    player.session.send_event(events[choice % events.size])
+    board = player.game.board()
+    expect Wheel.all.sum(wheel => board.in_tray(wheel)) + board.gears.size == board.puzzle.tray.size
+  }
+}
