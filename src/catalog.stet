@@ -103,15 +103,15 @@ pub const puzzles: List<Puzzle> = [
     brief: "Three in a ring lock up, but the two layers never touch.",
     drive_speed: Speed(6),
     needs: [(:second, Speed(-6)), (:minute, Speed(-6))],
-    tray: [(:t6, 4)],
+    tray: [(:t18, 4)],
     map: """
       . . . . . . . . . . . .
        . . . . . . . . . . . .
       . . . . . . . . . . . .
-       . . . . # . . . . . . .
-      . . . . # D S # . . . .
-       . . . . # M # . . . . .
-      . . . . . # # . . . . .
+       . . . D . . S . . . . .
+      . . . . . . . . . . . .
+       . . . . . . . . . . . .
+      . . . . . M . . . . . .
        . . . . . . . . . . . .
       . . . . . . . . . . . .
        . . . . . . . . . . . .
@@ -217,10 +217,10 @@ pub const puzzles: List<Puzzle> = [
     brief: "Seconds, minutes and hours, all from one corner.",
     drive_speed: Speed(1),
     needs: [(:second, Speed(1)), (:minute, Speed(1, 60)), (:hour, Speed(1, 720))],
-    tray: [(:t6, 10), (:t12, 2), (:t18, 2), (:t24, 2), (:t30, 1)],
+    tray: [(:t6, 11), (:t12, 2), (:t18, 2), (:t24, 2), (:t30, 1)],
     map: """
-      . . S . # . . . . . # .
-       D . . . # . . . . . . .
+      . . . . # . . . . . # .
+       D . . S # . . . . . . .
       . . . . # . . . . . . .
        . . . . . . . . . . H .
       . . . . . . . . . . . .

@@ -33,7 +33,8 @@ test "lifting takes this layer's gear first, and holds it" {
 }
 
 test "a jam lasts until a gear is lifted from its loop" {
-  jammed = after(game_with(6, [back(:t6, 5, 4), back(:t6, 6, 4), back(:t6, 5, 5)]), [:toggle_drive])
+  jammed =
+    after(game_with(6, [back(:t18, 3, 3), back(:t18, 6, 3), back(:t18, 5, 6)]), [:toggle_drive])
   expect jammed.status() == :jammed and after(jammed, [:lift]).status() == :turning
 }
 

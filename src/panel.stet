@@ -12,16 +12,24 @@ pub const width = 22
 
 const muted = Style { color: palette.muted }
 
-pub fn show(game: Game) {
+// The rows that the panel needs besides those for the hands, if the tray has every size.
+const other_rows = 12
+
+pub fn show(game: Game, rows: Int) {
   puzzle = game.board().puzzle
   speeds = game.board().speeds()
+  is_roomy = rows >= other_rows + 4 * puzzle.hands.size
   ui.column(width: :fixed(width), () => {
     ui.label("{game.puzzle_index + 1}. {puzzle.name}", style: Style { bold: true })
     progress(game)
     ui.label("")
     heading("D", "Drive", drive_state(game))
     speed_row("turns", speed_text(puzzle.drive_speed), Style {})
-    for hand in puzzle.hands { hand_card(hand, speeds) }
+    for hand in puzzle.hands {
+      if is_roomy { ui.label("") }
+      hand_card(hand, speeds)
+    }
+
     ui.label("")
     tray(game)
   })

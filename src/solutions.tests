@@ -16,7 +16,7 @@ pub const solutions: List<List<Gear>> = [
     back(:t18, 8, 6),
   ],
   [back(:t6, 2, 4), back(:t30, 5, 4), front(:t6, 5, 4), front(:t18, 7, 4)],
-  [back(:t6, 5, 4), back(:t6, 6, 4), front(:t6, 5, 4), front(:t6, 5, 5)],
+  [back(:t18, 3, 3), back(:t18, 6, 3), front(:t18, 3, 3), front(:t18, 5, 6)],
   [
     back(:t24, 2, 5),
     back(:t6, 4, 3),
@@ -77,6 +77,8 @@ pub const solutions: List<List<Gear>> = [
     back(:t6, 0, 1),
     back(:t6, 1, 0),
     back(:t6, 2, 0),
+    back(:t6, 3, 0),
+    back(:t6, 3, 1),
     back(:t18, 1, 3),
     front(:t6, 1, 3),
     front(:t30, 3, 6),

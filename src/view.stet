@@ -10,7 +10,8 @@ import ./panel
 import ./picture
 
 const min_columns = panel.width + dots.min_columns
-const min_rows = dots.min_rows + 3
+const footer_rows = 2
+const min_rows = 1 + dots.min_rows + footer_rows
 
 const frame_time = 40ms
 
@@ -54,7 +55,7 @@ pub fn show(edit game: Game) {
 
     handle_keys(edit game)
     if game.is_moving() and ui.every("frame", frame_time) { game.pass_time(frame_time) }
-    workbench(game)
+    workbench(game, rows)
     if game.is_help_open and help.show() { game.apply(:toggle_help) }
   })
 }
@@ -69,13 +70,13 @@ fn handle_keys(edit game: Game) {
   }
 }
 
-fn workbench(game: Game) {
+fn workbench(game: Game, rows: Int) {
   ui.column(
     height: :fill,
     style: Style { color: palette.text, background: palette.backdrop },
     () => {
       ui.row(height: :fill, () => {
-        panel.show(game)
+        panel.show(game, rows - footer_rows)
         ui.column(width: :fill, () => {
           ui.label(game.board().puzzle.brief, style: Style { italic: true }, align: :center)
           ui.canvas((edit frame) => picture.draw(edit frame, game))

@@ -59,7 +59,7 @@ test "every puzzle can be solved from the keyboard, and no text is cut off at 80
 }
 
 test "a jam is explained" {
-  screen = screen_after("nnnnn l jh g")
+  screen = screen_after("nnnnn lll jjjh g")
   expect screen.contains("Locked up!")
     and screen.contains("gets  jammed")
     and screen.count("✗") == 3
@@ -89,7 +89,7 @@ test "a screen of any size can be drawn" (columns: u8, rows: u8) {
 }
 
 test "the picture moves while the drive turns, and rests when it's stopped or jammed" {
-  (keys, should_move) = each((" lll g", true), (" lll gg", false), ("nnnnn l jh g", false))
+  (keys, should_move) = each((" lll g", true), (" lll gg", false), ("nnnnn lll jjjh g", false))
   var player = Player {}
   before = player.press(keys)
   for _ in 0..5 {
