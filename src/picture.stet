@@ -1,11 +1,11 @@
 // Draws the pegboard and everything on it.
-import math { tau }
+import arrays
 import extra/tui { Frame, Style }
 import ./canvas { Canvas }
 import ./game { Game }
 import ./geometry { Gear, Layer, Peg, all_pegs }
 import ./palette
-import ./pose { Point, center }
+import ./pose { Point, Ray, center }
 import ./puzzle { Hand }
 import ./train { Mesh, Speeds }
 
@@ -14,7 +14,6 @@ const tooth_depth = 0.32
 
 // Half of a tooth's width, as a share of the distance from one tooth to the next.
 const half_tooth = 0.23
-const spoke_count = 3.0
 
 // What one picture is drawn from.
 type Scene {
@@ -81,27 +80,33 @@ fn Scene.ink(self, gear: Gear) -> Style {
 }
 
 fn Scene.draw_gear(self, edit canvas: Canvas, gear: Gear) {
-  (hub, radius, dot) = (center(gear.peg), F64(gear.wheel.radius), canvas.dot())
+  (hub, radius) = (center(gear.peg), F64(gear.wheel.radius))
   face = if @offenders.has(gear) { palette.jam_face } else { palette.face(gear.layer) }
   canvas.tint(hub, radius - tooth_depth, face)
 
   angle = @resting_angles[gear] + pose.axle_angle(gear.peg, @speeds, @game.clock_time)
-  canvas.paint(hub, radius + tooth_depth, @ink(gear), point => is_on_gear(gear, angle, point, dot))
+  shape = GearShape(gear, angle, canvas.dot())
+  canvas.paint(hub, radius + tooth_depth, @ink(gear), point => shape.covers(point))
 }
 
-// Whether a point that's within the gear's reach is on its teeth, its rim or a spoke.
-fn is_on_gear(gear: Gear, angle: F64, point: Point, dot: F64) -> Bool {
+// A gear's teeth, rim and spokes at one moment. `dot` is the width of a dot.
+type GearShape { gear: Gear, hub: Point, angle: F64, dot: F64, spokes: [Ray; 3] }
+
+fn GearShape.new(gear: Gear, angle: F64, dot: F64) -> GearShape {
   hub = center(gear.peg)
-  (distance, direction) = (hub.distance_to(point), hub.angle_to(point))
-  root = F64(gear.wheel.radius) - tooth_depth
+  spokes = arrays.map([0.0, 1.0, 2.0], third => Ray(hub, angle + third / 3.0, 1.1 * dot))
+  GearShape { gear, hub, angle, dot, spokes }
+}
+
+// The point has to be within the reach of the teeth.
+fn GearShape.covers(self, point: Point) -> Bool {
+  distance = @hub.distance_to(point)
+  root = F64(@gear.wheel.radius) - tooth_depth
   if distance > root {
-    return pose.distance_from_tooth(gear, angle, direction) < half_tooth
+    return pose.distance_from_tooth(@gear, @angle, @hub.angle_to(point)) < half_tooth
   }
 
-  if gear.wheel is :t6 or distance > root - 1.2 * dot { return true }
-
-  spokes = (direction - angle) * spoke_count
-  distance * ((spokes - spokes.round()).abs() / spoke_count * tau).sin() < 0.55 * dot
+  @gear.wheel is :t6 or distance > root - 1.2 * @dot or @spokes.any(spoke => spoke.covers(point))
 }
 
 fn Scene.hand_ink(self, hand: Hand) -> Style {
@@ -117,12 +122,8 @@ fn Scene.draw_hand(self, edit canvas: Canvas, hand: Hand) {
     :hour => (2.2, 2.6)
   }
 
-  half_width = dots_wide * canvas.dot() / 2.0
-  canvas.paint_over(hub, length, @hand_ink(hand), point => is_on_ray(hub, angle, half_width, point))
-}
-
-fn is_on_ray(start: Point, angle: F64, half_width: F64, point: Point) -> Bool {
-  start.toward(angle, start.distance_to(point)).distance_to(point) < half_width
+  needle = Ray(hub, angle, dots_wide * canvas.dot())
+  canvas.paint_over(hub, length, @hand_ink(hand), point => needle.covers(point))
 }
 
 // The held gear is only a thin circle, with no teeth that could look meshed.

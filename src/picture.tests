@@ -22,14 +22,13 @@ fn text_in(frame: Frame, color: Color) -> Text {
 fn swept_dots(gear: Gear) -> List<(Int, Int)> {
   (projection, hub) = (Projection(min_columns, min_rows), center(gear.peg))
   (reach, dot) = (F64(gear.wheel.radius) + tooth_depth, 1.0 / projection.dots_per_unit())
+  shapes = [0.0, 0.33, 0.67].map(step => GearShape(gear, step / F64(gear.wheel.teeth), dot))
   var swept = List<(Int, Int)>()
   projection.trace(
     hub,
     reach,
     point => {
-      is_swept =
-        [0.0, 0.33, 0.67].any(step => is_on_gear(gear, step / F64(gear.wheel.teeth), point, dot))
-      if is_swept { swept.push(projection.dot_at(point)) }
+      if shapes.any(shape => shape.covers(point)) { swept.push(projection.dot_at(point)) }
       false
     },
     (_, _, _) => {},

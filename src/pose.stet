@@ -11,12 +11,29 @@ pub data Point { x: F64, y: F64 }
 
 pub fn center(peg: Peg) -> Point { Point { x: F64(peg.x()), y: F64(peg.row) * 3.0.sqrt() } }
 
-pub fn Point.distance_to(self, other: Point) -> F64 { (other.x - @x).hypot(other.y - @y) }
+// This runs for every dot of every frame, and `hypot` is several times slower.
+pub fn Point.distance_to(self, other: Point) -> F64 {
+  (right, down) = (other.x - @x, other.y - @y)
+  (right * right + down * down).sqrt()
+}
 
 pub fn Point.angle_to(self, other: Point) -> F64 { (other.x - @x).atan2(@y - other.y) / tau }
 
 pub fn Point.toward(self, angle: F64, distance: F64) -> Point {
   Point { x: @x + distance * (angle * tau).sin(), y: @y - distance * (angle * tau).cos() }
+}
+
+// A straight line out from a hub, such as a spoke or a hand. `heading` is one unit long.
+pub type Ray { start: Point, heading: Point, half_width: F64 }
+
+pub fn Ray.new(start: Point, angle: F64, width: F64) -> Ray {
+  Ray { start, heading: Point { x: 0.0, y: 0.0 }.toward(angle, 1.0), half_width: width / 2.0 }
+}
+
+pub fn Ray.covers(self, point: Point) -> Bool {
+  (right, down) = (point.x - @start.x, point.y - @start.y)
+  along = right * @heading.x + down * @heading.y
+  along >= 0.0 and (right * @heading.y - down * @heading.x).abs() < @half_width
 }
 
 // How far the axle on this peg has turned once the clock has run for `time`.
