@@ -2,7 +2,7 @@
 import ./geometry { Gear, Layer, Peg, Wheel, fit }
 import ./puzzle { Hand, Puzzle }
 import ./speed { are_equal }
-import ./train { Mesh, Speeds, is_possible }
+import ./train { Mesh, Speeds, agrees_with, is_possible }
 
 pub table Refusal | message: Str {
   none_left       | "There are no more of those in the tray."
@@ -36,6 +36,8 @@ pub fn Board.new(take puzzle: Puzzle) -> Board { Board { puzzle } }
 // The tray isn't stored. It holds whatever isn't on the board.
 pub fn Board.in_tray(self, wheel: Wheel) -> Int {
   claim result >= 0
+  claim result + @gears.count(gear => gear.wheel == wheel)
+    == @puzzle.tray.count(kind => kind == wheel)
 
   @puzzle.tray.count(kind => kind == wheel) - @gears.count(gear => gear.wheel == wheel)
 }
@@ -68,6 +70,7 @@ pub fn Board.partners(self, gear: Gear) -> Int {
 pub fn Board.set_down(edit self, gear: Gear) {
   claim succeeds == ((old self).refusal(gear) is none)
   claim @gears == if succeeds { old @gears + [gear] } else { old @gears }
+  claim @puzzle == old @puzzle
 
   if @refusal(gear) is some(reason) { fail reason }
   @gears.push(gear)
@@ -75,14 +78,27 @@ pub fn Board.set_down(edit self, gear: Gear) {
 
 pub fn Board.lift(edit self, gear: Gear) {
   claim @gears == (old @gears).filter(other => other != gear)
+  claim @puzzle == old @puzzle
 
   @gears.retain(other => other != gear)
 }
 
 pub fn Board.meshes(self) -> List<Mesh> { train.find_meshes(@gears) }
 
+// Whether these gears let the axles turn at these speeds.
+spec fn Board.allows(self, speeds: Speeds) -> Bool {
+  is_possible(speeds, train.find_meshes(@gears), @puzzle.drive, @puzzle.drive_speed)
+}
+
 // Returns none if the train jams.
-pub fn Board.speeds(self) -> Speeds? { train.turn(@meshes(), @puzzle.drive, @puzzle.drive_speed) }
+pub fn Board.speeds(self) -> Speeds? {
+  claim if result is some(speeds) { @allows(speeds) }
+  claim every other: Speeds {
+    if @allows(other) { result is some(speeds) and agrees_with(speeds, other) }
+  }
+
+  train.turn(@meshes(), @puzzle.drive, @puzzle.drive_speed)
+}
 
 pub fn Board.offending_gears(self) -> Set<Gear> { train.offending_gears(@meshes(), @puzzle.drive) }
 
@@ -93,16 +109,12 @@ spec fn meets_goal(speeds: Speeds, hands: [Hand]) -> Bool {
 }
 
 pub fn Board.is_solved(self) -> Bool {
-  // It's solved when the train can turn, and can't turn without giving each hand what it needs.
-  claim result
-    == ((any speeds: Speeds {
-      is_possible(speeds, @meshes(), @puzzle.drive, @puzzle.drive_speed)
-    })
-      and every speeds: Speeds {
-        if is_possible(speeds, @meshes(), @puzzle.drive, @puzzle.drive_speed) {
-          meets_goal(speeds, @puzzle.hands)
-        }
-      })
+  spec can_turn = any speeds: Speeds { @allows(speeds) }
+  spec must_meet_goal = every speeds: Speeds {
+    if @allows(speeds) { meets_goal(speeds, @puzzle.hands) }
+  }
+
+  claim result == (can_turn and must_meet_goal)
 
   speeds = @speeds() else return false
   @puzzle.hands.all(hand => hand.is_satisfied(speeds))
