@@ -51,8 +51,10 @@ pub proof fn rolling_is_forced(
   require are_equal(a, same), roll_together(a, a_teeth, b, b_teeth)
   claim roll_together(same, a_teeth, other, b_teeth) == are_equal(b, other)
 
+  // An equal speed rolls with the same partner.
   prove roll_together(same, a_teeth, b, b_teeth)
 
+  // Put both equations over one denominator.
   scaling_keeps_order(
     same.turns * a_teeth * other.minutes,
     -other.turns * b_teeth * same.minutes,
@@ -63,6 +65,8 @@ pub proof fn rolling_is_forced(
     -b.turns * b_teeth * same.minutes,
     other.minutes,
   )
+
+  // What's left is the two partners' speeds, times a positive factor that cancels.
   scaling_keeps_order(b.turns * other.minutes, other.turns * b.minutes, b_teeth * same.minutes)
 }
 
