@@ -1,5 +1,4 @@
 // Draws the pegboard and everything on it.
-import arrays
 import extra/tui { Frame, Style }
 import ./canvas { Canvas }
 import ./game { Game }
@@ -90,11 +89,11 @@ fn Scene.draw_gear(self, edit canvas: Canvas, gear: Gear) {
 }
 
 // A gear's teeth, rim and spokes at one moment. `dot` is the width of a dot.
-type GearShape { gear: Gear, hub: Point, angle: F64, dot: F64, spokes: [Ray; 3] }
+type GearShape { gear: Gear, hub: Point, angle: F64, dot: F64, spokes: List<Ray> }
 
 fn GearShape.new(gear: Gear, angle: F64, dot: F64) -> GearShape {
   hub = center(gear.peg)
-  spokes = arrays.map([0.0, 1.0, 2.0], third => Ray(hub, angle + third / 3.0, 1.1 * dot))
+  spokes = [0.0, 1.0, 2.0].map(third => Ray(hub, angle + third / 3.0, 1.1 * dot))
   GearShape { gear, hub, angle, dot, spokes }
 }
 
