@@ -129,3 +129,9 @@ test "no keys can make the screen fail, or lose a gear" (choices: List<u8>) {
     expect Wheel.all.sum(wheel => board.in_tray(wheel)) + board.gears.size == board.puzzle.tray.size
   }
 }
+
+test "a key that does nothing says why, and so does an idle gear" {
+  expect screen_after("1").contains("no gear of that size")
+  expect screen_after("u").contains("nothing to undo")
+  expect screen_after("l ").contains("18 teeth at the back: not driven")
+}
