@@ -28,6 +28,8 @@ pub type Status = stopped | turning | jammed | solved
 
 // One puzzle's work, which is kept while the tinkerer tries another.
 type Bench { board: Board, history: List<Board> = [], has_been_solved: Bool = false }
+  // Undo can't bring in another puzzle's tray or goal.
+  claim every earlier in @history { identical(earlier.puzzle, @board.puzzle) }
 
 pub type Game {
   benches: List<Bench>,
@@ -41,8 +43,25 @@ pub type Game {
   pub readonly is_help_open: Bool = false,
   pub readonly notice: Notice? = none,
 } where puzzle_index < benches.size
+  claim every method { keeps_progress(old @benches, @benches) }
+
+// No puzzle is ever lost or altered, and none loses its ✓.
+spec fn keeps_progress(before: [Bench], after: [Bench]) -> Bool {
+  after.size == before.size and every index, bench in before {
+    identical(after[index].board.puzzle, bench.board.puzzle)
+      and if bench.has_been_solved { after[index].has_been_solved }
+  }
+}
 
 pub fn Game.new() -> Game {
+  claim result.benches.size == puzzles.size
+  claim every index, bench in result.benches {
+    identical(bench.board.puzzle, puzzles[index])
+      and bench.board.gears.is_empty()
+      and bench.history.is_empty()
+      and not bench.has_been_solved
+  }
+
   open(puzzles.map(puzzle => Bench { board: Board(puzzle) }), 0)
 }
 
@@ -55,7 +74,12 @@ fn open(take benches: List<Bench>, puzzle_index: Size) -> Game {
 pub fn Game.board(self) -> read Board { @benches[@puzzle_index].board }
 
 // Whether each puzzle has been solved since the program started.
-pub fn Game.progress(self) -> List<Bool> { @benches.map(bench => bench.has_been_solved) }
+pub fn Game.progress(self) -> List<Bool> {
+  claim result.size == @benches.size
+  claim every index, bench in @benches { result[index] == bench.has_been_solved }
+
+  @benches.map(bench => bench.has_been_solved)
+}
 
 pub fn Game.status(self) -> Status {
   claim (result is :solved) == (@is_running and @board().is_solved())
@@ -87,6 +111,13 @@ pub fn Game.meshing_pegs(self) -> List<Peg> {
 }
 
 pub fn Game.apply(edit self, action: Action) {
+  // A ✓ is earned when the drive runs a solved board, and in no other way.
+  claim every index, bench in @benches {
+    bench.has_been_solved
+      == ((old @benches)[index].has_been_solved
+        or (index == @puzzle_index and @is_running and @board().is_solved()))
+  }
+
   @notice = none
   match action {
     :move(right, down) => @cursor = @cursor.step(right, down) else @cursor
@@ -151,6 +182,8 @@ fn Game.clear(edit self) {
 }
 
 fn Game.change_to(edit self, take board: Board) {
+  proved require identical(board.puzzle, @board().puzzle)
+
   edit bench = @benches[@puzzle_index]
   bench.history.push(replace(edit bench.board, board))
 }

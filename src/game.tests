@@ -16,6 +16,12 @@ test "a puzzle counts as solved once the drive has run it" {
   expect taken_apart.status() == :turning and taken_apart.progress().count(solved => solved) == 1
 }
 
+test "a ✓ outlasts the board that earned it" {
+  solved = after(game_with(1, solutions[0]), [:toggle_drive])
+  changed = after(solved, [each(Action.undo, :lift, :clear, :toggle_drive, :next_puzzle)])
+  expect changed.status() != :solved and changed.progress() == solved.progress()
+}
+
 test "a second gear on a peg is stacked, and a third is refused" {
   stacked = after(game_with(5, []), [:pick(:t30), :set_down, :pick(:t6), :set_down])
   expect stacked.board().gears == [back(:t30, 2, 4), front(:t6, 2, 4)] and stacked.layer == :front
