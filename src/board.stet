@@ -43,6 +43,13 @@ pub fn Board.in_tray(self, wheel: Wheel) -> Int {
 }
 
 pub fn Board.gear_at(self, peg: Peg, layer: Layer) -> Gear? {
+  // A peg holds at most one gear on each layer.
+  claim every gear in @gears {
+    (gear.peg == peg and gear.layer == layer) == (result == gear)
+  }
+
+  claim if result is some(gear) { @gears.has(gear) }
+
   @gears.first_where(gear => gear.peg == peg and gear.layer == layer)
 }
 

@@ -92,6 +92,9 @@ pub fn Game.status(self) -> Status {
 
 // The gear that `set_down` would try. If this layer is taken at the cursor, that's a stack.
 pub fn Game.next_gear(self) -> Gear {
+  claim result.peg == @cursor and result.wheel == @held
+  claim (result.layer != @layer) == @has_gear_here()
+
   is_taken = @board().gear_at(@cursor, @layer) is not none
   Gear { peg: @cursor, layer: if is_taken { @layer.other() } else { @layer }, wheel: @held }
 }
@@ -110,6 +113,38 @@ pub fn Game.meshing_pegs(self) -> List<Peg> {
   })
 }
 
+// The gears that an action leaves on this puzzle's board.
+spec fn Game.gears_after(self, action: Action) -> [Gear] {
+  gears = @board().gears
+  match action {
+    :set_down if @board().refusal(@next_gear()) is none => gears + [@next_gear()]
+    :lift => gears.filter(gear => not @would_lift(gear))
+    :clear => []
+    :undo if @benches[@puzzle_index].history.last() is some(earlier) => earlier.gears
+    else => gears
+  }
+}
+
+spec fn Game.has_gear_here(self) -> Bool {
+  any gear in @board().gears { gear.peg == @cursor and gear.layer == @layer }
+}
+
+// From a stack, only the gear on this layer is lifted.
+spec fn Game.would_lift(self, gear: Gear) -> Bool {
+  gear.peg == @cursor and (gear.layer == @layer or not @has_gear_here())
+}
+
+// Undo steps back through the history, and each other change to the board adds a step to it.
+spec fn keeps_history(before: Bench, after: Bench, action: Action) -> Bool {
+  if action is :undo and not before.history.is_empty() {
+    identical(after.history + [after.board], before.history)
+  } else if after.board.gears != before.board.gears {
+    identical(after.history, before.history + [before.board])
+  } else {
+    identical(after.history, before.history)
+  }
+}
+
 pub fn Game.apply(edit self, action: Action) {
   // A ✓ is earned when the drive runs a solved board, and in no other way.
   claim every index, bench in @benches {
@@ -117,6 +152,14 @@ pub fn Game.apply(edit self, action: Action) {
       == ((old @benches)[index].has_been_solved
         or (index == @puzzle_index and @is_running and @board().is_solved()))
   }
+
+  // An action changes no puzzle but the open one.
+  claim every index, bench in old @benches {
+    index == old @puzzle_index or identical(@benches[index], bench)
+  }
+
+  claim @benches[old @puzzle_index].board.gears == (old self).gears_after(action)
+  claim keeps_history((old @benches)[old @puzzle_index], @benches[old @puzzle_index], action)
 
   @notice = none
   match action {
@@ -136,6 +179,26 @@ pub fn Game.apply(edit self, action: Action) {
   }
 
   if @status() is :solved { @benches[@puzzle_index].has_been_solved = true }
+}
+
+// Undo gives back the board from before any action that changed it, and the history too, so the
+// next undo goes back another step. This is only here for its claim.
+pub fn undo_takes_back(game: Game, action: Action) -> ProofOnly<Bool> {
+  claim result
+
+  var played = copy game
+  played.apply(action)
+  has_changed = played.benches[game.puzzle_index].board.gears != game.board().gears
+  played.apply(:undo)
+  proof_only(
+    if has_changed and action is not :undo {
+      identical(played.board(), game.board())
+        and identical(
+          played.benches[game.puzzle_index].history,
+          game.benches[game.puzzle_index].history,
+        )
+    }
+  )
 }
 
 pub fn Game.is_moving(self) -> Bool { @status() is :turning | :solved }
@@ -162,6 +225,8 @@ fn Game.set_down(edit self) {
 
 // The lifted gear stays in hand, ready to go down on the same layer somewhere else.
 fn Game.lift(edit self) {
+  claim @board().gears == (old self).gears_after(:lift)
+
   var board = copy @board()
   gear = board.gear_at(@cursor, @layer) else board.gear_at(@cursor, @layer.other()) else {
     @notice = :nothing_to_lift
@@ -169,6 +234,8 @@ fn Game.lift(edit self) {
   }
 
   board.lift(gear)
+  prove every other in @board().gears { @would_lift(other) == (other == gear) }
+  prove not board.gears.has(gear)
   @change_to(board)
   (@held, @layer) = (gear.wheel, gear.layer)
 }
