@@ -83,6 +83,7 @@ pub fn Game.progress(self) -> List<Bool> {
 
 pub fn Game.status(self) -> Status {
   claim (result is :solved) == (@is_running and @board().is_solved())
+  claim (result is :stopped) == not @is_running
   claim (result is :jammed) == (@is_running and @board().speeds() is none)
 
   if not @is_running { return :stopped }
@@ -161,6 +162,23 @@ pub fn Game.apply(edit self, action: Action) {
   claim @benches[old @puzzle_index].board.gears == (old self).gears_after(action)
   claim keeps_history((old @benches)[old @puzzle_index], @benches[old @puzzle_index], action)
 
+  // The drive starts only when it's asked to, and stops at a change of puzzle too.
+  claim @is_running == match action {
+    :toggle_drive => not old @is_running
+    :next_puzzle | :previous_puzzle => false
+    else => old @is_running
+  }
+
+  claim @puzzle_index == match action {
+    :next_puzzle => if old @puzzle_index == @benches.size - 1 { 0 } else { old @puzzle_index + 1 }
+    :previous_puzzle => if old @puzzle_index == 0 {
+      @benches.size - 1
+    } else {
+      old @puzzle_index - 1
+    }
+    else => old @puzzle_index
+  }
+
   @notice = none
   match action {
     :move(right, down) => @cursor = @cursor.step(right, down) else @cursor
@@ -204,6 +222,15 @@ pub fn undo_takes_back(game: Game, action: Action) -> ProofOnly<Bool> {
 pub fn Game.is_moving(self) -> Bool { @status() is :turning | :solved }
 
 pub fn Game.pass_time(edit self, real_time: Duration) {
+  // Time changes nothing but the animation, so neither does the time-lapse.
+  claim identical(self, Game { ..old self, clock_time: @clock_time })
+  claim @clock_time
+    == if @is_running and @board().speeds() is not none {
+      old @clock_time + real_time * @time_lapse.factor
+    } else {
+      old @clock_time
+    }
+
   if @is_moving() { @clock_time += real_time * @time_lapse.factor }
 }
 
