@@ -1,13 +1,27 @@
 // A Session runs the view with no terminal.
 import ./catalog { puzzles }
+import ./fixtures { at, back, front }
 import ./playing { actions_to_build }
+import ./sight { Cell, cells_in }
 import ./solutions { solutions }
 
 type Player { game: Game = Game.new(), session: ui.Session = ui.Session.new((80, 24)) }
 
-fn Player.look(edit self) -> Text {
+fn Player.frame(edit self) -> tui.Frame {
   edit game = @game
-  @session.render((edit provider) => with ui.View = edit provider { show(edit game) }).text()
+  @session.render((edit provider) => with ui.View = edit provider { show(edit game) })
+}
+
+fn Player.look(edit self) -> Text { @frame().text() }
+
+// Finds a mark on the board, and not in the text around it.
+fn Player.find(edit self, symbol: Char) -> Cell {
+  found = cells_in(@frame()).filter(cell => {
+    cell.symbol == symbol and cell.column >= panel.width and cell.style.bold
+  })
+
+  expect found.size == 1
+  found[0]
 }
 
 fn Player.press(edit self, keys: Str) -> Text {
@@ -24,6 +38,71 @@ fn screen_after(keys: Str) -> Text {
 fn key_for(action: Action) -> Key {
   if action is :pick(wheel) { return :char(panel.wheel_key(wheel)) }
   (bindings.first_where(binding => binding.1 == action) else panic("an action has no key")).0
+}
+
+// The way that the cursor goes on the screen, to the right and down, when a key is pressed twice.
+// Once wouldn't go straight up or down, since the rows are staggered.
+fn cursor_heading(key: Str) -> (Int, Int) {
+  var player = Player {}
+  before = player.find('[')
+  _ = player.press(key.repeat(2))
+  after = player.find('[')
+  ((after.column - before.column).sign(), (after.row - before.row).sign())
+}
+
+// These are what a terminal sends for the arrow keys.
+test cursor_heading {
+  "\x1b[A" => (0, -1)
+  "\x1b[B" => (0, 1)
+  "\x1b[C" => (1, 0)
+  "\x1b[D" => (-1, 0)
+  "k"      => (0, -1)
+  "j"      => (0, 1)
+  "l"      => (1, 0)
+  "h"      => (-1, 0)
+}
+
+fn game_after(keys: Str) -> Game {
+  var player = Player {}
+  _ = player.press(keys)
+  player.game
+}
+
+// The keys are written out as README.md gives them, and aren't looked up in `bindings`.
+fn gears_after(keys: Str) -> List<geometry.Gear> { game_after(keys).board().gears }
+
+test gears_after {
+  " "            => [back(:t18, 4, 4)]
+  "\r"           => [back(:t18, 4, 4)]
+  "\t "          => [front(:t18, 4, 4)]
+  "\t\t "        => [back(:t18, 4, 4)]
+  " lll x"       => [back(:t18, 4, 4)]
+  " lll hhh\x7f" => [back(:t18, 7, 4)]
+  " lll hhhu"    => [back(:t18, 4, 4)]
+  " lll c"       => []
+  " lll cu"      => [back(:t18, 4, 4), back(:t18, 7, 4)]
+}
+
+test "the digits pick the gears, from the smallest to the largest" {
+  held = ["1", "2", "3", "4", "5"].map(key => game_after("p{key}").held.teeth)
+  expect held == [6, 12, 18, 24, 30]
+}
+
+test "n and p wrap around" {
+  expect screen_after("n").contains("2. Go-Between")
+  expect screen_after("p").contains("12. Tower Clock")
+  expect screen_after("pn").contains("1. About Face")
+}
+
+fn shown_time_lapse(screen: Str) -> Int? {
+  (_, rest) = screen.cut_text("running ×")
+  line = (try rest).lines()[0]
+  (try line.words().first()).to_int()
+}
+
+test "+ and - change the time-lapse that the panel shows" {
+  shown = ["g", "g+", "g==", "g++-", "g-"].filter_map(keys => shown_time_lapse(screen_after(keys)))
+  expect shown == [1, 3, 10, 3, 1]
 }
 
 test "each hand shows what it needs beside what it gets" {
