@@ -2,7 +2,7 @@
 import ./catalog { puzzles }
 import ./fixtures { at, back, front }
 import ./playing { actions_to_build }
-import ./sight { Cell, cells_in }
+import ./sight { Cell, angle_between, bearing, cells_in, dots_in }
 import ./solutions { solutions }
 
 type Player { game: Game = Game.new(), session: ui.Session = ui.Session.new((80, 24)) }
@@ -178,6 +178,43 @@ test "the picture moves while the drive turns, and rests when it's stopped or ja
 
   expect (player.look() != before) == should_move
   expect (player.session.next_timeout() is not none) == should_move
+}
+
+// Lets time pass as the terminal would, with a frame for each of the view's timers.
+fn Player.wait(edit self, time: Duration) {
+  var left = time
+  while left > 0s {
+    step = min(@session.next_timeout() else left, left)
+    @session.advance(step)
+    _ = @frame()
+    left -= step
+  }
+}
+
+// The way that a green hand points from its letter, if nothing else is drawn in green.
+fn Player.hand_angle(edit self, letter: Char) -> F64 {
+  hub = @find(letter)
+  needle = dots_in(@frame()).filter(dot => dot.ink.color == palette.good)
+  expect not needle.is_empty()
+  bearing(
+    needle.sum(dot => F64(dot.x - 2 * hub.column) - 0.5),
+    needle.sum(dot => F64(dot.y - 4 * hub.row) - 1.5),
+  )
+}
+
+test "a hand turns as the panel says, by the clock on the wall" {
+  (keys, gets, rpm) =
+    each((" lll g+", "↺ ccw 6 rpm", -6.0), ("nn1 ll3 llll5 g++", "↻ cw 1 rpm", 1.0))
+
+  var player = Player {}
+  screen = player.press(keys)
+  expect screen.contains("gets  {gets}")
+  time_lapse = shown_time_lapse(screen) else panic("the panel shows no time-lapse")
+  for seconds in [0.0, 1.0, 2.0] {
+    turns = rpm * F64(time_lapse) * seconds / 60.0
+    expect angle_between(player.hand_angle('S'), turns) < 0.02
+    player.wait(1s)
+  }
 }
 
 test "an empty peg says what the held gear would do there" {
