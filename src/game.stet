@@ -1,7 +1,8 @@
 // The state of play, and what the tinkerer can do to it. This knows nothing about the screen.
 import ./board { Board, Refusal }
-import ./catalog { puzzles }
+import ./catalog
 import ./geometry { Gear, Layer, Peg, Wheel, all_pegs }
+import ./puzzle { Puzzle }
 import ./time_lapse { TimeLapse }
 
 pub type Step = Int where -1 <= it <= 1
@@ -53,7 +54,8 @@ spec fn keeps_progress(before: [Bench], after: [Bench]) -> Bool {
   }
 }
 
-pub fn Game.new() -> Game {
+pub fn Game.new(puzzles: [Puzzle] = catalog.puzzles) -> Game {
+  require not puzzles.is_empty()
   claim result.benches.size == puzzles.size
   claim every index, bench in result.benches {
     identical(bench.board.puzzle, puzzles[index])

@@ -1,11 +1,7 @@
+import ./catalog { puzzles }
 import ./fixtures { at, back, front }
-import ./playing { game_with }
+import ./playing { after, game_with }
 import ./solutions { solutions }
-
-fn after(take game: Game, actions: [Action]) -> Game {
-  for action in actions { game.apply(action) }
-  game
-}
 
 test "a puzzle counts as solved once the drive has run it" {
   built = game_with(1, solutions[0])

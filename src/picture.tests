@@ -2,7 +2,9 @@ import extra/tui { Color }
 import ./dots { Projection, min_columns, min_rows }
 import ./fixtures { at, back, front }
 import ./geometry { Wheel, fit }
-import ./playing { game_with }
+import ./playing { after, bare_game_with, game_with, later, working_on }
+import ./sight { angle_between }
+import ./snapshot { Snapshot, phase, sizes }
 import ./solutions { solutions }
 
 fn picture_of(game: Game) -> Frame {
@@ -103,4 +105,62 @@ test "the held gear's outline says whether it would mesh or be refused" {
   }
 
   expect colors == [(false, false), (false, true), (false, true), (true, false), (false, false)]
+}
+
+fn turns_a_second(game: Game, peg: Peg) -> F64 {
+  speed = (game.board().speeds() else panic("it's jammed"))[peg]
+  F64(speed.turns) / F64(speed.minutes) / 60.0
+}
+
+fn running(gears: [Gear]) -> Game { after(bare_game_with(gears), [:toggle_drive]) }
+
+// A quarter of a tooth shows the direction, and a thousand more would show a slight error in speed.
+test "each gear's teeth are drawn turning at its axle's speed" {
+  (gears, size) = (each(solutions), each(sizes[0], sizes[2]))
+  for gear in gears {
+    game = working_on(running(gears), gear.layer)
+    rate = turns_a_second(game, gear.peg) * F64(gear.wheel.teeth)
+    start = Snapshot(game, size).tooth_phase(gear)
+    for teeth in [0.25, 1000.25] {
+      moved = Snapshot(later(game, teeth / rate.abs()), size).tooth_phase(gear) - start
+      expect angle_between(moved, if rate > 0.0 { 0.25 } else { -0.25 }) < 0.08
+    }
+  }
+}
+
+// The eye follows the spokes, since the teeth all look alike.
+test "a gear's spokes turn with it" {
+  (gear, size) = (back(each(Wheel.t12, :t18, :t24, :t30), 5, 4), each(sizes[1..]))
+  phases = [0.0, 0.5].map(seconds => {
+    marks = Snapshot(later(running([gear]), seconds), size).marks
+    phase(marks.filter(mark => mark.height_over(gear) < -0.7), gear.peg, 3)
+  })
+
+  // At 6 rpm, that's a twentieth of a turn.
+  expect angle_between(phases[1] - phases[0], 3.0 / 20.0) < 0.03
+}
+
+test "each hand is drawn turning at the speed that it needs, from twelve o'clock" {
+  (index, size) = (each(0..solutions.size), each(sizes[0], sizes[2]))
+  game = after(game_with(index + 1, solutions[index]), [:toggle_drive])
+  for hand in game.board().puzzle.hands {
+    seconds_a_turn = 60.0 * F64(hand.needs.minutes) / F64(hand.needs.turns.abs())
+    for turns in [0.0, 0.3, 100.1] {
+      needle = Snapshot(later(game, turns * seconds_a_turn), size).marks.filter(mark => {
+        mark.ink.color == palette.good and 0.5 < center(hand.peg).distance_to(mark.place) < 1.5
+      })
+
+      expect angle_between(phase(needle, hand.peg, 1), turns * F64(hand.needs.turns.sign())) < 0.03
+    }
+  }
+}
+
+test "the arrow on a hub points the way that its axle turns" {
+  // The drive turns clockwise. The last gear is idle.
+  train = [back(:t6, 1, 4), back(:t18, 3, 4), front(:t12, 3, 4), front(:t12, 5, 4), back(:t6, 9, 4)]
+  hubs = [at(3, 4), at(5, 4), at(9, 4)]
+  size = each(sizes)
+  expect hubs.filter_map(peg => Snapshot(running(train), size).symbol_on(peg)) == ['↺', '↻', '●']
+  expect hubs.filter_map(peg => Snapshot(bare_game_with(train), size).symbol_on(peg))
+    == ['◉', '●', '●']
 }

@@ -1,6 +1,8 @@
 // Helpers that play the game for the tests.
 import ./game { Action, Game }
-import ./geometry { Gear }
+import ./geometry { Gear, Layer }
+import ./puzzle { Puzzle }
+import ./speed { Speed }
 
 // The actions that set these gears down, wherever the game's cursor is.
 pub fn actions_to_build(game: Game, gears: [Gear]) -> List<Action> {
@@ -21,7 +23,43 @@ pub fn actions_to_build(game: Game, gears: [Gear]) -> List<Action> {
 pub fn game_with(number: Int, gears: [Gear]) -> Game {
   var game = Game.new()
   for _ in 1..number { game.apply(:next_puzzle) }
+  with_gears(game, gears)
+}
+
+// A board that has nothing but these gears, with the drive under the first. The tray is left empty,
+// so no guides are drawn.
+pub fn bare_game_with(gears: [Gear]) -> Game {
+  puzzle = Puzzle {
+    name: "Bare",
+    brief: "",
+    drive: gears[0].peg,
+    drive_speed: Speed(6),
+    hands: [],
+    posts: [],
+    tray: gears.map(gear => gear.wheel),
+  }
+
+  with_gears(Game.new([puzzle]), gears)
+}
+
+fn with_gears(take game: Game, gears: [Gear]) -> Game {
   for action in actions_to_build(game, gears) { game.apply(action) }
   expect game.board().gears == gears
+  game
+}
+
+pub fn after(take game: Game, actions: [Action]) -> Game {
+  for action in actions { game.apply(action) }
+  game
+}
+
+pub fn working_on(game: Game, layer: Layer) -> Game {
+  if game.layer == layer { game } else { after(game, [:switch_layer]) }
+}
+
+// The game once its clock has run for about this many more seconds, whatever the time-lapse.
+pub fn later(take game: Game, seconds: F64) -> Game {
+  micros = (1e6 * seconds / F64(game.time_lapse.factor)).to_int() else panic("that's too long")
+  game.pass_time(1us * micros)
   game
 }

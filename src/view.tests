@@ -217,6 +217,18 @@ test "a hand turns as the panel says, by the clock on the wall" {
   }
 }
 
+// Like a wagon wheel in a film, a gear that moves half a tooth in a frame seems to turn backward.
+test "no gear of a solution turns too fast for the frames, at the puzzle's own time-lapse" {
+  index = each(0..solutions.size)
+  game = playing.game_with(index + 1, solutions[index])
+  speeds = game.board().speeds() else panic("a solution jammed")
+  for gear in solutions[index] {
+    speed = speeds[gear.peg]
+    teeth = speed.turns.abs() * gear.wheel.teeth * game.time_lapse.factor
+    expect frame_time * 2 * teeth < 1m * speed.minutes
+  }
+}
+
 test "an empty peg says what the held gear would do there" {
   expect screen_after(" lll").contains("Here, 18 teeth at the back would mesh with 1 gear.")
   expect screen_after(" llll").contains("would mesh with nothing.")

@@ -1,0 +1,70 @@
+// Measures the gears in a finished picture. It knows where each peg is on the screen, but nothing
+// of the shapes and angles that were drawn.
+import math { tau }
+import extra/tui { Frame, Style }
+import ./dots { Projection, min_columns, min_rows }
+import ./game { Game }
+import ./geometry { Gear, Peg }
+import ./picture
+import ./pose { Point, center }
+import ./sight { Cell, bearing, cells_in, dots_in }
+
+// The board's share of terminals from 80 by 24 up to 240 by 70, one for each of several scales.
+pub const sizes: List<(Size, Size)> = [
+  (min_columns, min_rows),
+  (78, 27),
+  (98, 37),
+  (138, 47),
+  (218, 67),
+]
+
+// A dot, and its place on the board.
+pub data Mark { x: Int, y: Int, place: Point, ink: Style }
+
+pub data Snapshot { game: Game, projection: Projection, cells: List<Cell>, marks: List<Mark> }
+
+pub fn Snapshot.new(take game: Game, size: (Size, Size)) -> Snapshot {
+  var frame = Frame.new(size)
+  picture.draw(edit frame, game)
+  projection = Projection(size.0, size.1)
+  marks = dots_in(frame).map(dot => {
+    Mark { x: dot.x, y: dot.y, place: projection.middle_of_dot(dot.x, dot.y), ink: dot.ink }
+  })
+
+  Snapshot { game, projection, cells: cells_in(frame), marks }
+}
+
+pub fn Snapshot.symbol_on(self, peg: Peg) -> Char? {
+  (column, row) = @projection.cell_at(center(peg))
+  @cells.first_where(cell => cell.column == column and cell.row == row)?.symbol
+}
+
+// How far outside the gear's rim this is. That's negative inside it.
+pub fn Mark.height_over(self, gear: Gear) -> F64 {
+  center(gear.peg).distance_to(@place) - F64(gear.wheel.radius)
+}
+
+pub fn Mark.bearing_from(self, peg: Peg) -> F64 {
+  bearing(@place.x - center(peg).x, @place.y - center(peg).y)
+}
+
+// The dots of a gear's teeth, if it's on the layer that's being worked on. This leaves out the
+// places that another gear's teeth can reach.
+pub fn Snapshot.teeth_of(self, gear: Gear) -> List<Mark> {
+  others = @game.board().gears.filter(other => other != gear and other.layer == gear.layer)
+  @marks.filter(mark => {
+    mark.height_over(gear).abs() < 0.3 and others.all(other => mark.height_over(other) > 0.35)
+  })
+}
+
+// Where a pattern that repeats `count` times around a peg has got to, as a share of one repeat. At
+// 0, one of them is at twelve o'clock.
+pub fn phase(marks: [Mark], peg: Peg, count: Int) -> F64 {
+  expect not marks.is_empty()
+  angles = marks.map(mark => tau * mark.bearing_from(peg) * F64(count))
+  angles.sum(angle => angle.sin()).atan2(angles.sum(angle => angle.cos())) / tau
+}
+
+pub fn Snapshot.tooth_phase(self, gear: Gear) -> F64 {
+  phase(@teeth_of(gear), gear.peg, gear.wheel.teeth)
+}
