@@ -2,9 +2,9 @@ import extra/tui { Color }
 import ./dots { Projection, min_columns, min_rows }
 import ./fixtures { at, back, front }
 import ./geometry { Wheel, fit }
-import ./playing { after, bare_game_with, game_with, later, working_on }
+import ./playing { after, bare_game_with, game_with, later, running, working_on }
 import ./sight { angle_between }
-import ./snapshot { Snapshot, phase, sizes }
+import ./snapshot { Mark, Snapshot, phase, sizes, steps_between }
 import ./solutions { solutions }
 
 fn picture_of(game: Game) -> Frame {
@@ -112,8 +112,6 @@ fn turns_a_second(game: Game, peg: Peg) -> F64 {
   F64(speed.turns) / F64(speed.minutes) / 60.0
 }
 
-fn running(gears: [Gear]) -> Game { after(bare_game_with(gears), [:toggle_drive]) }
-
 // A quarter of a tooth shows the direction, and a thousand more would show a slight error in speed.
 test "each gear's teeth are drawn turning at its axle's speed" {
   (gears, size) = (each(solutions), each(sizes[0], sizes[2]))
@@ -163,4 +161,78 @@ test "the arrow on a hub points the way that its axle turns" {
   expect hubs.filter_map(peg => Snapshot(running(train), size).symbol_on(peg)) == ['↺', '↻', '●']
   expect hubs.filter_map(peg => Snapshot(bare_game_with(train), size).symbol_on(peg))
     == ['◉', '●', '●']
+}
+
+fn gap_between(a: Gear, b: Gear) -> F64 {
+  center(a.peg).distance_to(center(b.peg)) - F64(a.wheel.radius + b.wheel.radius)
+}
+
+// A pair of gears for each two sizes, and each way that they can lie with their rims close.
+fn close_pairs(first_layer: Layer, second_layer: Layer) -> List<(Gear, Gear)> {
+  gears = all_pegs()
+    .flat_map(peg => Wheel.all.map(wheel => Gear { peg, layer: first_layer, wheel }))
+    .filter(gear => gear.is_within_edge())
+
+  var pairs = Map<(Wheel, Wheel, Int, Int), (Gear, Gear)>()
+  for a in gears {
+    for b in gears.filter(gear => -0.5 < gap_between(a, gear) < 1.8) {
+      way = (a.wheel, b.wheel, b.peg.x() - a.peg.x(), b.peg.row - a.peg.row)
+      pairs[way] = (a, Gear { ..b, layer: second_layer })
+    }
+  }
+
+  pairs.values()
+}
+
+const pairs_on_one_layer = close_pairs(:back, :back).filter(((a, b)) => fit(a, b) is not :grazing)
+
+fn glints_in(snapshot: Snapshot) -> List<Mark> {
+  snapshot.marks.filter(mark => mark.ink.color == palette.highlight)
+}
+
+// Where one gear has the middle of a tooth toward the other, that has the middle of a gap.
+fn is_interlocked(snapshot: Snapshot, a: Gear, b: Gear) -> Bool {
+  teeth_past_contact = [(a, b), (b, a)].sum(((gear, other)) => {
+    contact = center(gear.peg).angle_to(center(other.peg))
+    snapshot.tooth_phase(gear) - contact * F64(gear.wheel.teeth)
+  })
+
+  angle_between(teeth_past_contact, 0.5) < 0.08
+}
+
+// Whether they're meshed is judged by what they do, which is whether the first turns the second.
+fn expect_to_look_as_they_behave(a: Gear, b: Gear, seconds: F64, size: (Size, Size)) {
+  snapshot = Snapshot(later(running([a, b]), seconds), size)
+  between = snapshot.marks.filter(mark => [a, b].all(gear => -0.5 < mark.height_over(gear) < 2.0))
+  steps = steps_between(
+    between.filter(mark => mark.height_over(a) < mark.height_over(b)),
+    between.filter(mark => mark.height_over(a) >= mark.height_over(b)),
+  )
+
+  glints = glints_in(snapshot)
+  if snapshot.game.board().speeds() is some(speeds) and speeds.has(b.peg) {
+    expect steps == 1 and is_interlocked(snapshot, a, b)
+    expect not glints.is_empty()
+    expect glints.all(mark => max(mark.height_over(a), mark.height_over(b)) < 1.3)
+  } else {
+    expect steps > 2 and glints.is_empty()
+  }
+}
+
+test "two gears touch, interlock and glint in the picture exactly if one turns the other" {
+  set_time_limit(120s)
+  size = each(sizes)
+  for index, (a, b) in pairs_on_one_layer {
+    expect_to_look_as_they_behave(a, b, 0.1 * F64(index), size)
+  }
+}
+
+test "a tooth faces a gap at each mesh in the picture of each solution" {
+  (gears, size, seconds) = (each(solutions), each(sizes[0], sizes[2]), each(0.0, 12.3))
+  for layer in Layer.all {
+    snapshot = Snapshot(later(working_on(running(gears), layer), seconds), size)
+    for mesh in train.find_meshes(gears.filter(gear => gear.layer == layer)) {
+      expect is_interlocked(snapshot, mesh.from, mesh.to)
+    }
+  }
 }

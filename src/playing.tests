@@ -42,6 +42,8 @@ pub fn bare_game_with(gears: [Gear]) -> Game {
   with_gears(Game.new([puzzle]), gears)
 }
 
+pub fn running(gears: [Gear]) -> Game { after(bare_game_with(gears), [:toggle_drive]) }
+
 fn with_gears(take game: Game, gears: [Gear]) -> Game {
   for action in actions_to_build(game, gears) { game.apply(action) }
   expect game.board().gears == gears

@@ -68,3 +68,16 @@ pub fn phase(marks: [Mark], peg: Peg, count: Int) -> F64 {
 pub fn Snapshot.tooth_phase(self, gear: Gear) -> F64 {
   phase(@teeth_of(gear), gear.peg, gear.wheel.teeth)
 }
+
+// The fewest steps from a dot of one group to a dot of the other, where a step may be diagonal. At
+// 1 they touch, and at 2 there's one blank dot between them.
+pub fn steps_between(first: [Mark], second: [Mark]) -> Int {
+  var least = Int.max_value()
+  for a in first {
+    for b in second {
+      least = min(least, max((a.x - b.x).abs(), (a.y - b.y).abs()))
+    }
+  }
+
+  least
+}
