@@ -53,22 +53,29 @@ pub fn Canvas.paint_over(
   @paint(middle, reach, ink, covers)
 }
 
-// Colors the background of the cells that are mostly inside a circle.
-pub fn Canvas.tint(edit self, middle: Point, radius: F64, color: Color) {
+// Changes the cells that are mostly inside a circle.
+fn Canvas.edit_circle(edit self, middle: Point, radius: F64, change: fn(edit Cell)) {
   projection = @projection
   projection.trace(
     middle,
     radius,
     _ => true,
     (column, row, dots) => {
-      if dots.count_ones() > 4 { @cell(column, row).background = color }
+      if dots.count_ones() > 4 { change(edit @cell(column, row)) }
     },
   )
 }
 
-pub fn Canvas.recolor(edit self, point: Point, ink: Style) {
-  (column, row) = @projection.cell_at(point)
+// Colors the background of a circle.
+pub fn Canvas.tint(edit self, middle: Point, radius: F64, color: Color) {
+  @edit_circle(middle, radius, (edit cell) => { cell.background = color })
+}
+
+// Gives this ink to what's in a circle. One that's smaller than a cell takes the cell that it's in.
+pub fn Canvas.recolor(edit self, middle: Point, radius: F64, ink: Style) {
+  (column, row) = @projection.cell_at(middle)
   @cell(column, row).ink = ink
+  @edit_circle(middle, radius, (edit cell) => { cell.ink = ink })
 }
 
 // Centers the text on a point that's well inside the board. A space leaves its cell as it is.

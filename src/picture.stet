@@ -58,10 +58,11 @@ fn Scene.draw_layer(self, edit canvas: Canvas, layer: Layer) {
 
   for gear in gears { @draw_gear(edit canvas, gear) }
 
-  // The teeth glint where they mesh.
+  // The teeth glint where they mesh. On a large screen, a single cell could fall between them.
   for mesh in @meshes {
     if mesh.from.layer == layer and not @offenders.has(mesh.from) {
-      canvas.recolor(contact(mesh), Style { color: palette.highlight, dim: layer != @game.layer })
+      glint = Style { color: palette.highlight, dim: layer != @game.layer }
+      canvas.recolor(contact(mesh), tooth_depth, glint)
     }
   }
 }

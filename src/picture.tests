@@ -211,7 +211,8 @@ fn expect_to_look_as_they_behave(a: Gear, b: Gear, seconds: F64, size: (Size, Si
 
   glints = glints_in(snapshot)
   if snapshot.game.board().speeds() is some(speeds) and speeds.has(b.peg) {
-    expect steps == 1 and is_interlocked(snapshot, a, b)
+    // In the loosest mesh, a tooth can sit in a gap with a blank dot on each side.
+    expect steps <= 2 and is_interlocked(snapshot, a, b)
     expect not glints.is_empty()
     expect glints.all(mark => max(mark.height_over(a), mark.height_over(b)) < 1.3)
   } else {
@@ -219,12 +220,34 @@ fn expect_to_look_as_they_behave(a: Gear, b: Gear, seconds: F64, size: (Size, Si
   }
 }
 
-test "two gears touch, interlock and glint in the picture exactly if one turns the other" {
+test "two gears meet, interlock and glint in the picture exactly if one turns the other" {
   set_time_limit(120s)
   size = each(sizes)
   for index, (a, b) in pairs_on_one_layer {
     expect_to_look_as_they_behave(a, b, 0.1 * F64(index), size)
   }
+}
+
+// These reach a terminal of 400 by 120.
+type Columns = Int where min_columns <= it <= 378
+type Rows = Int where min_rows <= it <= 117
+
+test "and so they do at any size and any moment" (
+  pair: u16,
+  ms: u32,
+  columns: Columns,
+  rows: Rows,
+) {
+  (a, b) = pairs_on_one_layer[pair % pairs_on_one_layer.size]
+  expect_to_look_as_they_behave(a, b, F64(ms) / 1000.0, (columns, rows))
+}
+
+test "teeth glint on a large screen even when the point of contact falls between them" {
+  expect_to_look_as_they_behave(back(:t6, 9, 7), back(:t12, 11, 8), 2647.128, (210, 74))
+}
+
+test "the loosest mesh still looks meshed at its loosest moment" {
+  expect_to_look_as_they_behave(back(:t12, 10, 7), back(:t6, 10, 9), 0.054, (73, 27))
 }
 
 test "a tooth faces a gap at each mesh in the picture of each solution" {
