@@ -50,9 +50,11 @@ pub fn draw(edit frame: Frame, game: Game) {
 fn Scene.draw_layer(self, edit canvas: Canvas, layer: Layer) {
   gears = @game.board().gears.filter(gear => gear.layer == layer)
 
-  // A margin around these teeth keeps them from seeming to mesh with the layer underneath.
+  // A margin around these teeth keeps them from seeming to mesh with the layer underneath. It's
+  // more than a dot's diagonal, so that they can't even touch at a corner.
+  margin = tooth_depth + 1.5 * canvas.dot()
   for gear in gears {
-    (hub, radius, margin) = (center(gear.peg), F64(gear.wheel.radius), tooth_depth + canvas.dot())
+    (hub, radius) = (center(gear.peg), F64(gear.wheel.radius))
     canvas.erase(hub, radius + margin, point => hub.distance_to(point) > radius - margin)
   }
 

@@ -2,7 +2,7 @@ import extra/tui { Color }
 import ./dots { Projection, min_columns, min_rows }
 import ./fixtures { at, back, front }
 import ./geometry { Wheel, fit }
-import ./playing { after, bare_game_with, game_with, later, running, working_on }
+import ./playing { after, bare_game_with, game_with, later, running, with_cursor_on, working_on }
 import ./sight { angle_between }
 import ./snapshot { Mark, Snapshot, phase, sizes, steps_between }
 import ./solutions { solutions }
@@ -257,5 +257,45 @@ test "a tooth faces a gap at each mesh in the picture of each solution" {
     for mesh in train.find_meshes(gears.filter(gear => gear.layer == layer)) {
       expect is_interlocked(snapshot, mesh.from, mesh.to)
     }
+  }
+}
+
+// `top` is on the layer that's being worked on. A cell has only one color, so the dots of `under`
+// are told by their absence from a picture of `top` alone.
+fn expect_to_look_apart(top: Gear, under: Gear, seconds: F64, size: (Size, Size)) {
+  alone = Snapshot(later(running([top]), seconds), size)
+  game = with_cursor_on(working_on(running([top, under]), top.layer), top.peg)
+  both = Snapshot(later(game, seconds), size)
+  own_dots = alone.dots()
+  added = both.marks.filter(mark => not own_dots.has((mark.x, mark.y)))
+  expect steps_between(alone.teeth_of(top), added.filter(mark => mark.height_over(top) < 1.5)) > 1
+  expect glints_in(both).is_empty()
+
+  // Neither gear is simply left out.
+  expect angle_between(both.tooth_phase(top), alone.tooth_phase(top)) < 0.08
+  if gap_between(top, under) > -0.5 { expect added.any(mark => mark.ink.dim) }
+}
+
+const pairs_on_two_layers = close_pairs(:back, :front).filter(((a, b)) => gap_between(a, b) < 1.0)
+
+test "a gear on the other layer never touches the teeth of one on this layer, or glints" {
+  set_time_limit(120s)
+  size = each(sizes[..3])
+  for index, (a, b) in pairs_on_two_layers {
+    (top, under) = if index % 2 == 0 { (a, b) } else { (b, a) }
+    expect_to_look_apart(top, under, 0.1 * F64(index), size)
+  }
+}
+
+test "nor does one that passes under it, at any size and any moment" (
+  top: Gear,
+  under: Gear,
+  ms: u32,
+  columns: Columns,
+  rows: Rows,
+) {
+  if top.is_within_edge() and under.is_within_edge() {
+    other = Gear { ..under, layer: top.layer.other() }
+    expect_to_look_apart(top, other, F64(ms) / 1000.0, (columns, rows))
   }
 }

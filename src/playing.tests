@@ -1,16 +1,22 @@
 // Helpers that play the game for the tests.
 import ./game { Action, Game }
-import ./geometry { Gear, Layer }
+import ./geometry { Gear, Layer, Peg }
 import ./puzzle { Puzzle }
 import ./speed { Speed }
+
+fn moves(from: Peg, to: Peg) -> List<Action> {
+  (right, down) = (to.column - from.column, to.row - from.row)
+  var actions = List<Action>()
+  actions.grow_by(right.abs(), :move(right.sign(), 0))
+  actions.grow_by(down.abs(), :move(0, down.sign()))
+  actions
+}
 
 // The actions that set these gears down, wherever the game's cursor is.
 pub fn actions_to_build(game: Game, gears: [Gear]) -> List<Action> {
   var actions = List<Action>(), cursor = game.cursor, layer = game.layer
   for gear in gears {
-    (right, down) = (gear.peg.column - cursor.column, gear.peg.row - cursor.row)
-    actions.grow_by(right.abs(), :move(right.sign(), 0))
-    actions.grow_by(down.abs(), :move(0, down.sign()))
+    actions.extend(moves(cursor, gear.peg))
     if gear.layer != layer { actions.push(:switch_layer) }
     actions.extend([:pick(gear.wheel), :set_down])
     (cursor, layer) = (gear.peg, gear.layer)
@@ -54,6 +60,8 @@ pub fn after(take game: Game, actions: [Action]) -> Game {
   for action in actions { game.apply(action) }
   game
 }
+
+pub fn with_cursor_on(game: Game, peg: Peg) -> Game { after(game, moves(game.cursor, peg)) }
 
 pub fn working_on(game: Game, layer: Layer) -> Game {
   if game.layer == layer { game } else { after(game, [:switch_layer]) }

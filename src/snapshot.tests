@@ -34,6 +34,8 @@ pub fn Snapshot.new(take game: Game, size: (Size, Size)) -> Snapshot {
   Snapshot { game, projection, cells: cells_in(frame), marks }
 }
 
+pub fn Snapshot.dots(self) -> Set<(Int, Int)> { Set.of(@marks.map(mark => (mark.x, mark.y))) }
+
 pub fn Snapshot.symbol_on(self, peg: Peg) -> Char? {
   (column, row) = @projection.cell_at(center(peg))
   @cells.first_where(cell => cell.column == column and cell.row == row)?.symbol
