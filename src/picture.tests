@@ -1,6 +1,6 @@
 import extra/tui { Color }
 import ./dots { Projection, min_columns, min_rows }
-import ./fixtures { at, back, front }
+import ./fixtures { at, back, front, random_train }
 import ./geometry { Wheel, fit }
 import ./playing { after, bare_game_with, game_with, later, running, with_cursor_on, working_on }
 import ./sight { angle_between }
@@ -158,8 +158,9 @@ test "the arrow on a hub points the way that its axle turns" {
   train = [back(:t6, 1, 4), back(:t18, 3, 4), front(:t12, 3, 4), front(:t12, 5, 4), back(:t6, 9, 4)]
   hubs = [at(3, 4), at(5, 4), at(9, 4)]
   size = each(sizes)
-  expect hubs.filter_map(peg => Snapshot(running(train), size).symbol_on(peg)) == ['↺', '↻', '●']
-  expect hubs.filter_map(peg => Snapshot(bare_game_with(train), size).symbol_on(peg))
+  expect hubs.filter_map(peg => Snapshot(running(train), size).symbol_at(center(peg)))
+    == ['↺', '↻', '●']
+  expect hubs.filter_map(peg => Snapshot(bare_game_with(train), size).symbol_at(center(peg)))
     == ['◉', '●', '●']
 }
 
@@ -298,4 +299,59 @@ test "nor does one that passes under it, at any size and any moment" (
     other = Gear { ..under, layer: top.layer.other() }
     expect_to_look_apart(top, other, F64(ms) / 1000.0, (columns, rows))
   }
+}
+
+// The colors of a gear's teeth, away from the cells that it may share with another gear.
+fn tooth_inks(snapshot: Snapshot, gear: Gear) -> List<(Color, Bool)> {
+  others = snapshot.game.board().gears.filter(other => other != gear)
+  teeth = snapshot.marks.filter(mark => {
+    mark.height_over(gear).abs() < 0.3 and others.all(other => mark.height_over(other) > 0.9)
+  })
+
+  Set.of(teeth.map(mark => (mark.ink.color, mark.ink.dim))).keys()
+}
+
+test "a jamming gear is bright red on either layer, and the others keep their layer's color" {
+  // The two routes between the first two pegs have different ratios.
+  jamming = [back(:t6, 3, 4), back(:t30, 6, 4), front(:t24, 3, 4), front(:t12, 6, 4)]
+  (working, size) = (each(Layer.all), each(sizes[2..]))
+  idle = [back(:t6, 11, 0), front(:t6, 11, 9)]
+  snapshot = Snapshot(working_on(running(jamming[..] + idle), working), size)
+  for gear in [jamming[1], jamming[2]] {
+    expect tooth_inks(snapshot, gear) == [(palette.jam, false)]
+    expect snapshot.marks.any(mark => {
+      mark.height_over(gear) < -0.5 and mark.ink.background == palette.jam_face
+    })
+  }
+
+  for gear in idle {
+    expect tooth_inks(snapshot, gear) == [(palette.metal(gear.layer, false), gear.layer != working)]
+  }
+}
+
+test "the red in the picture is on the gears that are to blame" (seed: u64, working: Layer) {
+  gears = random_train(seed).filter(gear => gear.is_within_edge())
+  snapshot = Snapshot(working_on(running(gears), working), sizes[2])
+  blamed = snapshot.game.board().offending_gears()
+  for mark in snapshot.marks {
+    // These are the gears that may have a dot in this cell.
+    near = gears.filter(gear => mark.height_over(gear) < 0.9)
+    if near.all(gear => blamed.has(gear)) { expect mark.ink.color == palette.jam }
+    if not near.any(gear => blamed.has(gear)) { expect mark.ink.color != palette.jam }
+  }
+
+  crossed = gears.filter(gear => snapshot.symbol_at(center(gear.peg).toward(0.0, 0.8)) == '✗')
+  expect Set.of(crossed.map(gear => gear.peg)) == Set.of(blamed.map(gear => gear.peg))
+}
+
+test "neighbors that turn opposite ways have different shades" {
+  (drive, driven) = (back(:t18, 3, 4), back(:t18, 6, 4))
+  snapshot = Snapshot(running([drive, driven]), sizes[2])
+  expect tooth_inks(snapshot, drive) == [(palette.metal(:back, true), false)]
+  expect tooth_inks(snapshot, driven) == [(palette.metal(:back, false), false)]
+}
+
+test "each layer, each direction and a jam has a color of its own" {
+  metals = Layer.all.flat_map(layer => [true, false].map(way => palette.metal(layer, way)))
+  expect Set.of(metals + [palette.jam, palette.highlight, palette.good]).size == 7
 }

@@ -36,8 +36,8 @@ pub fn Snapshot.new(take game: Game, size: (Size, Size)) -> Snapshot {
 
 pub fn Snapshot.dots(self) -> Set<(Int, Int)> { Set.of(@marks.map(mark => (mark.x, mark.y))) }
 
-pub fn Snapshot.symbol_on(self, peg: Peg) -> Char? {
-  (column, row) = @projection.cell_at(center(peg))
+pub fn Snapshot.symbol_at(self, place: Point) -> Char? {
+  (column, row) = @projection.cell_at(place)
   @cells.first_where(cell => cell.column == column and cell.row == row)?.symbol
 }
 

@@ -1,6 +1,4 @@
-import random
-import ./fixtures { at, back, front }
-import ./geometry { Layer, Wheel, all_pegs }
+import ./fixtures { at, back, front, random_train }
 
 // The drive is on the first gear's peg, and turns clockwise once a minute.
 fn speeds_of(gears: [Gear]) -> Speeds? { turn(find_meshes(gears), gears[0].peg, Speed(1)) }
@@ -85,24 +83,6 @@ fn Model.walk(edit self, gears: [Gear], start: Peg, route: [(Gear, Gear)]) {
       if is_new and fit(from, to) is :meshed { @walk(gears, start, route + [(from, to)]) }
     }
   }
-}
-
-// Each gear goes where it meshes with an earlier one, or is stacked on one. They're mostly small,
-// so that they close many loops.
-fn random_train(seed: u64) -> List<Gear> {
-  var rng = random.new(seed), gears: List<Gear> = [back(:t6, 5, 4)]
-  for _ in 0..2 + rng.below(10) {
-    wheel = Wheel.all[max(rng.below(10) - 5, 0)]
-    layer = Layer.all[rng.below(2)]
-    choices = all_pegs().map(peg => Gear { peg, layer, wheel }).filter(gear => {
-      gears.all(other => fit(gear, other) is :meshed | :apart)
-        and gears.any(other => other.peg == gear.peg or fit(gear, other) is :meshed)
-    })
-
-    if rng.choice(choices) is some(gear) { gears.push(gear) }
-  }
-
-  gears
 }
 
 test "speeds, jams and blame agree with a walk along every route" (seed: u64) {
