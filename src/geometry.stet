@@ -23,6 +23,8 @@ pub table Wheel | teeth: Teeth | radius: Radius {
   t30           | 30           | 5
 }
 
+claim every wheel: Wheel { wheel.teeth == 6 * wheel.radius }
+
 pub type Layer = back | front
 
 // A wheel that has been set down. Two gears on one peg share an axle, and turn together.
@@ -40,6 +42,12 @@ pub fn Peg.x(self) -> Int { 2 * @column + @row % 2 }
 
 // Returns none past the edge of the board.
 pub fn Peg.step(self, right: Int, down: Int) -> Peg? {
+  claim if result is some(peg) {
+    peg.column == @column + right and peg.row == @row + down
+  } else {
+    not (0 <= @column + right < columns and 0 <= @row + down < rows)
+  }
+
   Peg { column: try Column.of(@column + right), row: try Row.of(@row + down) }
 }
 
@@ -59,6 +67,9 @@ fn distance_squared(a: Peg, b: Peg) -> Int { squared(a.x() - b.x()) + 3 * square
 // Teeth have depth, so gears mesh if their rims are within half a unit of touching. From 1¼ units
 // on, there's a clear gap between their teeth.
 pub fn fit(a: Gear, b: Gear) -> Fit {
+  // Motion can pass between the layers only along an axle.
+  claim if a.layer != b.layer { result is :apart }
+
   if a.layer != b.layer { return :apart }
 
   // These are in quarters of a unit.
@@ -68,6 +79,9 @@ pub fn fit(a: Gear, b: Gear) -> Fit {
   if distance <= squared(touching + 2) { return :meshed }
   if distance < squared(touching + 5) { :grazing } else { :apart }
 }
+
+// No gear pushes another without being pushed back, whichever was set down first.
+pub proof fn fit_is_mutual(a: Gear, b: Gear) { claim fit(a, b) == fit(b, a) }
 
 // A post stands on a blocked peg, through both layers, and is half a unit in radius.
 pub fn Gear.hits_post(self, post: Peg) -> Bool {

@@ -16,6 +16,30 @@ test "gears on different layers never touch" (a: Gear, b: Gear) {
   expect fit(a, Gear { ..b, layer: a.layer.other() }) == :apart
 }
 
+// How far a peg is to the right of the first one, and below it.
+fn place(peg: Peg) -> (F64, F64) {
+  (2.0 * F64(peg.column) + F64(peg.row % 2), 3.0.sqrt() * F64(peg.row))
+}
+
+test "a gear hits a post exactly if a ruler says that they overlap" {
+  (wheel, post) = (each(Wheel.all), each(at(0, 0), at(6, 5), at(11, 9)))
+  for peg in all_pegs() {
+    distance = (place(peg).0 - place(post).0).hypot(place(peg).1 - place(post).1)
+    expect back(wheel, peg.column, peg.row).hits_post(post)
+      == (distance < F64(wheel.teeth) / 6.0 + 0.5)
+  }
+}
+
+test "a gear is within the edge exactly if a ruler says that its rim is" {
+  wheel = each(Wheel.all)
+  (right, bottom) = place(at(11, 9))
+  for peg in all_pegs() {
+    (x, y) = place(peg)
+    to_edge = 1.0 + min(min(x, right - x), min(y, bottom - y))
+    expect back(wheel, peg.column, peg.row).is_within_edge() == (F64(wheel.teeth) / 6.0 <= to_edge)
+  }
+}
+
 test "the fit agrees with a ruler" {
   for a in [at(0, 0), at(6, 5)] {
     for b in all_pegs() {
