@@ -1,7 +1,7 @@
 // Helpers that play the game for the tests.
 import ./game { Action, Game }
 import ./geometry { Gear, Layer, Peg }
-import ./puzzle { Puzzle }
+import ./puzzle { Hand, Puzzle }
 import ./speed { Speed }
 
 fn moves(from: Peg, to: Peg) -> List<Action> {
@@ -32,15 +32,15 @@ pub fn game_with(number: Int, gears: [Gear]) -> Game {
   with_gears(game, gears)
 }
 
-// A board that has nothing but these gears, with the drive under the first. The tray is left empty,
-// so no guides are drawn.
-pub fn bare_game_with(gears: [Gear]) -> Game {
+// A board that has nothing but these gears and hands, with the drive under the first gear. The tray
+// is left empty, so no guides are drawn.
+pub fn bare_game_with(gears: [Gear], hands: [Hand] = []) -> Game {
   puzzle = Puzzle {
     name: "Bare",
     brief: "",
     drive: gears[0].peg,
     drive_speed: Speed(6),
-    hands: [],
+    hands,
     posts: [],
     tray: gears.map(gear => gear.wheel),
   }

@@ -1,9 +1,11 @@
 // A Session runs the view with no terminal.
 import ./catalog { puzzles }
-import ./fixtures { at, back, front }
-import ./playing { actions_to_build }
+import ./fixtures { at, back, front, random_train }
+import ./playing { actions_to_build, bare_game_with }
+import ./puzzle { Hand, HandKind }
 import ./sight { Cell, angle_between, bearing, cells_in, dots_in }
 import ./solutions { solutions }
+import ./speed { Speed }
 
 type Player { game: Game = Game.new(), session: ui.Session = ui.Session.new((80, 24)) }
 
@@ -115,6 +117,79 @@ test "each hand shows what it needs beside what it gets" {
   expect not too_fast.contains("✓")
   expect screen_after(" lll ").contains("gets  ↺ ccw 6 rpm")
     and screen_after(" lll ").contains("Second hand ✓")
+}
+
+fn Player.panel_lines(edit self) -> List<Text> {
+  @look().lines().map(line => {
+    var text = ""
+    for symbol in line.char_list().first_items(panel.width) { text.push_char(symbol) }
+    copy text.trim_end()
+  })
+}
+
+fn in_words(speed: Speed) -> Text {
+  way = if speed.turns < 0 { "↺ ccw" } else { "↻ cw" }
+  size = speed.turns.abs()
+  if speed.minutes == 1 { "{way} {size}" } else { "{way} {size}/{speed.minutes}" }
+}
+
+// The hands are on the last three gears. Many of the gears turn at 6 rpm, one way or the other.
+test "the panel and the message tell the truth about any train" (seed: u64, is_running: Bool) {
+  gears = random_train(seed).filter(gear => gear.is_within_edge())
+  var hands = List<Hand>()
+  for index, gear in gears.last_items(3) {
+    hands.push(Hand { kind: HandKind.all[index], peg: gear.peg, needs: Speed([-6, 6, 2][index]) })
+  }
+
+  var player = Player { game: bare_game_with(gears, hands.first_items(1 + Int(seed % 3))) }
+  screen = player.press(if is_running { "g" } else { "" })
+  (lines, board) = (player.panel_lines(), player.game.board())
+  speeds = board.speeds()
+  for hand in board.puzzle.hands {
+    top = lines.find_where(line => line.contains(hand.kind.title)) else panic("a hand isn't shown")
+    speed = speeds?.get(hand.peg)
+    gets = speed.map(turning => in_words(turning))
+      else if speeds is none { "jammed" } else { "nothing" }
+    expect lines[top].ends_with("✓") == (speed == hand.needs)
+    expect lines[top + 1] == "needs {in_words(hand.needs)} rpm"
+    expect lines[top + 2].trim_suffix(" rpm") == "gets  {gets}"
+  }
+
+  state = if not is_running {
+    "stopped"
+  } else if speeds is none {
+    "locked up"
+  } else {
+    "running ×1"
+  }
+
+  expect lines[3..5] == ["D Drive {state}", "turns ↻ cw 6 rpm"]
+  expect screen.contains("Locked up!") == (is_running and speeds is none)
+  expect screen.contains("Solved!") == (is_running and board.is_solved())
+  expect screen.contains("That looks right") == (not is_running and board.is_solved())
+}
+
+test "one right hand of two isn't called a solution" {
+  expect not screen_after("nnnnn lll ").contains("looks right")
+  expect not screen_after("nnnnn lll g").contains("Solved!")
+  expect screen_after("nnnnn lll ").count("✓") == 1
+}
+
+test "the tray shows the layer, the held gear and how many of each size are left" {
+  var player = Player {}
+  _ = player.press("nnnn5 1 3")
+  tray = player.panel_lines().filter(line => line.contains("layer") or line.contains("teeth ×"))
+  expect tray == ["Tray  front layer", "1   6 teeth × 1", "3  18 teeth × 1", "5  30 teeth × 0"]
+  expect ui.highlighted_text(player.frame()).contains("18 teeth")
+  expect ui.highlighted_text(player.frame()).count("teeth") == 1
+}
+
+test "the row of puzzles marks those that are solved, and the open one" {
+  var player = Player {}
+  _ = player.press(" lll gunn")
+  expect player.panel_lines()[1] == "✓···········"
+  marked = cells_in(player.frame()).filter(cell => cell.row == 1 and cell.style.reverse)
+  expect marked.map(cell => cell.column) == [2]
 }
 
 test "every puzzle can be solved from the keyboard, and no text is cut off at 80 by 24" {
@@ -262,4 +337,5 @@ test "a key that does nothing says why, and so does an idle gear" {
   expect screen_after("1").contains("no gear of that size")
   expect screen_after("u").contains("nothing to undo")
   expect screen_after("l ").contains("18 teeth at the back: not driven")
+  expect screen_after("nnnnn lll jjjh ").contains("18 teeth at the back: jammed")
 }
