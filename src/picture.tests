@@ -1,11 +1,14 @@
+import math
 import extra/tui { Color }
 import ./dots { Projection, min_columns, min_rows }
 import ./fixtures { at, back, front, random_train }
 import ./geometry { Wheel, fit }
 import ./playing { after, bare_game_with, game_with, later, running, with_cursor_on, working_on }
+import ./puzzle { HandKind }
 import ./sight { angle_between }
 import ./snapshot { Mark, Snapshot, phase, sizes, steps_between }
 import ./solutions { solutions }
+import ./speed { Speed }
 
 fn picture_of(game: Game) -> Frame {
   var frame = Frame.new((min_columns, min_rows))
@@ -151,6 +154,39 @@ test "each hand is drawn turning at the speed that it needs, from twelve o'clock
       expect angle_between(phase(needle, hand.peg, 1), turns * F64(hand.needs.turns.sign())) < 0.03
     }
   }
+}
+
+// A glint is white too, but isn't bold.
+fn white_needle(snapshot: Snapshot, peg: Peg) -> List<Mark> {
+  snapshot.marks.filter(mark => {
+    mark.ink.color == palette.highlight
+      and mark.ink.bold
+      and center(peg).distance_to(mark.place) > 0.5
+  })
+}
+
+test "a wrong hand is white, and is drawn turning at the speed that it gets" {
+  gears = [back(:t6, 3, 4), back(:t18, 5, 4)]  // The hand gets 2 rpm, counterclockwise.
+  needs = each(Speed(2), Speed(-3))
+  game = bare_game_with(gears, [Hand { kind: each(HandKind.all), peg: at(5, 4), needs }])
+  snapshot = Snapshot(later(after(game, [:toggle_drive]), 6.0), sizes[2])
+  expect not snapshot.marks.any(mark => mark.ink.color == palette.good)
+  expect angle_between(phase(white_needle(snapshot, at(5, 4)), at(5, 4), 1), -0.2) < 0.03
+}
+
+test "a hand that the drive doesn't reach stands still, and so does all of a jammed train" {
+  hands = [Hand { kind: :second, peg: at(6, 4), needs: Speed(6) }]
+  gears = each(
+    [back(:t6, 0, 0), back(:t18, 6, 4), back(:t18, 9, 4)],
+    [back(:t6, 6, 4), back(:t6, 7, 4), back(:t6, 6, 5)],
+  )
+
+  game = after(bare_game_with(gears, hands), [:toggle_drive])
+  marks = [0.0, 1.3].map(seconds => {
+    Snapshot(later(game, seconds), sizes[0]).marks.filter(mark => mark.place.x > 4.0)
+  })
+
+  expect not marks[0].is_empty() and marks[0] == marks[1]
 }
 
 test "the arrow on a hub points the way that its axle turns" {
@@ -354,4 +390,43 @@ test "neighbors that turn opposite ways have different shades" {
 test "each layer, each direction and a jam has a color of its own" {
   metals = Layer.all.flat_map(layer => [true, false].map(way => palette.metal(layer, way)))
   expect Set.of(metals + [palette.jam, palette.highlight, palette.good]).size == 7
+}
+
+test "a mesh on the other layer glints too, but dimly" {
+  game = working_on(running([back(:t18, 3, 4), back(:t18, 6, 4)]), :front)
+  glints = glints_in(Snapshot(game, each(sizes)))
+  expect not glints.is_empty() and glints.all(mark => mark.ink.dim)
+}
+
+test "a gear has as many teeth as its label says" {
+  (gear, size) = (back(each(Wheel.t12, :t18, :t24, :t30), 5, 4), each(sizes))
+  snapshot = Snapshot(bare_game_with([gear]), size)
+  digits = snapshot.cells.filter(cell => cell.symbol.is_digit()).map(cell => "{cell.symbol}")
+  label = digits.join("").to_int() else panic("it has no label")
+
+  // Only the true count finds the teeth all in step, with one of them at twelve o'clock.
+  tips = snapshot.teeth_of(gear)
+  best = [6, 12, 18, 24, 30].max_by(count => {
+    tips.sum(mark => (math.tau * mark.bearing_from(gear.peg) * F64(count)).cos())
+  })
+
+  expect label == gear.wheel.teeth and best == label
+}
+
+test "the drive, each hand and each post is shown on its own peg" {
+  snapshot = Snapshot(game_with(1 + each(0..solutions.size), []), each(sizes))
+  puzzle = snapshot.game.board().puzzle
+  expect snapshot.symbol_at(center(puzzle.drive)) == 'D'
+  expect puzzle.posts.all(post => snapshot.symbol_at(center(post)) == '█')
+  for hand in puzzle.hands {
+    expect snapshot.symbol_at(center(hand.peg)) == hand.kind.letter.char_list()[0]
+  }
+}
+
+test "the held gear's outline is where its rim would be" {
+  (wheel, size) = (each(Wheel.t6, :t12, :t18, :t30), each(sizes))
+  snapshot = Snapshot(after(game_with(3, []), [:pick(wheel)]), size)
+  outline = snapshot.marks.filter(mark => mark.ink.color == palette.text)
+  expect not outline.is_empty()
+  expect outline.all(mark => mark.height_over(back(wheel, 2, 4)).abs() < 0.15)
 }
