@@ -72,3 +72,16 @@ test "the wrong speed, the wrong direction, a gap or a jam doesn't" {
   jammed = [back(:t6, 2, 4), back(:t6, 3, 4), back(:t6, 4, 4), back(:t18, 6, 4), back(:t6, 2, 5)]
   expect board_with(jammed).speeds() is none and not board_with(jammed).is_solved()
 }
+
+test "only a loop that the drive reaches is blamed, whichever gear was set down first" {
+  loop_of_three = [back(:t6, 6, 4), back(:t6, 7, 4), back(:t6, 6, 5)]
+  expect board_with(loop_of_three).offending_gears().is_empty()
+
+  driven = [back(:t6, 2, 4), back(:t6, 3, 4), back(:t6, 2, 5)]
+  expect board_with([back(:t6, 6, 4)] + driven[..]).offending_gears() == Set.of(driven)
+}
+
+test "a gear's partners are all those that it would mesh with" {
+  board = board_with([back(:t6, 2, 4), back(:t6, 4, 4), front(:t6, 3, 3)])
+  expect board.partners(back(:t6, 3, 4)) == 2 and board.partners(front(:t6, 3, 4)) == 1
+}

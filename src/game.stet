@@ -1,7 +1,7 @@
 // The state of play, and what the tinkerer can do to it. This knows nothing about the screen.
 import ./board { Board, Refusal }
 import ./catalog
-import ./geometry { Gear, Layer, Peg, Wheel, all_pegs }
+import ./geometry { Gear, Layer, Peg, Wheel, all_pegs, fit }
 import ./puzzle { Puzzle }
 import ./time_lapse { TimeLapse }
 
@@ -108,8 +108,16 @@ pub fn Game.preview(self) -> Gear? {
   if is_under_cursor or @board().in_tray(@held) == 0 { none } else { @next_gear() }
 }
 
+spec fn Game.would_mesh(self, gear: Gear) -> Bool {
+  @board().refusal(gear) is none and any other in @board().gears { fit(gear, other) is :meshed }
+}
+
 // The pegs where the held gear could be set down on this layer, and would mesh.
 pub fn Game.meshing_pegs(self) -> List<Peg> {
+  claim every peg: Peg {
+    result.has(peg) == @would_mesh(Gear { peg, layer: @layer, wheel: @held })
+  }
+
   all_pegs().filter(peg => {
     gear = Gear { peg, layer: @layer, wheel: @held }
     @board().partners(gear) > 0 and @board().refusal(gear) is none

@@ -86,3 +86,13 @@ test "the marked pegs are the ones where the held gear would mesh" {
   expect after(game, [:pick(:t12)]).meshing_pegs() == [at(4, 4), at(2, 5), at(2, 7), at(4, 8)]
   expect after(game, [:switch_layer]).meshing_pegs().is_empty()
 }
+
+test "there's no outline of a gear that has run out" {
+  game = after(game_with(3, []), [:pick(:t12), :set_down, :move(1, 0)])
+  expect game.preview() is none and after(game, [:pick(:t6)]).preview() == back(:t6, 3, 4)
+}
+
+test "each puzzle starts at the least time-lapse that turns its drive or a hand at 5 rpm" {
+  factors = puzzles.map(puzzle => Game.new([puzzle]).time_lapse.factor)
+  expect factors == [1, 1, 1, 3, 1, 1, 10, 1, 300, 3, 10, 10]
+}

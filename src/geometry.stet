@@ -52,9 +52,19 @@ pub fn Peg.step(self, right: Int, down: Int) -> Peg? {
 }
 
 pub fn all_pegs() -> List<Peg> {
+  claim every peg: Peg { result.has(peg) }
+
   var pegs = List<Peg>()
   for row in 0..rows {
-    for column in 0..columns { pegs.push(Peg { column, row }) }
+    invariant every peg: Peg { pegs.has(peg) == (peg.row < row) }
+
+    for column in 0..columns {
+      invariant every peg: Peg {
+        pegs.has(peg) == (peg.row < row or (peg.row == row and peg.column < column))
+      }
+
+      pegs.push(Peg { column, row })
+    }
   }
 
   pegs
