@@ -3,6 +3,7 @@
 ## Open questions about the spec
 - Should solved puzzles be remembered between runs? The spec doesn't ask for it, so the program touches no file. Every puzzle is open from the start instead.
 - Does a contradictory loop jam if the drive doesn't reach it? Nothing forces its axles to turn, so here it doesn't.
+- Should a ring of gears be refused if its teeth can't all fall into gaps, as real ones would be? The spec lets a loop jam only over its speeds, so here it turns, and its teeth are drawn overlapping at one mesh.
 
 ## Rules that must always hold
 1. Every axle turns at exactly the speed, and in the direction, that the tooth counts give.
@@ -11,6 +12,9 @@
 4. Any arrangement that gives every hand what it needs wins, and no other does.
 5. Every puzzle can be solved with its tray.
 6. I never lose a gear or gain one: each is in the tray or on the board.
+7. What I see is what the train does. Each gear and hand is drawn turning its axle's way, at its speed times the time-lapse that the panel shows.
+8. Undo gives me back the board that I had, and nothing that I do in one puzzle changes another.
+9. A puzzle gets its ✓ only when the drive runs a solved board, and never loses it.
 
 ## Other rules that a player would notice
 - Two gears on a layer mesh if their rims are within half of the smallest gear's radius of touching. A near miss, with a gap of less than 1¼ of that radius, is refused, since it would look meshed.
@@ -23,4 +27,6 @@
 - Stacking a gear, or lifting one, switches to that gear's layer. A lifted gear stays in hand.
 - Each puzzle keeps its gears, its undo history and its ✓ until the program ends. `n` and `p` wrap around, and stop the drive.
 - The time-lapse changes only the animation. Each puzzle starts at the least one that makes its drive or a hand turn five times a minute.
+- The animation slows down if the terminal can't keep up with its 25 frames a second. At a high time-lapse, fast teeth can seem to turn backward, as in a film, but the arrow on a hub is still right.
+- The layer being worked on is drawn over the other, with a blank margin around its teeth. That can hide a gear or a mesh on the other layer, but not a jamming gear's ✗.
 - A terminal smaller than 80 by 24 shows a request for more room, and takes no moves.

@@ -297,6 +297,18 @@ test "a tooth faces a gap at each mesh in the picture of each solution" {
   }
 }
 
+// No angles give these four a gap for each tooth, so some teeth are drawn overlapping.
+test "a ring whose teeth can't all interlock still turns, and glints at each mesh" {
+  ring = [back(:t6, 5, 4), back(:t12, 5, 2), back(:t6, 6, 3), back(:t24, 7, 6)]
+  snapshot = Snapshot(running(ring), each(sizes))
+  expect snapshot.game.is_moving()
+  for index, gear in ring {
+    next = ring[(index + 1) % ring.size]
+    expect glints_in(snapshot)
+      .any(mark => max(mark.height_over(gear), mark.height_over(next)) < 0.7)
+  }
+}
+
 // `top` is on the layer that's being worked on. A cell has only one color, so the dots of `under`
 // are told by their absence from a picture of `top` alone.
 fn expect_to_look_apart(top: Gear, under: Gear, seconds: F64, size: (Size, Size)) {
