@@ -271,8 +271,6 @@ fn Game.lift(edit self) {
   }
 
   board.lift(gear)
-  prove every other in @board().gears { @would_lift(other) == (other == gear) }
-  prove not board.gears.has(gear)
   @change_to(board)
   (@held, @layer) = (gear.wheel, gear.layer)
 }

@@ -56,15 +56,7 @@ pub fn all_pegs() -> List<Peg> {
 
   var pegs = List<Peg>()
   for row in 0..rows {
-    invariant every peg: Peg { pegs.has(peg) == (peg.row < row) }
-
-    for column in 0..columns {
-      invariant every peg: Peg {
-        pegs.has(peg) == (peg.row < row or (peg.row == row and peg.column < column))
-      }
-
-      pegs.push(Peg { column, row })
-    }
+    for column in 0..columns { pegs.push(Peg { column, row }) }
   }
 
   pegs

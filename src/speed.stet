@@ -54,12 +54,14 @@ pub proof fn rolling_is_forced(
   // An equal speed rolls with the same partner.
   prove roll_together(same, a_teeth, b, b_teeth)
 
-  // Put both equations over one denominator.
+  // Put the equation for `other` over one denominator.
   scaling_keeps_order(
     same.turns * a_teeth * other.minutes,
     -other.turns * b_teeth * same.minutes,
     b.minutes,
   )
+
+  // Put the one for `b` over the same, so that their left sides match.
   multiply_both_sides(
     same.turns * a_teeth * b.minutes,
     -b.turns * b_teeth * same.minutes,
