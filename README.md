@@ -29,12 +29,28 @@ These hold for any gears on any board, unless a fraction overflows, which stops 
 - A board never has more gears of a size than its tray gave, and the rest are in the tray.
 - No gear overlaps or grazes another on its layer, touches a post or hangs over the edge, and a gear that's in the tray is refused for no other reason.
 
+These hold for any action in any state of the game.
+- Setting down adds just the held gear at the cursor, unless the board refuses it. Lifting takes off just the gear at the cursor, or from a stack, the one on the layer being worked on. Clearing takes them all, and nothing else but undo changes the gears.
+- Undo gives back the board from before the last change to it, and the next undo goes back another step.
+- No action changes a puzzle's tray or goal, or anything of a puzzle that isn't open.
+- A puzzle starts without its ✓, earns it exactly when the drive runs its solved board, and never loses it.
+- The drive starts only when it's asked to, and stops when it's asked to or the puzzle changes. Next and previous go one puzzle along, and wrap around.
+- The animation's clock gains the time that it's given, times the time-lapse, and only while the drive runs unjammed. Time passing changes nothing else.
+- The pegs chosen for a green `+` are exactly those where the held gear could be set down on this layer and would mesh.
+
+The proofs begin at an action and end at the game's state. None is about which key gives an action, or about anything that's drawn or written on the screen.
+
 ## What's only tested
-- The geometry that those proofs rest on, which says when gears mesh, overlap, graze or touch a post or the edge. The first three are compared with measured distances for every pair of sizes.
-- That gears look as they behave. On the smallest screen, the teeth of meshed gears touch, and other gears on the layer have blank dots between them. A tooth faces a gap at each mesh of each puzzle's solution.
-- Which gears are lit red. That's compared with a walk around every loop of random trains.
+- The geometry that those proofs rest on, which says when gears mesh, overlap, graze or touch a post or the edge. Each is compared with measured distances, for every size of gear. It's proved only that two gears fit the same way from either side, and never across layers.
+- That gears look as they behave. This is measured from the dots of the finished picture, for each way that two gears can lie close together, at several scales, and at random sizes up to 400 by 120.
+  - Meshed gears have at most one blank dot between them, a tooth faces a gap, and they glint. Other gears on the layer have at least two blank dots between them, and don't glint.
+  - A gear on the other layer never touches the teeth of one on this layer.
+  - A tooth faces a gap at each mesh of each solution. In a ring on one layer, that isn't always possible (NOTES.md).
+- That the picture turns as the train does. Teeth and hands are measured against the exact speeds in each solution, and spokes and hub arrows on samples. A hand is also timed on the whole screen, against the speed and the time-lapse that the panel shows.
+- Which gears are to blame for a jam. That's compared with a walk around every loop of random trains, and the red in the picture is compared with it, on both layers.
+- That the panel and the message below the board give the true speeds and state, for random trains.
 - That every puzzle can be solved with its tray. The tests play a solution to each, key by key.
-- The keys, undo, the animation and all that the screen shows.
+- The keys, as a terminal sends them, and how they move the cursor and choose the held gear, the layer and the time-lapse.
 
 ## The code
 | In src/ | What it has |
@@ -44,3 +60,5 @@ These hold for any gears on any board, unless a fraction overflows, which stops 
 | game, time_lapse | The state of play, and each action |
 | pose, dots, canvas, palette, picture | The drawing of the board |
 | panel, help, view, main | The rest of the screen, the keys and the terminal |
+
+The tests share a few helpers: fixtures and solutions have gears, playing sets up games, sight reads a frame back as cells and dots, and snapshot measures the gears in those.
