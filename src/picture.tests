@@ -392,6 +392,16 @@ test "the red in the picture is on the gears that are to blame" (seed: u64, work
   expect Set.of(crossed.map(gear => gear.peg)) == Set.of(blamed.map(gear => gear.peg))
 }
 
+test "a jamming gear is red under a blameless one of its own size" {
+  ring = [back(:t18, 3, 3), back(:t18, 6, 3), back(:t18, 5, 6)]
+  game = after(game_with(6, ring[..] + [front(:t18, 5, 6)]), [:toggle_drive])
+  lower_teeth = Snapshot(game, each(sizes))
+    .teeth_of(ring[2])
+    .filter(mark => { mark.place.y > center(at(5, 6)).y })
+
+  expect not lower_teeth.is_empty() and lower_teeth.all(mark => mark.ink.color == palette.jam)
+}
+
 test "neighbors that turn opposite ways have different shades" {
   (drive, driven) = (back(:t18, 3, 4), back(:t18, 6, 4))
   snapshot = Snapshot(running([drive, driven]), sizes[2])
