@@ -392,6 +392,36 @@ test "the red in the picture is on the gears that are to blame" (seed: u64, work
   expect Set.of(crossed.map(gear => gear.peg)) == Set.of(blamed.map(gear => gear.peg))
 }
 
+// A random train, with idle gears of one size strewn over it on one layer.
+fn covered_train(seed: u64, wheel: Wheel, layer: Layer) -> List<Gear> {
+  var gears = random_train(seed).filter(gear => gear.is_within_edge())
+  for peg in gears.map(gear => gear.peg) {
+    cover = Gear { peg, layer, wheel }
+    if cover.is_within_edge() and gears.all(other => fit(cover, other) is :apart) {
+      gears.push(cover)
+    }
+  }
+
+  gears
+}
+
+// This asks for red in each quarter of the rim, since a gear that's hidden has no wrong color.
+test "each gear that's to blame is red all the way round" (
+  seed: u64,
+  cover: Wheel,
+  working: Layer,
+) {
+  gears = covered_train(seed, cover, working)
+  snapshot = Snapshot(working_on(running(gears), working), each(sizes[0], sizes[2]))
+  red = snapshot.marks.filter(mark => mark.ink.color == palette.jam)
+  for gear in snapshot.game.board().offending_gears() {
+    rim = red.filter(mark => mark.height_over(gear).abs() < 0.5)
+    for quarter in [0.0, 0.25, 0.5, 0.75] {
+      expect rim.any(mark => angle_between(mark.bearing_from(gear.peg), quarter) < 0.125)
+    }
+  }
+}
+
 test "a jamming gear is red under a blameless one of its own size" {
   ring = [back(:t18, 3, 3), back(:t18, 6, 3), back(:t18, 5, 6)]
   game = after(game_with(6, ring[..] + [front(:t18, 5, 6)]), [:toggle_drive])
