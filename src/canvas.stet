@@ -1,15 +1,22 @@
 // A grid of cells that is drawn on in the board's own units, and then copied to the screen.
 import extra/tui { Color, Frame, Style }
 import ./dots { Projection, braille }
+import ./geometry { Layer }
 import ./palette
 import ./pose { Point }
 
-// A cell shows its symbol if it has one, and otherwise its dots.
+// A cell shows its symbol if it has one, and otherwise its dots. If a gear was the last to paint
+// it, `layer` is that gear's.
 type Cell {
   dots: u8 = 0,
   symbol: Char? = none,
   ink: Style = Style {},
   background: Color = palette.pegboard,
+  layer: Layer? = none,
+}
+
+fn Cell.recolor(edit self, layer: Layer, ink: Style) {
+  if @layer == layer { @ink = ink }
 }
 
 pub type Canvas { projection: Projection, cells: List<Cell> }
@@ -27,18 +34,34 @@ fn Canvas.cell(self, column: Int, row: Int) -> edit Cell {
 
 // Draws the points within `reach` of `middle` that the shape covers. A cell has only one color, so
 // any dots that it had take this ink too.
-pub fn Canvas.paint(edit self, middle: Point, reach: F64, ink: Style, covers: fn(Point) -> Bool) {
+pub fn Canvas.paint(
+  edit self,
+  layer: Layer?,
+  middle: Point,
+  reach: F64,
+  ink: Style,
+  covers: fn(Point) -> Bool,
+) {
   projection = @projection
   projection.trace(middle, reach, covers, (column, row, dots) => {
     edit cell = @cell(column, row)
-    cell = Cell { dots: cell.dots | dots, ink, background: cell.background }
+    cell = Cell { dots: cell.dots | dots, ink, background: cell.background, layer }
   })
 }
 
-// Removes all the dots from each cell that the shape touches.
-pub fn Canvas.erase(edit self, middle: Point, reach: F64, covers: fn(Point) -> Bool) {
+// Removes all the dots from each cell that the shape touches. Given a layer, it spares other cells.
+pub fn Canvas.erase(
+  edit self,
+  layer: Layer?,
+  middle: Point,
+  reach: F64,
+  covers: fn(Point) -> Bool,
+) {
   projection = @projection
-  projection.trace(middle, reach, covers, (column, row, _) => { @cell(column, row).dots = 0 })
+  projection.trace(middle, reach, covers, (column, row, _) => {
+    edit cell = @cell(column, row)
+    if layer is none or cell.layer == layer { cell.dots = 0 }
+  })
 }
 
 // Like `paint`, but the shape has its cells to itself.
@@ -49,8 +72,8 @@ pub fn Canvas.paint_over(
   ink: Style,
   covers: fn(Point) -> Bool,
 ) {
-  @erase(middle, reach, covers)
-  @paint(middle, reach, ink, covers)
+  @erase(none, middle, reach, covers)
+  @paint(none, middle, reach, ink, covers)
 }
 
 // Changes the cells that are mostly inside a circle.
@@ -71,11 +94,12 @@ pub fn Canvas.tint(edit self, middle: Point, radius: F64, color: Color) {
   @edit_circle(middle, radius, (edit cell) => { cell.background = color })
 }
 
-// Gives this ink to what's in a circle. One that's smaller than a cell takes the cell that it's in.
-pub fn Canvas.recolor(edit self, middle: Point, radius: F64, ink: Style) {
+// Gives this ink to a layer's cells in a circle. One that's smaller than a cell takes the cell that
+// it's in.
+pub fn Canvas.recolor(edit self, layer: Layer, middle: Point, radius: F64, ink: Style) {
   (column, row) = @projection.cell_at(middle)
-  @cell(column, row).ink = ink
-  @edit_circle(middle, radius, (edit cell) => { cell.ink = ink })
+  @cell(column, row).recolor(layer, ink)
+  @edit_circle(middle, radius, (edit cell) => cell.recolor(layer, ink))
 }
 
 // Centers the text on a point that's well inside the board. A space leaves its cell as it is.

@@ -2,7 +2,7 @@
 import extra/tui { Frame, Style }
 import ./canvas { Canvas }
 import ./game { Game }
-import ./geometry { Gear, Layer, Peg, all_pegs }
+import ./geometry { Gear, Peg, all_pegs }
 import ./palette
 import ./pose { Point, Ray, center }
 import ./puzzle { Hand }
@@ -37,9 +37,11 @@ pub fn draw(edit frame: Frame, game: Game) {
   var canvas = Canvas(frame.columns, frame.rows)
   for peg in all_pegs() { canvas.write(center(peg), "•", Style { color: palette.peg }) }
 
-  // The layer that's being worked on is drawn over the other, whichever of them is in front.
-  scene.draw_layer(edit canvas, game.layer.other())
-  scene.draw_layer(edit canvas, game.layer)
+  // The layer that's being worked on is drawn over the other, whichever of them is in front, and
+  // the gears that jam are drawn over all the rest.
+  gears = board.gears.sorted_by(gear => (scene.offenders.has(gear), gear.layer == game.layer))
+  for gear in gears { scene.draw_gear(edit canvas, gear) }
+  scene.draw_glints(edit canvas)
   for hand in board.puzzle.hands { scene.draw_hand(edit canvas, hand) }
   if game.status() is not :solved { scene.draw_guides(edit canvas) }
   scene.draw_labels(edit canvas)
@@ -47,24 +49,12 @@ pub fn draw(edit frame: Frame, game: Game) {
   canvas.copy_to(edit frame)
 }
 
-fn Scene.draw_layer(self, edit canvas: Canvas, layer: Layer) {
-  gears = @game.board().gears.filter(gear => gear.layer == layer)
-
-  // A margin around these teeth keeps them from seeming to mesh with the layer underneath. It's
-  // more than a dot's diagonal, so that they can't even touch at a corner.
-  margin = tooth_depth + 1.5 * canvas.dot()
-  for gear in gears {
-    (hub, radius) = (center(gear.peg), F64(gear.wheel.radius))
-    canvas.erase(hub, radius + margin, point => hub.distance_to(point) > radius - margin)
-  }
-
-  for gear in gears { @draw_gear(edit canvas, gear) }
-
-  // The teeth glint where they mesh. On a large screen, a single cell could fall between them.
+// The teeth glint where they mesh. On a large screen, a single cell could fall between them.
+fn Scene.draw_glints(self, edit canvas: Canvas) {
   for mesh in @meshes {
-    if mesh.from.layer == layer and not @offenders.has(mesh.from) {
-      glint = Style { color: palette.highlight, dim: layer != @game.layer }
-      canvas.recolor(contact(mesh), tooth_depth, glint)
+    if not @offenders.has(mesh.from) {
+      glint = Style { color: palette.highlight, dim: mesh.from.layer != @game.layer }
+      canvas.recolor(mesh.from.layer, contact(mesh), tooth_depth, glint)
     }
   }
 }
@@ -83,12 +73,23 @@ fn Scene.ink(self, gear: Gear) -> Style {
 
 fn Scene.draw_gear(self, edit canvas: Canvas, gear: Gear) {
   (hub, radius) = (center(gear.peg), F64(gear.wheel.radius))
+
+  // A margin around these teeth keeps them from seeming to mesh with the other layer. It's more
+  // than a dot's diagonal, so that they can't even touch at a corner.
+  margin = tooth_depth + 1.5 * canvas.dot()
+  canvas.erase(
+    gear.layer.other(),
+    hub,
+    radius + margin,
+    point => hub.distance_to(point) > radius - margin,
+  )
+
   face = if @offenders.has(gear) { palette.jam_face } else { palette.face(gear.layer) }
   canvas.tint(hub, radius - tooth_depth, face)
 
   angle = @resting_angles[gear] + pose.axle_angle(gear.peg, @speeds, @game.clock_time)
   shape = GearShape(gear, angle, canvas.dot())
-  canvas.paint(hub, radius + tooth_depth, @ink(gear), point => shape.covers(point))
+  canvas.paint(gear.layer, hub, radius + tooth_depth, @ink(gear), point => shape.covers(point))
 }
 
 // A gear's teeth, rim and spokes at one moment. `dot` is the width of a dot.

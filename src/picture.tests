@@ -2,7 +2,7 @@ import math
 import extra/tui { Color }
 import ./dots { Projection, min_columns, min_rows }
 import ./fixtures { at, back, front, random_train }
-import ./geometry { Wheel, fit }
+import ./geometry { Layer, Wheel, fit }
 import ./playing { after, bare_game_with, game_with, later, running, with_cursor_on, working_on }
 import ./puzzle { HandKind }
 import ./sight { angle_between }
