@@ -157,7 +157,9 @@ fn Scene.draw_guides(self, edit canvas: Canvas) {
 fn Scene.draw_labels(self, edit canvas: Canvas) {
   board = @game.board()
   for gear in board.gears {
-    if gear.layer == @game.layer and gear.wheel is not :t6 {
+    // In a jam, a blameless gear's label could fall on a red gear, and pass for that one's.
+    is_on_top = gear.layer == @game.layer and (@offenders.is_empty() or @offenders.has(gear))
+    if is_on_top and gear.wheel is not :t6 {
       below_hub = center(gear.peg).toward(0.5, max(F64(gear.wheel.radius) - 1.8, 0.8))
       canvas.write(below_hub, "{gear.wheel.teeth}", @ink(gear))
     }

@@ -405,21 +405,63 @@ fn covered_train(seed: u64, wheel: Wheel, layer: Layer) -> List<Gear> {
   gears
 }
 
-// This asks for red in each quarter of the rim, since a gear that's hidden has no wrong color.
+// This asks for red in each quarter of the rim, since a gear that's hidden has no wrong color. On a
+// small screen, the glint of one of the gear's own meshes can fill a quarter, and the margin of a
+// red gear on the layer being worked on can clear one.
+fn expect_red_all_round(gears: [Gear], working: Layer, size: (Size, Size)) {
+  snapshot = Snapshot(working_on(running(gears), working), size)
+  blamed = snapshot.game.board().offending_gears()
+  for gear in blamed {
+    red_above = blamed.filter(top => top.layer == working and gear.layer != working)
+    partners = gears.filter(other => fit(gear, other) is :meshed)
+    lit = snapshot.marks.filter(mark => {
+      is_glint =
+        mark.ink.color == palette.highlight and partners.any(other => mark.height_over(other) < 1.3)
+      mark.height_over(gear).abs() < 0.5 and (mark.ink.color == palette.jam or is_glint)
+    })
+
+    for quarter in [0.0, 0.25, 0.5, 0.75] {
+      place = center(gear.peg).toward(quarter, F64(gear.wheel.radius))
+      heights = red_above.map(top => center(top.peg).distance_to(place) - F64(top.wheel.radius))
+      if heights.any(height => height.abs() < 1.2) { continue }
+      expect lit.any(mark => angle_between(mark.bearing_from(gear.peg), quarter) < 0.125)
+    }
+  }
+}
+
 test "each gear that's to blame is red all the way round" (
   seed: u64,
   cover: Wheel,
   working: Layer,
 ) {
-  gears = covered_train(seed, cover, working)
-  snapshot = Snapshot(working_on(running(gears), working), each(sizes[0], sizes[2]))
-  red = snapshot.marks.filter(mark => mark.ink.color == palette.jam)
-  for gear in snapshot.game.board().offending_gears() {
-    rim = red.filter(mark => mark.height_over(gear).abs() < 0.5)
-    for quarter in [0.0, 0.25, 0.5, 0.75] {
-      expect rim.any(mark => angle_between(mark.bearing_from(gear.peg), quarter) < 0.125)
-    }
-  }
+  expect_red_all_round(covered_train(seed, cover, working), working, each(sizes[0], sizes[2]))
+}
+
+test "and so is a small one, but for its glints and the red gears over it" {
+  gears = each(covered_train(8399104, :t6, :front), covered_train(109, :t30, :front))
+  expect_red_all_round(gears, :front, sizes[0])
+}
+
+test "the label of a blameless gear isn't written on a red one" {
+  ring = [back(:t6, 5, 4), back(:t6, 6, 4), back(:t6, 5, 5)]
+  snapshot = Snapshot(running(ring[..] + [front(:t12, 5, 5)]), sizes[0])
+  expect not snapshot.cells.any(cell => cell.symbol.is_digit())
+  expect_red_all_round(covered_train(32806, :t12, :front), :front, sizes[0])
+}
+
+test "a red gear on the other layer never touches the teeth of one on this layer" (over: Gear) {
+  ring = [back(:t18, 3, 3), back(:t18, 6, 3), back(:t18, 5, 6)]
+  if not over.is_within_edge() { return }
+  gear = Gear { ..over, layer: :front }
+  marks = Snapshot(running(ring[..] + [gear]), each(sizes[0], sizes[2])).marks
+  red_teeth = marks.filter(mark => {
+    mark.ink.color == palette.jam and ring.any(red => mark.height_over(red).abs() < 0.3)
+  })
+
+  expect steps_between(
+    red_teeth,
+    marks.filter(mark => mark.ink.color == palette.metal(:front, false)),
+  ) > 1
 }
 
 test "a jamming gear is red under a blameless one of its own size" {
