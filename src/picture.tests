@@ -524,3 +524,16 @@ test "the held gear's outline is where its rim would be" {
   expect not outline.is_empty()
   expect outline.all(mark => mark.height_over(back(wheel, 2, 4)).abs() < 0.15)
 }
+
+test "the peg that solves the first puzzle has a green +" {
+  snapshot = Snapshot(game_with(1, [back(:t18, 4, 4)]), each(sizes))
+  (column, row) = snapshot.projection.cell_at(center(at(7, 4)))
+  expect snapshot.cells.any(
+    cell => cell.symbol == '+' and cell.row == row and (cell.column - column).abs() <= 1
+  )
+}
+
+test "the cursor doesn't turn a label of 30 into 0" {
+  game = with_cursor_on(game_with(5, [back(:t30, 2, 4)]), at(2, 6))
+  expect picture_of(game).text().contains("30")
+}
