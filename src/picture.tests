@@ -525,12 +525,45 @@ test "the held gear's outline is where its rim would be" {
   expect outline.all(mark => mark.height_over(back(wheel, 2, 4)).abs() < 0.15)
 }
 
+// What's written on a peg and on each side of it.
+fn written_at(snapshot: Snapshot, peg: Peg) -> List<Char> {
+  (column, row) = snapshot.projection.cell_at(center(peg))
+  snapshot.cells
+    .filter(cell => cell.row == row and (cell.column - column).abs() <= 1)
+    .map(cell => cell.symbol)
+}
+
+// Part of a solution has gears on both layers, and some left in the tray.
+test "every +, letter and label can be read, wherever the cursor is" (
+  count: u8,
+  held: Wheel,
+  layer: Layer,
+  cursor: Peg,
+) {
+  index = each(0..solutions.size)
+  gears = solutions[index].first_items(count % solutions[index].size)
+  game =
+    with_cursor_on(working_on(after(game_with(index + 1, gears), [:pick(held)]), layer), cursor)
+  snapshot = Snapshot(game, each(sizes[..3]))
+
+  // The cursor's brackets may cover a + that's beside a hub. The outline is green there instead.
+  marked = all_pegs().filter(peg => peg != cursor and written_at(snapshot, peg).has('+'))
+  expect marked == game.meshing_pegs().filter(peg => peg != cursor)
+
+  puzzle = game.board().puzzle
+  expect written_at(snapshot, puzzle.drive).has('D')
+  expect puzzle.hands.all(
+    hand => written_at(snapshot, hand.peg).has(hand.kind.letter.char_list()[0])
+  )
+
+  digits = snapshot.cells.filter(cell => cell.symbol.is_digit()).map(cell => cell.symbol)
+  labeled = gears.filter(gear => gear.layer == layer and gear.wheel is not :t6)
+  expect digits.sorted() == labeled.flat_map(gear => "{gear.wheel.teeth}".char_list()).sorted()
+}
+
 test "the peg that solves the first puzzle has a green +" {
   snapshot = Snapshot(game_with(1, [back(:t18, 4, 4)]), each(sizes))
-  (column, row) = snapshot.projection.cell_at(center(at(7, 4)))
-  expect snapshot.cells.any(
-    cell => cell.symbol == '+' and cell.row == row and (cell.column - column).abs() <= 1
-  )
+  expect written_at(snapshot, at(7, 4)).has('+')
 }
 
 test "the cursor doesn't turn a label of 30 into 0" {
