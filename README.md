@@ -19,7 +19,7 @@ It needs a terminal of at least 80 by 24 whose font has braille characters, and 
 | `n`, `p` | Next puzzle, previous puzzle |
 | `?`, `q` | Help, quit |
 
-`D` is the drive, and `S`, `M` and `H` are the hands. Brass gears are at the back and blue ones in front, and the layer that you're not working on is dim. Gears mesh only on their own layer, and their teeth glint white where they do, unless both are red in a jam. `◉` is a stack of two on one axle, and a gray block is a post that no gear may touch. A green `+` marks each peg where the gear that you hold would mesh.
+`D` is the drive, and `S`, `M` and `H` are the hands. Brass gears are at the back and blue ones in front, and the layer that you're not working on is dim. Gears mesh only on their own layer, and their teeth glint white where they do, unless both are red in a jam. `◉` is a stack of two on one axle, and a gray block is a post that no gear may touch. A green `+`, on a peg or beside its letter or hub, marks each one where the gear that you hold would mesh.
 
 ## What's proved
 These hold for any gears on any board, unless a fraction overflows, which stops the move and never gives a wrong answer.

@@ -150,8 +150,17 @@ fn Scene.draw_guides(self, edit canvas: Canvas) {
   }
 
   for peg in @game.meshing_pegs() {
-    canvas.write(center(peg), "+", Style { color: palette.good, bold: true })
+    mark = if @has_symbol(peg) { "  +" } else { "+" }
+    canvas.write(center(peg), mark, Style { color: palette.good, bold: true })
   }
+}
+
+// Whether a letter or a hub will be written on this peg.
+fn Scene.has_symbol(self, peg: Peg) -> Bool {
+  board = @game.board()
+  peg == board.puzzle.drive
+    or board.puzzle.hands.any(hand => hand.peg == peg)
+    or board.gears.any(gear => gear.peg == peg)
 }
 
 fn Scene.draw_labels(self, edit canvas: Canvas) {
@@ -160,7 +169,8 @@ fn Scene.draw_labels(self, edit canvas: Canvas) {
     // In a jam, a blameless gear's label could fall on a red gear, and pass for that one's.
     is_on_top = gear.layer == @game.layer and (@offenders.is_empty() or @offenders.has(gear))
     if is_on_top and gear.wheel is not :t6 {
-      below_hub = center(gear.peg).toward(0.5, max(F64(gear.wheel.radius) - 1.8, 0.8))
+      // These distances fall between the rows of pegs, where the cursor and the hubs are written.
+      below_hub = center(gear.peg).toward(0.5, (F64(gear.wheel.radius) - 1.8).clamp(0.8, 2.6))
       canvas.write(below_hub, "{gear.wheel.teeth}", @ink(gear))
     }
   }
