@@ -292,6 +292,18 @@ test "a hand turns as the panel says, by the clock on the wall" {
   }
 }
 
+test "a hand keeps time on a terminal that shows only ten frames a second" {
+  var player = Player {}
+  expect player.press(" lll g").contains("running ×1")
+  for _ in 0..25 {
+    player.session.advance(100ms)
+    _ = player.frame()
+  }
+
+  // At 6 rpm counterclockwise, that's a quarter of a turn.
+  expect angle_between(player.hand_angle('S'), -0.25) < 0.02
+}
+
 // Like a wagon wheel in a film, a gear that moves half a tooth in a frame seems to turn backward.
 test "no gear of a solution turns too fast for the frames, at the puzzle's own time-lapse" {
   index = each(0..solutions.size)
