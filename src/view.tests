@@ -304,6 +304,29 @@ test "a hand keeps time on a terminal that shows only ten frames a second" {
   expect angle_between(player.hand_angle('S'), -0.25) < 0.02
 }
 
+type Delay = Int where 40 <= it <= 1000  // in milliseconds
+type Beat = late_frame(Delay) | start_or_stop | triple_speed | real_time
+
+test "a hand shows the time that the drive has run, however late the frames are" (
+  beats: List<Beat>,
+) {
+  var player = Player {}, screen = player.press(" lll g"), turns = 0.0
+  for beat in beats.first_items(12) {
+    screen = match beat {
+      :late_frame(ms) => {
+        turns += -6.0 * F64(shown_time_lapse(screen) else 0) * F64(ms) / 60_000.0
+        player.session.advance(1ms * ms)
+        player.look()
+      }
+      :start_or_stop => player.press("g")
+      :triple_speed => player.press("--+")
+      :real_time => player.press("--")
+    }
+
+    expect angle_between(player.hand_angle('S'), turns) < 0.02
+  }
+}
+
 // Like a wagon wheel in a film, a gear that moves half a tooth in a frame seems to turn backward.
 test "no gear of a solution turns too fast for the frames, at the puzzle's own time-lapse" {
   index = each(0..solutions.size)
