@@ -27,6 +27,6 @@
 - Stacking a gear, or lifting one, switches to that gear's layer. A lifted gear stays in hand.
 - Each puzzle keeps its gears, its undo history and its ✓ until the program ends. `n` and `p` wrap around, and stop the drive.
 - The time-lapse changes only the animation. Each puzzle starts at the least one that makes its drive or a hand turn five times a minute.
-- The animation slows down if the terminal can't keep up with its 25 frames a second. At a high time-lapse, fast teeth can seem to turn backward, as in a film, but the arrow on a hub is still right.
+- The animation has 25 frames a second. If the terminal can't keep up, frames are skipped, and the hands still keep time. At a high time-lapse, fast teeth can seem to turn backward, as in a film, but the arrow on a hub is still right.
 - The layer being worked on is drawn over the other, with a blank margin around its teeth. That can hide a gear or a mesh on the other layer. Red gears are drawn over all the rest, so they can hide one on either layer. In a jam, only red gears show their number of teeth, and two red gears don't glint where they mesh.
 - A terminal smaller than 80 by 24 shows a request for more room, and takes no moves.

@@ -1,4 +1,5 @@
 // The screen's layout, and what each key does.
+import bytes
 import extra/term_ui as ui
 import extra/tui { Key, Style }
 import ./dots
@@ -54,10 +55,31 @@ pub fn show(edit game: Game) {
     }
 
     handle_keys(edit game)
-    if game.is_moving() and ui.every("frame", frame_time) { game.pass_time(frame_time) }
+    if game.is_moving() { animate(edit game) }
     workbench(game, rows)
     if game.is_help_open and help.show() { game.apply(:toggle_help) }
   })
+}
+
+// The view forgets this whenever the train isn't moving, so that time isn't counted.
+type Animation { last_frame: Duration }
+Animation is bytes.Bytes
+
+// A frame can be late, so the train moves on by the time that has really passed.
+fn animate(edit game: Game) {
+  now = ui.elapsed()
+  ui.with_state(
+    "animation",
+    "train",
+    Animation { last_frame: now },
+    bytes.try_decode<Animation>,
+    bytes.encode_to<Animation>,
+    (edit animation) => {
+      if ui.every("frame", frame_time) {
+        game.pass_time(now - replace(edit animation.last_frame, now))
+      }
+    },
+  )
 }
 
 fn handle_keys(edit game: Game) {
