@@ -189,6 +189,12 @@ test "a hand that the drive doesn't reach stands still, and so does all of a jam
   expect not marks[0].is_empty() and marks[0] == marks[1]
 }
 
+test "a hand stays where it is when the drive is stopped and its gear is lifted" {
+  run = later(after(game_with(1, solutions[0]), [:toggle_drive]), 2.5)
+  snapshot = Snapshot(after(run, [:toggle_drive, :lift]), sizes[2])
+  expect angle_between(phase(white_needle(snapshot, at(7, 4)), at(7, 4), 1), -0.25) < 0.03
+}
+
 test "the arrow on a hub points the way that its axle turns" {
   // The drive turns clockwise. The last gear is idle.
   train = [back(:t6, 1, 4), back(:t18, 3, 4), front(:t12, 3, 4), front(:t12, 5, 4), back(:t6, 9, 4)]
