@@ -189,6 +189,56 @@ test "a hand that the drive doesn't reach stands still, and so does all of a jam
   expect not marks[0].is_empty() and marks[0] == marks[1]
 }
 
+// The cursor is put in a corner, so that the outline of a lifted gear covers nothing.
+fn pose_of(game: Game) -> Snapshot { Snapshot(with_cursor_on(game, at(0, 0)), sizes[2]) }
+
+fn hand_angle(game: Game, peg: Peg) -> F64 {
+  needle = pose_of(game).marks.filter(mark => {
+    mark.ink.bold and mark.ink.color != palette.jam and center(peg).distance_to(mark.place) > 0.5
+  })
+
+  phase(needle, peg, 1)
+}
+
+type Turn = wait | lift(u8) | undo | clear | toggle_drive | faster
+
+test "only time turns a hand, and by just its speed then" (seed: u64, turns: List<Turn>) {
+  gears = random_train(seed).filter(gear => gear.is_within_edge())
+  peg = gears[gears.size / 2].peg
+  var game = bare_game_with(gears, [Hand { kind: :minute, peg, needs: Speed(6) }]), angle = 0.0
+  game.apply(:toggle_drive)
+  for turn in [Turn.wait] + turns.first_items(8) {
+    game = match turn {
+      :wait => {
+        if game.is_running and game.board().speeds()?.get(peg) is some(speed) {
+          angle += 1.7 / 60.0 * F64(speed.turns) / F64(speed.minutes)
+        }
+
+        later(game, 1.7)
+      }
+      :lift(index) => after(with_cursor_on(game, gears[index % gears.size].peg), [:lift])
+      :undo => after(game, [:undo])
+      :clear => after(game, [:clear])
+      :toggle_drive => after(game, [:toggle_drive])
+      :faster => after(game, [:faster])
+    }
+
+    expect angle_between(hand_angle(game, peg), angle) < 0.03
+  }
+}
+
+// The spokes show how far a gear has turned. It may have to shift a little, to mesh.
+test "a gear shifts by less than a tooth when another is lifted" (ms: u16) {
+  gears = [back(:t6, 4, 4), back(:t6, 5, 4), back(:t30, 8, 4)]
+  game = later(running(gears), F64(ms) / 1000.0)
+  lifted = after(with_cursor_on(game, each(at(4, 4), at(5, 4))), [:lift])
+  phases = [game, lifted].map(moment => {
+    phase(pose_of(moment).marks.filter(mark => mark.height_over(gears[2]) < -0.7), at(8, 4), 3)
+  })
+
+  expect angle_between(phases[0], phases[1]) < 3.0 / 30.0 + 0.02
+}
+
 test "a hand stays where it is when the drive is stopped and its gear is lifted" {
   run = later(after(game_with(1, solutions[0]), [:toggle_drive]), 2.5)
   snapshot = Snapshot(after(run, [:toggle_drive, :lift]), sizes[2])
