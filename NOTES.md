@@ -12,7 +12,7 @@
 4. Any arrangement that gives every hand what it needs wins, and no other does.
 5. Every puzzle can be solved with its tray.
 6. I never lose a gear or gain one: each is in the tray or on the board.
-7. What I see is what the train does. Each gear and hand is drawn turning its axle's way, at its speed times the time-lapse that the panel shows.
+7. What I see is what the train does. Each gear and hand is drawn turning its axle's way, at its speed times the time-lapse that the panel shows, and nothing else turns a hand.
 8. Undo gives me back the board that I had, and nothing that I do in one puzzle changes another.
 9. A puzzle gets its ✓ only when the drive runs a solved board, and never loses it.
 
@@ -22,10 +22,10 @@
 - The drive and the hands start bare, and take gears from the tray like any other peg.
 - Gears may be left in the tray, or left idle on the board.
 - A hand shows what it would get even while the drive is stopped. The red gears and the win wait for the drive to start.
-- Gears can be moved while the drive runs.
+- Gears can be moved while the drive runs. That leaves each hand where it is, and shifts other gears by less than a tooth, to mesh.
 - Every gear in any loop that jams is red, even if it's also in a loop that doesn't.
 - Stacking a gear, or lifting one, switches to that gear's layer. A lifted gear stays in hand.
-- Each puzzle keeps its gears, its undo history and its ✓ until the program ends. `n` and `p` wrap around, and stop the drive.
+- Each puzzle keeps its gears, its undo history and its ✓ until the program ends. `n` and `p` wrap around, stop the drive and put the hands back to twelve.
 - The time-lapse changes only the animation. Each puzzle starts at the least one that makes its drive or a hand turn five times a minute.
 - The animation has 25 frames a second. If the terminal can't keep up, frames are skipped, and the hands still keep time. At a high time-lapse, fast teeth can seem to turn backward, as in a film, but the arrow on a hub is still right.
 - The layer being worked on is drawn over the other, with a blank margin around its teeth. That can hide a gear or a mesh on the other layer. Red gears are drawn over all the rest, so they can hide one on either layer. In a jam, only red gears show their number of teeth, and two red gears don't glint where they mesh.

@@ -40,7 +40,7 @@ pub type Game {
   pub readonly held: Wheel,
   pub readonly is_running: Bool = false,
   pub readonly time_lapse: TimeLapse,
-  pub readonly clock_time: Duration = 0s,  // how long the hands think that the drive has run
+  angles: Map<Peg, F64> = Map(),  // of the axles that have turned since this puzzle was opened
   pub readonly is_help_open: Bool = false,
   pub readonly notice: Notice? = none,
 } where puzzle_index < benches.size
@@ -74,6 +74,9 @@ fn open(take benches: List<Bench>, puzzle_index: Size) -> Game {
 }
 
 pub fn Game.board(self) -> read Board { @benches[@puzzle_index].board }
+
+// How far the axle on this peg has turned, in turns clockwise.
+pub fn Game.angle(self, peg: Peg) -> F64 { @angles.get(peg) else 0.0 }
 
 // Whether each puzzle has been solved since the program started.
 pub fn Game.progress(self) -> List<Bool> {
@@ -189,6 +192,13 @@ pub fn Game.apply(edit self, action: Action) {
     else => old @puzzle_index
   }
 
+  // No action turns an axle, but a puzzle opens with its hands at twelve.
+  claim if action is :next_puzzle | :previous_puzzle {
+    @angles.is_empty()
+  } else {
+    identical(@angles, old @angles)
+  }
+
   @notice = none
   match action {
     :move(right, down) => @cursor = @cursor.step(right, down) else @cursor
@@ -233,15 +243,20 @@ pub fn Game.is_moving(self) -> Bool { @status() is :turning | :solved }
 
 pub fn Game.pass_time(edit self, real_time: Duration) {
   // Time changes nothing but the animation, so neither does the time-lapse.
-  claim identical(self, Game { ..old self, clock_time: @clock_time })
-  claim @clock_time
-    == if @is_running and @board().speeds() is not none {
-      old @clock_time + real_time * @time_lapse.factor
+  claim identical(self, Game { ..old self, angles: @angles })
+  claim every peg: Peg {
+    if @is_running and @board().speeds() is some(speeds) and speeds.get(peg) is some(speed) {
+      identical(@angle(peg), (old self).angle(peg) + speed.turns_in(real_time * @time_lapse.factor))
     } else {
-      old @clock_time
+      identical(@angle(peg), (old self).angle(peg))
     }
+  }
 
-  if @is_moving() { @clock_time += real_time * @time_lapse.factor }
+  if @is_running and @board().speeds() is some(speeds) {
+    for peg, speed in speeds {
+      @angles[peg] = @angle(peg) + speed.turns_in(real_time * @time_lapse.factor)
+    }
+  }
 }
 
 fn Game.pick(edit self, wheel: Wheel) {

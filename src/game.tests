@@ -60,17 +60,20 @@ test "the cursor stops at the edge" {
 test "the clock runs at the time-lapse, and only while the train turns" {
   var game = game_with(12, [back(:t6, 0, 1), back(:t6, 1, 0)])
   game.pass_time(1s)
-  expect game.clock_time == 0s
+  drive = at(0, 1)  // It turns once a minute.
+  expect game.angle(drive) == 0.0
 
   game.apply(:toggle_drive)
   game.pass_time(1s)
   game.apply(:faster)
   game.pass_time(1s)
-  expect game.clock_time == 10s + 30s
+  turned = game.angle(drive)
+  expect turned == 10.0 / 60.0 + 30.0 / 60.0 and game.angle(at(1, 0)) == -turned
+  expect game.angle(at(2, 0)) == 0.0
 
   game = after(game, [:move(-1, 0), :set_down])
   game.pass_time(1s)
-  expect game.status() == :jammed and game.clock_time == 40s
+  expect game.status() == :jammed and game.angle(drive) == turned
 }
 
 test "a size that the puzzle doesn't have can't be picked" {

@@ -19,7 +19,7 @@ type Scene {
   game: read Game,
   meshes: List<Mesh>,
   speeds: Speeds,
-  resting_angles: Map<Gear, F64>,
+  angles: Map<Gear, F64>,
   offenders: Set<Gear>,
 }
 
@@ -30,7 +30,7 @@ pub fn draw(edit frame: Frame, game: Game) {
     game,
     meshes,
     speeds: board.speeds() else Speeds(),
-    resting_angles: pose.resting_angles(board.gears, meshes),
+    angles: pose.gear_angles(board.gears, meshes, peg => game.angle(peg)),
     offenders: if game.status() is :jammed { board.offending_gears() } else { Set() },
   }
 
@@ -87,8 +87,7 @@ fn Scene.draw_gear(self, edit canvas: Canvas, gear: Gear) {
   face = if @offenders.has(gear) { palette.jam_face } else { palette.face(gear.layer) }
   canvas.tint(hub, radius - tooth_depth, face)
 
-  angle = @resting_angles[gear] + pose.axle_angle(gear.peg, @speeds, @game.clock_time)
-  shape = GearShape(gear, angle, canvas.dot())
+  shape = GearShape(gear, @angles[gear], canvas.dot())
   canvas.paint(gear.layer, hub, radius + tooth_depth, @ink(gear), point => shape.covers(point))
 }
 
@@ -118,7 +117,7 @@ fn Scene.hand_ink(self, hand: Hand) -> Style {
 }
 
 fn Scene.draw_hand(self, edit canvas: Canvas, hand: Hand) {
-  (hub, angle) = (center(hand.peg), pose.axle_angle(hand.peg, @speeds, @game.clock_time))
+  (hub, angle) = (center(hand.peg), @game.angle(hand.peg))
   (length, dots_wide) = match hand.kind {
     :second => (2.9, 1.2)
     :minute => (2.9, 2.0)

@@ -3,8 +3,7 @@
 // An angle is in turns, clockwise from twelve o'clock. A gear at angle 0 has a tooth at the top.
 import math { tau }
 import ./geometry { Gear, Peg }
-import ./speed { Speed }
-import ./train { Mesh, Speeds }
+import ./train { Mesh }
 
 // A place on the board, in geometry's units, with y growing downward.
 pub data Point { x: F64, y: F64 }
@@ -36,26 +35,24 @@ pub fn Ray.covers(self, point: Point) -> Bool {
   along >= 0.0 and (right * @heading.y - down * @heading.x).abs() < @half_width
 }
 
-// How far the axle on this peg has turned once the clock has run for `time`.
-pub fn axle_angle(peg: Peg, speeds: Speeds, time: Duration) -> F64 {
-  speed = speeds.get(peg) else return 0.0
-  time.float_seconds() / 60.0 * F64(speed.turns) / F64(speed.minutes)
-}
-
-// The angle at which `mesh.to` has a gap facing each tooth of `mesh.from`.
-fn interlocking_angle(mesh: Mesh, from_angle: F64) -> F64 {
+// The angle nearest to `axle_angle` at which `mesh.to` has a gap facing each tooth of `mesh.from`.
+fn interlocking_angle(mesh: Mesh, from_angle: F64, axle_angle: F64) -> F64 {
   contact = center(mesh.from.peg).angle_to(center(mesh.to.peg))
   teeth_to_contact = (contact - from_angle) * F64(mesh.from.wheel.teeth)
-  contact + 0.5 + (teeth_to_contact - 0.5) / F64(mesh.to.wheel.teeth)
+  teeth = F64(mesh.to.wheel.teeth)
+  shift = (contact + 0.5 - axle_angle) * teeth + teeth_to_contact - 0.5
+
+  // A shift is often exactly half a tooth. Without this bias, the way that it rounds would flicker.
+  axle_angle + (shift - (shift + 0.1).round()) / teeth
 }
 
-// Returns each gear's angle before the drive starts. Gears that interlock then will stay that way.
-pub fn resting_angles(gears: [Gear], meshes: [Mesh]) -> Map<Gear, F64> {
+// Each gear is at its axle's angle, but for a shift of less than a tooth that lets it mesh.
+pub fn gear_angles(gears: [Gear], meshes: [Mesh], axle_angle: fn(Peg) -> F64) -> Map<Gear, F64> {
   var angles = Map<Gear, F64>()
   for gear in gears {
-    if not angles.has(gear) { angles[gear] = 0.0 }
+    if not angles.has(gear) { angles[gear] = axle_angle(gear.peg) }
     while meshes.first_where(m => angles.has(m.from) and not angles.has(m.to)) is some(mesh) {
-      angles[mesh.to] = interlocking_angle(mesh, angles[mesh.from])
+      angles[mesh.to] = interlocking_angle(mesh, angles[mesh.from], axle_angle(mesh.to.peg))
     }
   }
 

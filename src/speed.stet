@@ -19,6 +19,11 @@ pub fn Speed.arrow(self) -> Str {
   if @is_clockwise() { "↻" } else { "↺" }
 }
 
+// How far an axle turns in this time. Floats are for the picture only, and decide nothing.
+pub fn Speed.turns_in(self, time: Duration) -> F64 {
+  time.float_seconds() / 60.0 * F64(@turns) / F64(@minutes)
+}
+
 // Meshed gears pass the same number of teeth each minute, in opposite directions.
 pub spec fn roll_together(a: Speed, a_teeth: Int, b: Speed, b_teeth: Int) -> Bool {
   a.turns * a_teeth * b.minutes == -b.turns * b_teeth * a.minutes
@@ -88,3 +93,4 @@ pub Speed is Shown {
 expect Speed(1).through(6, 30) == Speed(-1, 5)
 expect Speed(-2, 3).through(18, 12) == Speed(1)
 expect "{Speed(-60)}" == "↺ ccw 60" and "{Speed(2, 1440)}" == "↻ cw 1/720"
+expect Speed(-3, 2).turns_in(30s) == -0.75
