@@ -61,23 +61,18 @@ pub fn show(edit game: Game) {
   })
 }
 
-// The view forgets this whenever the train isn't moving, so that time isn't counted.
-type Animation { last_frame: Duration }
-Animation is bytes.Bytes
-
-// A frame can be late, so the train moves on by the time that has really passed.
+// A frame can be late, so the train moves on by the time that has really passed. The view forgets
+// the last frame whenever the train isn't moving, so that time isn't counted.
 fn animate(edit game: Game) {
   now = ui.elapsed()
   ui.with_state(
     "animation",
     "train",
-    Animation { last_frame: now },
-    bytes.try_decode<Animation>,
-    bytes.encode_to<Animation>,
-    (edit animation) => {
-      if ui.every("frame", frame_time) {
-        game.pass_time(now - replace(edit animation.last_frame, now))
-      }
+    now,
+    bytes.try_decode<Duration>,
+    bytes.encode_to<Duration>,
+    (edit last_frame) => {
+      if ui.every("frame", frame_time) { game.pass_time(now - replace(edit last_frame, now)) }
     },
   )
 }
