@@ -6,7 +6,7 @@ import ./geometry { Layer, Wheel, fit }
 import ./playing { after, bare_game_with, game_with, later, running, with_cursor_on, working_on }
 import ./puzzle { HandKind }
 import ./sight { angle_between }
-import ./snapshot { Mark, Snapshot, phase, sizes, steps_between }
+import ./snapshot { Mark, Snapshot, has_pattern, phase, sizes, steps_between }
 import ./solutions { solutions }
 import ./speed { Speed }
 
@@ -127,6 +127,18 @@ test "each gear's teeth are drawn turning at its axle's speed" {
       expect angle_between(moved, if rate > 0.0 { 0.25 } else { -0.25 }) < 0.08
     }
   }
+}
+
+test "the large gear of puzzle 5 doesn't seem to turn backward if the train is built the wrong way round" {
+  large = front(:t30, 4, 4)
+  game = game_with(5, [back(:t18, 2, 4), back(:t6, 4, 4), large, front(:t6, 7, 4)])
+  running_game = after(game, [:toggle_drive])
+  teeth =
+    [0.0, 0.04].map(seconds => Snapshot(later(running_game, seconds), sizes[2]).teeth_of(large))
+
+  // It turns counterclockwise.
+  moved = phase(teeth[1], large.peg, 30) - phase(teeth[0], large.peg, 30)
+  expect not has_pattern(teeth[0], large.peg, 30) or angle_between(moved, -0.25) < 0.25
 }
 
 // The eye follows the spokes, since the teeth all look alike.

@@ -67,6 +67,12 @@ pub fn phase(marks: [Mark], peg: Peg, count: Int) -> F64 {
   angles.sum(angle => angle.sin()).atan2(angles.sum(angle => angle.cos())) / tau
 }
 
+// Whether a pattern that repeats `count` times around a peg stands out, so that the eye can follow it.
+pub fn has_pattern(marks: [Mark], peg: Peg, count: Int) -> Bool {
+  angles = marks.map(mark => tau * mark.bearing_from(peg) * F64(count))
+  angles.sum(angle => angle.sin()).hypot(angles.sum(angle => angle.cos())) > 0.3 * F64(marks.size)
+}
+
 pub fn Snapshot.tooth_phase(self, gear: Gear) -> F64 {
   phase(@teeth_of(gear), gear.peg, gear.wheel.teeth)
 }
