@@ -2,6 +2,7 @@ import math
 import extra/tui { Color }
 import ./dots { Projection, min_columns, min_rows }
 import ./fixtures { at, back, front, random_train }
+import ./game { Action }
 import ./geometry { Layer, Wheel, fit }
 import ./playing { after, bare_game_with, game_with, later, running, with_cursor_on, working_on }
 import ./puzzle { HandKind }
@@ -9,6 +10,7 @@ import ./sight { angle_between }
 import ./snapshot { Mark, Snapshot, has_pattern, phase, sizes, steps_between }
 import ./solutions { solutions }
 import ./speed { Speed }
+import ./time_lapse { TimeLapse }
 
 fn picture_of(game: Game) -> Frame {
   var frame = Frame.new((min_columns, min_rows))
@@ -127,6 +129,44 @@ test "each gear's teeth are drawn turning at its axle's speed" {
       expect angle_between(moved, if rate > 0.0 { 0.25 } else { -0.25 }) < 0.08
     }
   }
+}
+
+// Between two frames, the eye takes a pattern to have gone the shortest way. `turns` is how far its
+// axle has really gone.
+fn expect_no_false_motion(frames: [List<Mark>], peg: Peg, count: Int, turns: F64) {
+  repeats = turns * F64(count)
+  if has_pattern(frames[0], peg, count) {
+    moved = phase(frames[1], peg, count) - phase(frames[0], peg, count)
+    expect (moved - moved.round() - repeats).abs() < 0.09
+  } else {
+    expect repeats.abs() > 0.3
+  }
+}
+
+test "teeth, spokes and hands are seen to move as their axle does, or are too fast to see" {
+  (driver, driven, lapse) = (each(Wheel.all), each(Wheel.t6, :t18, :t30), each(TimeLapse.all))
+  gear = back(driven, 3, 4)
+  drive = all_pegs()
+      .map(peg => Gear { peg, layer: :back, wheel: driver })
+      .first_where(other => { other.is_within_edge() and fit(gear, other) is :meshed })
+    else panic("any two sizes can mesh")
+
+  seconds = 0.04 * F64(lapse.factor)
+  turns = -0.1 * seconds * F64(driver.teeth) / F64(driven.teeth)  // The drive does 6 rpm.
+  start = List.filled(Int(lapse), Action.faster) + [Action.toggle_drive]
+  game = after(bare_game_with([drive, gear]), start)
+  frames = [0.0, seconds].map(time => Snapshot(later(game, time), sizes[3]))
+  expect_no_false_motion(frames.map(frame => frame.teeth_of(gear)), gear.peg, driven.teeth, turns)
+  if driven is not :t6 {
+    spokes = frames.map(frame => frame.marks.filter(mark => mark.height_over(gear) < -0.7))
+    expect_no_false_motion(spokes, gear.peg, 3, turns)
+  }
+
+  hands = [Hand { kind: :second, peg: gear.peg, needs: Speed(1, 7) }]
+  clock = after(bare_game_with([drive, gear], hands), start)
+  needles =
+    [0.0, seconds].map(time => white_needle(Snapshot(later(clock, time), sizes[3]), gear.peg))
+  expect_no_false_motion(needles, gear.peg, 1, turns)
 }
 
 test "the large gear of puzzle 5 doesn't seem to turn backward if the train is built the wrong way round" {
