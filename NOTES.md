@@ -12,7 +12,7 @@
 4. Any arrangement that gives every hand what it needs wins, and no other does.
 5. Every puzzle can be solved with its tray.
 6. I never lose a gear or gain one: each is in the tray or on the board.
-7. What I see is what the train does. Each gear and hand is drawn turning its axle's way, at its speed times the time-lapse that the panel shows, and nothing else turns a hand.
+7. What I see is what the train does. Each gear and hand is drawn turning its axle's way, at its speed times the time-lapse that the panel shows, unless it's too fast to see. Nothing else turns a hand.
 8. Undo gives me back the board that I had, and nothing that I do in one puzzle changes another.
 9. A puzzle gets its ✓ only when the drive runs a solved board, and never loses it.
 
@@ -27,6 +27,7 @@
 - Stacking a gear, or lifting one, switches to that gear's layer. A lifted gear stays in hand.
 - Each puzzle keeps its gears, its undo history and its ✓ until the program ends. `n` and `p` wrap around, stop the drive and put the hands back to twelve.
 - The time-lapse changes only the animation. Each puzzle starts at the least one that makes its drive or a hand turn five times a minute.
-- The animation has 25 frames a second. If the terminal can't keep up, frames are skipped, and the hands still keep time. At a high time-lapse, fast teeth can seem to turn backward, as in a film, but the arrow on a hub is still right.
+- The animation has 25 frames a second. If the terminal can't keep up, frames are skipped, and the hands still keep time.
+- Whatever is too fast for the frames, and so would seem to turn backward, is blurred: teeth become a solid band, and spokes and hands vanish. The arrow on a hub, and the panel, still give the direction.
 - The layer being worked on is drawn over the other, with a blank margin around its teeth. That can hide a gear or a mesh on the other layer. Red gears are drawn over all the rest, so they can hide one on either layer. In a jam, only red gears show their number of teeth, and two red gears don't glint where they mesh.
 - A terminal smaller than 80 by 24 shows a request for more room, and takes no moves.

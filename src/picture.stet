@@ -14,20 +14,26 @@ const tooth_depth = 0.32
 // Half of a tooth's width, as a share of the distance from one tooth to the next.
 const half_tooth = 0.23
 
+// Like a wagon wheel in a film, a pattern that moves half of its length between frames seems to go
+// backward. It's blurred from a little less than that.
+const longest_stride = 0.4
+
 // What one picture is drawn from.
 type Scene {
   game: read Game,
+  exposure: Duration,  // how long the train runs between frames, counting the time-lapse
   meshes: List<Mesh>,
   speeds: Speeds,
   angles: Map<Gear, F64>,
   offenders: Set<Gear>,
 }
 
-pub fn draw(edit frame: Frame, game: Game) {
+pub fn draw(edit frame: Frame, game: Game, between_frames: Duration) {
   board = game.board()
   meshes = board.meshes()
   scene = Scene {
     game,
+    exposure: if game.is_moving() { between_frames * game.time_lapse.factor } else { 0s },
     meshes,
     speeds: board.speeds() else Speeds(),
     angles: pose.gear_angles(board.gears, meshes, peg => game.angle(peg)),
@@ -65,6 +71,12 @@ fn contact(mesh: Mesh) -> Point {
   from.toward(from.angle_to(to), share * from.distance_to(to))
 }
 
+// How far the axle on this peg turns between frames, whichever way.
+fn Scene.stride(self, peg: Peg) -> F64 {
+  speed = @speeds.get(peg) else return 0.0
+  speed.turns_in(@exposure).abs()
+}
+
 fn Scene.ink(self, gear: Gear) -> Style {
   if @offenders.has(gear) { return Style { color: palette.jam, bold: true } }
   is_clockwise = @speeds.get(gear.peg) is some(speed) and speed.is_clockwise()
@@ -87,17 +99,27 @@ fn Scene.draw_gear(self, edit canvas: Canvas, gear: Gear) {
   face = if @offenders.has(gear) { palette.jam_face } else { palette.face(gear.layer) }
   canvas.tint(hub, radius - tooth_depth, face)
 
-  shape = GearShape(gear, @angles[gear], canvas.dot())
+  shape = GearShape(gear, @angles[gear], canvas.dot(), @stride(gear.peg))
   canvas.paint(gear.layer, hub, radius + tooth_depth, @ink(gear), point => shape.covers(point))
 }
 
 // A gear's teeth, rim and spokes at one moment. `dot` is the width of a dot.
-type GearShape { gear: Gear, hub: Point, angle: F64, dot: F64, spokes: List<Ray> }
+type GearShape {
+  gear: Gear,
+  hub: Point,
+  angle: F64,
+  dot: F64,
+  spokes: List<Ray>,
+  has_blurred_teeth: Bool,
+}
 
-fn GearShape.new(gear: Gear, angle: F64, dot: F64) -> GearShape {
+// Teeth that are too fast to see become a solid band, and spokes that are too fast vanish.
+fn GearShape.new(gear: Gear, angle: F64, dot: F64, stride: F64 = 0.0) -> GearShape {
   hub = center(gear.peg)
-  spokes = [0.0, 1.0, 2.0].map(third => Ray(hub, angle + third / 3.0, 1.1 * dot))
-  GearShape { gear, hub, angle, dot, spokes }
+  var spokes = [0.0, 1.0, 2.0].map(third => Ray(hub, angle + third / 3.0, 1.1 * dot))
+  if stride * F64(spokes.size) > longest_stride { spokes.clear() }
+  has_blurred_teeth = stride * F64(gear.wheel.teeth) > longest_stride
+  GearShape { gear, hub, angle, dot, spokes, has_blurred_teeth }
 }
 
 // The point has to be within the reach of the teeth.
@@ -105,7 +127,8 @@ fn GearShape.covers(self, point: Point) -> Bool {
   distance = @hub.distance_to(point)
   root = F64(@gear.wheel.radius) - tooth_depth
   if distance > root {
-    return pose.distance_from_tooth(@gear, @angle, @hub.angle_to(point)) < half_tooth
+    return @has_blurred_teeth
+      or pose.distance_from_tooth(@gear, @angle, @hub.angle_to(point)) < half_tooth
   }
 
   @gear.wheel is :t6 or distance > root - 1.2 * @dot or @spokes.any(spoke => spoke.covers(point))
@@ -117,6 +140,8 @@ fn Scene.hand_ink(self, hand: Hand) -> Style {
 }
 
 fn Scene.draw_hand(self, edit canvas: Canvas, hand: Hand) {
+  if @stride(hand.peg) > longest_stride { return }
+
   (hub, angle) = (center(hand.peg), @game.angle(hand.peg))
   (length, dots_wide) = match hand.kind {
     :second => (2.9, 1.2)

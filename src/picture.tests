@@ -14,7 +14,7 @@ import ./time_lapse { TimeLapse }
 
 fn picture_of(game: Game) -> Frame {
   var frame = Frame.new((min_columns, min_rows))
-  draw(edit frame, game)
+  draw(edit frame, game, 40ms)
   frame
 }
 
@@ -169,6 +169,26 @@ test "teeth, spokes and hands are seen to move as their axle does, or are too fa
   expect_no_false_motion(needles, gear.peg, 1, turns)
 }
 
+test "nothing is blurred while the drive is stopped" {
+  game = game_with(1, solutions[0])
+  expect picture_of(after(game, List.filled(7, Action.faster))).text() == picture_of(game).text()
+}
+
+test "blurred gears still look meshed only if they are" {
+  size = each(sizes[..2])
+  for (a, b) in pairs_on_one_layer {
+    snapshot = Snapshot(after(running([a, b]), List.filled(7, Action.faster)), size)
+    between = snapshot.marks.filter(mark => [a, b].all(gear => -0.5 < mark.height_over(gear) < 2.0))
+    steps = steps_between(
+      between.filter(mark => mark.height_over(a) < mark.height_over(b)),
+      between.filter(mark => mark.height_over(a) >= mark.height_over(b)),
+    )
+
+    is_meshed = fit(a, b) is :meshed
+    expect (steps <= 2) == is_meshed and glints_in(snapshot).is_empty() != is_meshed
+  }
+}
+
 test "the large gear of puzzle 5 doesn't seem to turn backward if the train is built the wrong way round" {
   large = front(:t30, 4, 4)
   game = game_with(5, [back(:t18, 2, 4), back(:t6, 4, 4), large, front(:t6, 7, 4)])
@@ -244,8 +264,10 @@ test "a hand that the drive doesn't reach stands still, and so does all of a jam
 // The cursor is put in a corner, so that the outline of a lifted gear covers nothing.
 fn pose_of(game: Game) -> Snapshot { Snapshot(with_cursor_on(game, at(0, 0)), sizes[2]) }
 
+// The drive is stopped for the measurement, since the hand may be too fast to see.
 fn hand_angle(game: Game, peg: Peg) -> F64 {
-  needle = pose_of(game).marks.filter(mark => {
+  stopped = if game.is_running { after(game, [:toggle_drive]) } else { game }
+  needle = pose_of(stopped).marks.filter(mark => {
     mark.ink.bold and mark.ink.color != palette.jam and center(peg).distance_to(mark.place) > 0.5
   })
 

@@ -25,7 +25,7 @@ pub data Snapshot { game: Game, projection: Projection, cells: List<Cell>, marks
 
 pub fn Snapshot.new(take game: Game, size: (Size, Size)) -> Snapshot {
   var frame = Frame.new(size)
-  picture.draw(edit frame, game)
+  picture.draw(edit frame, game, 40ms)
   projection = Projection(size.0, size.1)
   marks = dots_in(frame).map(dot => {
     Mark { x: dot.x, y: dot.y, place: projection.middle_of_dot(dot.x, dot.y), ink: dot.ink }
@@ -67,7 +67,8 @@ pub fn phase(marks: [Mark], peg: Peg, count: Int) -> F64 {
   angles.sum(angle => angle.sin()).atan2(angles.sum(angle => angle.cos())) / tau
 }
 
-// Whether a pattern that repeats `count` times around a peg stands out, so that the eye can follow it.
+// Whether a pattern that repeats `count` times around a peg stands out, so that the eye can follow
+// it.
 pub fn has_pattern(marks: [Mark], peg: Peg, count: Int) -> Bool {
   angles = marks.map(mark => tau * mark.bearing_from(peg) * F64(count))
   angles.sum(angle => angle.sin()).hypot(angles.sum(angle => angle.cos())) > 0.3 * F64(marks.size)

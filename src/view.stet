@@ -55,26 +55,38 @@ pub fn show(edit game: Game) {
     }
 
     handle_keys(edit game)
-    if game.is_moving() { animate(edit game) }
-    workbench(game, rows)
+    between_frames = if game.is_moving() { animate(edit game) } else { frame_time }
+    workbench(game, rows, between_frames)
     if game.is_help_open and help.show() { game.apply(:toggle_help) }
   })
 }
 
+// When the last two frames were drawn.
+type LastFrames = (Duration, Duration)
+
 // A frame can be late, so the train moves on by the time that has really passed. The view forgets
-// the last frame whenever the train isn't moving, so that time isn't counted.
-fn animate(edit game: Game) {
+// the last frame whenever the train isn't moving, so that time isn't counted. Returns the time
+// between frames, in whole frames so that it's steady.
+fn animate(edit game: Game) -> Duration {
   now = ui.elapsed()
+  var gap = frame_time
   ui.with_state(
     "animation",
     "train",
-    now,
-    bytes.try_decode<Duration>,
-    bytes.encode_to<Duration>,
-    (edit last_frame) => {
-      if ui.every("frame", frame_time) { game.pass_time(now - replace(edit last_frame, now)) }
+    (now - frame_time, now),
+    bytes.try_decode<LastFrames>,
+    bytes.encode_to<LastFrames>,
+    (edit last) => {
+      if ui.every("frame", frame_time) {
+        game.pass_time(now - last.1)
+        last = (last.1, now)
+      }
+
+      gap = last.1 - last.0
     },
   )
+
+  frame_time * max((gap + frame_time / 2).ms() / frame_time.ms(), 1)
 }
 
 fn handle_keys(edit game: Game) {
@@ -87,7 +99,7 @@ fn handle_keys(edit game: Game) {
   }
 }
 
-fn workbench(game: Game, rows: Int) {
+fn workbench(game: Game, rows: Int, between_frames: Duration) {
   ui.column(
     height: :fill,
     style: Style { color: palette.text, background: palette.backdrop },
@@ -96,7 +108,7 @@ fn workbench(game: Game, rows: Int) {
         panel.show(game, rows - footer_rows)
         ui.column(width: :fill, () => {
           ui.label(game.board().puzzle.brief, style: Style { italic: true }, align: :center)
-          ui.canvas((edit frame) => picture.draw(edit frame, game))
+          ui.canvas((edit frame) => picture.draw(edit frame, game, between_frames))
         })
       })
 

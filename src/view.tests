@@ -327,7 +327,18 @@ test "a hand shows the time that the drive has run, however late the frames are"
   }
 }
 
-// Like a wagon wheel in a film, a gear that moves half a tooth in a frame seems to turn backward.
+test "a hand that would seem to go backward on a slow terminal isn't drawn until that catches up" {
+  var player = Player {}
+  expect player.press(" lll g+++").contains("running ×30")
+  is_drawn = [40ms, 200ms, 40ms].map(delay => {
+    player.session.advance(delay)
+    dots_in(player.frame()).any(dot => dot.ink.color == palette.good)
+  })
+
+  expect is_drawn == [true, false, true]
+}
+
+// A gear is blurred if it moves more than 0.4 of a tooth in a frame.
 test "no gear of a solution turns too fast for the frames, at the puzzle's own time-lapse" {
   index = each(0..solutions.size)
   game = playing.game_with(index + 1, solutions[index])
@@ -335,7 +346,7 @@ test "no gear of a solution turns too fast for the frames, at the puzzle's own t
   for gear in solutions[index] {
     speed = speeds[gear.peg]
     teeth = speed.turns.abs() * gear.wheel.teeth * game.time_lapse.factor
-    expect frame_time * 2 * teeth < 1m * speed.minutes
+    expect frame_time * 5 * teeth < 2m * speed.minutes
   }
 }
 
