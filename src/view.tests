@@ -219,6 +219,12 @@ test "a jam is explained" {
     and screen.count("✗") == 3
 }
 
+test "a jam isn't blamed for a hand or a gear that the train doesn't reach" {
+  screen = screen_after("nnn l hj kkkkk ")
+  expect screen.contains("gets  nothing") and screen.contains("6 teeth at the back: not driven")
+  expect screen_after("nnn l hj g").contains("Locked up!")
+}
+
 test "a refusal is explained, and the cursor's axle is described" {
   expect screen_after(" l ").contains("would run into another")
   expect screen_after("nnnn5 1 ")
