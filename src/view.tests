@@ -133,9 +133,35 @@ fn in_words(speed: Speed) -> Text {
   if speed.minutes == 1 { "{way} {size}" } else { "{way} {size}/{speed.minutes}" }
 }
 
-// The hands are on the last three gears. Many of the gears turn at 6 rpm, one way or the other.
-test "the panel and the message tell the truth about any train" (seed: u64, is_running: Bool) {
-  gears = random_train(seed).filter(gear => gear.is_within_edge())
+// The pegs that a chain of meshes joins to the drive.
+fn joined_to_drive(gears: [geometry.Gear], drive: geometry.Peg) -> Set<geometry.Peg> {
+  var joined = Set.of([drive])
+  for _ in gears {
+    for gear in gears {
+      if gears.any(other => joined.has(other.peg) and geometry.fit(gear, other) is :meshed) {
+        joined.add(gear.peg)
+      }
+    }
+  }
+
+  joined
+}
+
+// The hands are on the last three gears, and the cursor is on the last, which may be a stray one.
+// Many of the gears turn at 6 rpm, one way or the other.
+test "the panel and the message tell the truth about any train" (
+  seed: u64,
+  stray: geometry.Gear?,
+  is_running: Bool,
+) {
+  var gears = random_train(seed).filter(gear => gear.is_within_edge())
+  if stray is some(gear)
+      and gear.is_within_edge()
+      and gears.all(other => geometry.fit(gear, other) is :apart) {
+    gears.push(gear)
+  }
+
+  joined = joined_to_drive(gears, gears[0].peg)
   var hands = List<Hand>()
   for index, gear in gears.last_items(3) {
     hands.push(Hand { kind: HandKind.all[index], peg: gear.peg, needs: Speed([-6, 6, 2][index]) })
@@ -149,7 +175,7 @@ test "the panel and the message tell the truth about any train" (seed: u64, is_r
     top = lines.find_where(line => line.contains(hand.kind.title)) else panic("a hand isn't shown")
     speed = speeds?.get(hand.peg)
     gets = speed.map(turning => in_words(turning))
-      else if speeds is none { "jammed" } else { "nothing" }
+      else if joined.has(hand.peg) { "jammed" } else { "nothing" }
     expect lines[top].ends_with("✓") == (speed == hand.needs)
     expect lines[top + 1] == "needs {in_words(hand.needs)} rpm"
     expect lines[top + 2].trim_suffix(" rpm") == "gets  {gets}"
@@ -167,6 +193,11 @@ test "the panel and the message tell the truth about any train" (seed: u64, is_r
   expect screen.contains("Locked up!") == (is_running and speeds is none)
   expect screen.contains("Solved!") == (is_running and board.is_solved())
   expect screen.contains("That looks right") == (not is_running and board.is_solved())
+  if not is_running and not board.is_solved() {
+    is_joined = joined.has(player.game.cursor)
+    expect screen.contains(": not driven") == not is_joined
+    expect screen.contains(": jammed") == (is_joined and speeds is none)
+  }
 }
 
 test "one right hand of two isn't called a solution" {
