@@ -23,6 +23,7 @@
 - Gears may be left in the tray, or left idle on the board.
 - A hand shows what it would get even while the drive is stopped. The red gears and the win wait for the drive to start.
 - Gears can be moved while the drive runs. That leaves each hand where it is, and shifts other gears by less than a tooth, to mesh.
+- In a jam, a hand or a gear is called jammed only if the drive reaches it.
 - Every gear in any loop that jams is red, even if it's also in a loop that doesn't.
 - Stacking a gear, or lifting one, switches to that gear's layer. A lifted gear stays in hand.
 - Each puzzle keeps its gears, its undo history and its ✓ until the program ends. `n` and `p` wrap around, stop the drive and put the hands back to twelve.

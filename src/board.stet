@@ -1,7 +1,7 @@
 // A puzzle and the gears that have been set down on it. Every change to those goes through here.
 import ./geometry { Gear, Layer, Peg, Wheel, fit }
 import ./puzzle { Hand, Puzzle }
-import ./speed { are_equal }
+import ./speed { Speed, are_equal }
 import ./train { Mesh, Speeds, agrees_with, is_possible }
 
 pub table Refusal | message: Str {
@@ -12,6 +12,9 @@ pub table Refusal | message: Str {
   overlaps        | "That gear would run into another on this layer."
   grazes          | "Its teeth would graze another gear's, without meshing."
 }
+
+// What the drive does to one axle.
+pub type Motion = turning(Speed) | not_driven | jammed
 
 pub type Board { pub readonly puzzle: Puzzle, pub readonly gears: List<Gear> = [] }
   // Every gear came from the tray.
@@ -105,6 +108,16 @@ pub fn Board.speeds(self) -> Speeds? {
   }
 
   train.turn(@meshes(), @puzzle.drive, @puzzle.drive_speed)
+}
+
+pub fn Board.motion_at(self, peg: Peg) -> Motion {
+  if @speeds() is some(speeds) {
+    if speeds.get(peg) is some(speed) { :turning(speed) } else { :not_driven }
+  } else if train.reaches(@meshes(), @puzzle.drive, peg) {
+    :jammed
+  } else {
+    :not_driven
+  }
 }
 
 pub fn Board.offending_gears(self) -> Set<Gear> { train.offending_gears(@meshes(), @puzzle.drive) }

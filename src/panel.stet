@@ -1,12 +1,12 @@
 // The column beside the board, with the drive, each hand and the tray.
 import extra/term_ui as ui
 import extra/tui { Run, Style }
+import ./board { Motion }
 import ./game { Game }
 import ./geometry { Wheel }
 import ./palette
 import ./puzzle { Hand }
 import ./speed { Speed }
-import ./train { Speeds }
 
 pub const width = 22
 
@@ -17,7 +17,6 @@ const other_rows = 12
 
 pub fn show(game: Game, rows: Int) {
   puzzle = game.board().puzzle
-  speeds = game.board().speeds()
   is_roomy = rows >= other_rows + 4 * puzzle.hands.size
   ui.column(width: :fixed(width), () => {
     ui.label("{game.puzzle_index + 1}. {puzzle.name}", style: Style { bold: true })
@@ -27,7 +26,7 @@ pub fn show(game: Game, rows: Int) {
     speed_row("turns", speed_text(puzzle.drive_speed), Style {})
     for hand in puzzle.hands {
       if is_roomy { ui.label("") }
-      hand_card(hand, speeds)
+      hand_card(hand, game.board().motion_at(hand.peg))
     }
 
     ui.label("")
@@ -80,14 +79,13 @@ fn speed_text(speed: Speed) -> Text {
   if with_unit.char_count() < width - 6 { with_unit } else { "{speed}" }
 }
 
-// `speeds` is none if the train is jammed.
-fn hand_card(hand: Hand, speeds: Speeds?) {
-  is_right = speeds is some(turning) and hand.is_satisfied(turning)
+fn hand_card(hand: Hand, motion: Motion) {
+  is_right = motion == :turning(hand.needs)
   style = Style { color: if is_right { palette.good } else { palette.text } }
-  gets = if speeds is some(turning) {
-    turning.get(hand.peg).map(speed => speed_text(speed)) else "nothing"
-  } else {
-    "jammed"
+  gets = match motion {
+    :turning(speed) => speed_text(speed)
+    :not_driven => "nothing"
+    :jammed => "jammed"
   }
 
   heading(hand.kind.letter, hand.kind.title, Run { text: if is_right { "✓" } else { "" }, style })

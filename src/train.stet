@@ -92,6 +92,11 @@ pub fn turn(meshes: [Mesh], drive: Peg, drive_speed: Speed) -> Speeds? {
   if meshes.any(mesh => mesh.fights(speeds)) { none } else { speeds }
 }
 
+// Whether a chain of meshes joins this peg to the drive, even if the train jams.
+pub fn reaches(meshes: [Mesh], drive: Peg, peg: Peg) -> Bool {
+  spread(meshes, drive, Speed(1)).has(peg)
+}
+
 fn Mesh.touches(self, peg: Peg) -> Bool { @from.peg == peg or @to.peg == peg }
 
 // Returns `mesh` and the meshes that share a loop with it. Those are the ones that stay connected

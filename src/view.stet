@@ -146,9 +146,11 @@ fn describe_axle(game: Game) -> Text {
   if gears.is_empty() { return describe_held_gear(game) }
 
   stack = gears.map(gear => "{gear.wheel.teeth} teeth at the {gear.layer.name}").join(", ")
-  speeds = game.board().speeds() else return "{stack}: jammed"
-  speed = speeds.get(game.cursor) else return "{stack}: not driven"
-  "{stack}: {speed} rpm"
+  match game.board().motion_at(game.cursor) {
+    :turning(speed) => "{stack}: {speed} rpm"
+    :not_driven => "{stack}: not driven"
+    :jammed => "{stack}: jammed"
+  }
 }
 
 fn describe_held_gear(game: Game) -> Text {
