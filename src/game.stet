@@ -56,6 +56,7 @@ spec fn keeps_progress(before: [Bench], after: [Bench]) -> Bool {
 
 pub fn Game.new(puzzles: [Puzzle] = catalog.puzzles) -> Game {
   require not puzzles.is_empty()
+  claim result.puzzle_index == 0 and not result.is_running and result.angles.is_empty()
   claim result.benches.size == puzzles.size
   claim every index, bench in result.benches {
     identical(bench.board.puzzle, puzzles[index])
