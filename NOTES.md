@@ -3,7 +3,9 @@
 ## Open questions about the spec
 - Should solved puzzles be remembered between runs? The spec doesn't ask for it, so the program touches no file. Every puzzle is open from the start instead.
 - Does a contradictory loop jam if the drive doesn't reach it? Nothing forces its axles to turn, so here it doesn't.
-- Should a ring of gears be refused if its teeth can't all fall into gaps, as real ones would be? The spec lets a loop jam only over its speeds, so here it turns, and its teeth are drawn overlapping at one mesh.
+- Should a ring of gears be refused if its teeth can't all fall into gaps, as real ones would be? The spec lets a loop jam only over its speeds, so here it turns, and its teeth are drawn overlapping at one mesh. About 1 random train in 200 that turns has such a ring.
+- Should an axle block a gear on the other layer, as a real shaft would? Here a gear passes over or under it. Blocking would need the puzzles to be checked again.
+- Should the layer being worked on be allowed to hide a gear on the other? Here it does, most of all in a stack of two of one size, and Tab shows it. The alternative is to draw the layers offset or side by side.
 
 ## Rules that must always hold
 1. Every axle turns at exactly the speed, and in the direction, that the tooth counts give.

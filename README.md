@@ -19,7 +19,7 @@ It needs a terminal of at least 80 by 24 whose font has braille characters, and 
 | `n`, `p` | Next puzzle, previous puzzle |
 | `?`, `q` | Help, quit |
 
-`D` is the drive, and `S`, `M` and `H` are the hands. Brass gears are at the back and blue ones in front, and the layer that you're not working on is dim. Gears mesh only on their own layer, and their teeth glint white where they do, unless both are red in a jam. `◉` is a stack of two on one axle, and a gray block is a post that no gear may touch. A green `+`, on a peg or beside its letter or hub, marks each one where the gear that you hold would mesh.
+`D` is the drive, and `S`, `M` and `H` are the hands. Brass gears are at the back and blue ones in front, and the layer that you're not working on is dim. Gears mesh only on their own layer, and their teeth glint white where they do, unless both are red in a jam. `◉` is a stack of two on one axle, and a gray block is a post that no gear may touch. A green `+`, on a peg or beside its letter or hub, marks each one where the gear that you hold would mesh. Teeth that are too fast to see blur into a band, and spokes and hands that are too fast vanish.
 
 ## What's proved
 These hold for any gears on any board, unless a fraction overflows, which stops the move and never gives a wrong answer.
@@ -34,8 +34,8 @@ These hold for any action in any state of the game.
 - Undo gives back the board from before the last change to it, and the next undo goes back another step.
 - No action changes a puzzle's tray or goal, or anything of a puzzle that isn't open.
 - A puzzle starts without its ✓, earns it exactly when the drive runs its solved board, and never loses it.
-- The drive starts only when it's asked to, and stops when it's asked to or the puzzle changes. Next and previous go one puzzle along, and wrap around.
-- The animation's clock gains the time that it's given, times the time-lapse, and only while the drive runs unjammed. Time passing changes nothing else.
+- The drive is stopped at first, starts only when it's asked to, and stops when it's asked to or the puzzle changes. Next and previous go one puzzle along, and wrap around.
+- While the drive runs unjammed, each axle's angle gains what its own speed gives in the time that's passed in, times the time-lapse. Nothing else moves it, except that a change of puzzle puts it back to twelve. Time passing changes nothing else. The formula that turns a speed and a time into an angle is only tested.
 - The pegs chosen for a green `+` are exactly those where the held gear could be set down on this layer and would mesh.
 
 The proofs begin at an action and end at the game's state. None is about which key gives an action, or about anything that's drawn or written on the screen.
@@ -43,11 +43,12 @@ The proofs begin at an action and end at the game's state. None is about which k
 ## What's only tested
 - The geometry that those proofs rest on, which says when gears mesh, overlap, graze or touch a post or the edge. Each is compared with measured distances, for every size of gear. It's proved only that two gears fit the same way from either side, and never across layers.
 - That gears look as they behave. This is measured from the dots of the finished picture, for each way that two gears can lie close together, at several scales, and at random sizes up to 400 by 120.
-  - Meshed gears have at most one blank dot between them, a tooth faces a gap, and they glint. Other gears on the layer have at least two blank dots between them, and don't glint.
+  - Meshed gears that aren't red have at most one blank dot between them, a tooth faces a gap, and they glint. Other gears on the layer have at least two blank dots between them, and don't glint.
   - A gear on the other layer never touches the teeth of one on this layer.
   - A tooth faces a gap at each mesh of each solution. In a ring on one layer, that isn't always possible (NOTES.md).
-- That the picture turns as the train does. Teeth and hands are measured against the exact speeds in each solution, and spokes and hub arrows on samples. A hand is also timed on the whole screen, against the speed and the time-lapse that the panel shows.
-- Which gears are to blame for a jam. That's compared with a walk around every loop of random trains, and the red in the picture is compared with it, on both layers.
+- That the picture turns as the train does. Teeth and hands are measured against the exact speeds in each solution, and spokes and hub arrows on samples. A hand is also timed on the whole screen, against the speed and the time-lapse that the panel shows, with frames up to a second apart. Whatever would seem to turn backward is blurred, and moving a gear makes no hand jump.
+- Which gears are to blame for a jam. That's compared with a walk around every loop of random trains, and the red in the picture is compared with it, on both layers and under other gears.
+- That each green `+`, letter and label can be read in the picture, while each solution is being built.
 - That the panel and the message below the board give the true speeds and state, for random trains.
 - That every puzzle can be solved with its tray. The tests play a solution to each, key by key.
 - The keys, as a terminal sends them, and how they move the cursor and choose the held gear, the layer and the time-lapse.

@@ -189,7 +189,7 @@ test "blurred gears still look meshed only if they are" {
   }
 }
 
-test "the large gear of puzzle 5 doesn't seem to turn backward if the train is built the wrong way round" {
+test "a fast gear doesn't seem to turn backward, in puzzle 5 built the wrong way round" {
   large = front(:t30, 4, 4)
   game = game_with(5, [back(:t18, 2, 4), back(:t6, 4, 4), large, front(:t6, 7, 4)])
   running_game = after(game, [:toggle_drive])
