@@ -1,11 +1,8 @@
 # Notes
 
 ## Open questions about the spec
-- Should solved puzzles be remembered between runs? The spec doesn't ask for it, so the program touches no file. Every puzzle is open from the start instead.
-- Does a contradictory loop jam if the drive doesn't reach it? Nothing forces its axles to turn, so here it doesn't.
-- Should a ring of gears be refused if its teeth can't all fall into gaps, as real ones would be? The spec lets a loop jam only over its speeds, so here it turns, and its teeth are drawn overlapping at one mesh. About 1 random train in 200 that turns has such a ring.
-- Should an axle block a gear on the other layer, as a real shaft would? Here a gear passes over or under it. Blocking would need the puzzles to be checked again.
-- Should the layer being worked on be allowed to hide a gear on the other? Here it does, most of all in a stack of two of one size, and Tab shows it. The alternative is to draw the layers offset or side by side.
+- Should a failed save be tried again without waiting for a change? The ticket names only a later change and quitting, so here it isn't, and a kill loses whatever is shown as "not saved".
+- Should puzzle 11's second hand move in from the edge? That would change the puzzle, so here the hand is drawn shorter instead: about half its length at 80 by 24.
 
 ## Rules that must always hold
 1. Every axle turns at exactly the speed, and in the direction, that the tooth counts give.
@@ -17,18 +14,31 @@
 7. What I see is what the train does. Each gear and hand is drawn turning its axle's way, at its speed times the time-lapse that the panel shows, unless it's too fast to see. Nothing else turns a hand.
 8. Undo gives me back the board that I had, and nothing that I do in one puzzle changes another.
 9. A puzzle gets its ✓ only when the drive runs a solved board, and never loses it.
+10. I get back exactly the boards, ✓s and best trains that I left. Even a kill leaves a whole save, at most a second behind.
+11. A puzzle has a best train exactly when it has its ✓. That train solves it from its tray, and never grows.
+12. No save, however damaged or edited, gives me a board that I couldn't have built, or is overwritten after being refused.
 
 ## Other rules that a player would notice
 - Two gears on a layer mesh if their rims are within half of the smallest gear's radius of touching. A near miss, with a gap of less than 1¼ of that radius, is refused, since it would look meshed.
 - A gear may pass over or under any axle, the drive's and the hands' included, unless that has a gear on the same layer. Only posts block both layers.
 - The drive and the hands start bare, and take gears from the tray like any other peg.
+- A loop that the drive doesn't reach doesn't jam. A ring whose speeds agree turns, even if its teeth have to be drawn overlapping at one mesh.
 - Gears may be left in the tray, or left idle on the board.
 - A hand shows what it would get even while the drive is stopped. The red gears and the win wait for the drive to start.
 - Gears can be moved while the drive runs. That leaves each hand where it is, and shifts other gears by less than a tooth, to mesh.
 - In a jam, a hand or a gear is called jammed only if the drive reaches it.
 - Every gear in any loop that jams is red, even if it's also in a loop that doesn't.
 - Stacking a gear, or lifting one, switches to that gear's layer. A lifted gear stays in hand.
-- Each puzzle keeps its gears, its undo history and its ✓ until the program ends. `n` and `p` wrap around, stop the drive and put the hands back to twelve.
+- Each puzzle keeps its undo history until the program ends. `n` and `p` wrap around, stop the drive and put the hands back to twelve. A saved game reopens as `n` would open its puzzle, with nothing to undo.
+- A solved board becomes the best when the drive runs it, if there's none yet or it has fewer gears. Idle gears count, a stack is two, and a tie keeps the earlier train.
+- For `b`, the board is already the best train if it has the same gears in the same places, in whatever order they were set down.
+- Only a change to the gears, a best train or the open puzzle is saved. A game in which none of those changes doesn't write the save.
+- If there's no home folder, or the save's lock can't be made, "not saved" shows from the start, and quitting exits 1 unless it can save by then. A missing folder isn't created.
+- A game that couldn't lock its save, or whose lock file was removed, never replaces a save that something else has written in the meantime. It shows "not saved".
+- Ctrl-C and signals save as `q` does. If that fails, they say so, and Ctrl-C exits 1.
+- The time for a hand's turn is at the right of the message line. It gives way to a key's refusal, a jam or a win, but is shown beside "That looks right" and beside a warning that the held gear wouldn't fit.
+- A hand that would cross the edge of the picture is drawn shorter, at one length all the way round.
+- A bare peg is hidden if it's within reach of the teeth of a gear on the working layer.
 - The time-lapse changes only the animation. Each puzzle starts at the least one that makes its drive or a hand turn five times a minute.
 - The animation has 25 frames a second. If the terminal can't keep up, frames are skipped, and the hands still keep time.
 - Whatever is too fast for the frames, and so would seem to turn backward, is blurred: teeth become a solid band, and spokes and hands vanish. The arrow on a hub, and the panel, still give the direction.
