@@ -28,9 +28,11 @@ pub type Notice = refused(Refusal) | not_in_puzzle | nothing_to_lift | nothing_t
 pub type Status = stopped | turning | jammed | solved
 
 // One puzzle's work, which is kept while the tinkerer tries another.
-type Bench { board: Board, history: List<Board> = [], has_been_solved: Bool = false }
+// It has its ✓ if it has a best train.
+type Bench { board: Board, history: List<Board> = [], best: Board? = none }
   // Undo can't bring in another puzzle's tray or goal.
   claim every earlier in @history { identical(earlier.puzzle, @board.puzzle) }
+  claim if @best is some(best) { identical(best.puzzle, @board.puzzle) and best.is_solved() }
 
 pub type Game {
   benches: List<Bench>,
@@ -46,11 +48,13 @@ pub type Game {
 } where puzzle_index < benches.size
   claim every method { keeps_progress(old @benches, @benches) }
 
-// No puzzle is ever lost or altered, and none loses its ✓.
+// No puzzle is ever lost or altered, none loses its ✓, and no best train grows.
 spec fn keeps_progress(before: [Bench], after: [Bench]) -> Bool {
   after.size == before.size and every index, bench in before {
     identical(after[index].board.puzzle, bench.board.puzzle)
-      and if bench.has_been_solved { after[index].has_been_solved }
+      and if bench.best is some(earlier) {
+        after[index].best is some(best) and best.gears.size <= earlier.gears.size
+      }
   }
 }
 
@@ -62,7 +66,7 @@ pub fn Game.new(puzzles: [Puzzle] = catalog.puzzles) -> Game {
     identical(bench.board.puzzle, puzzles[index])
       and bench.board.gears.is_empty()
       and bench.history.is_empty()
-      and not bench.has_been_solved
+      and bench.best is none
   }
 
   open(puzzles.map(puzzle => Bench { board: Board(puzzle) }), 0)
@@ -79,12 +83,15 @@ pub fn Game.board(self) -> read Board { @benches[@puzzle_index].board }
 // How far the axle on this peg has turned, in turns clockwise.
 pub fn Game.angle(self, peg: Peg) -> F64 { @angles.get(peg) else 0.0 }
 
-// Whether each puzzle has been solved since the program started.
+// How many gears the open puzzle's best train has.
+pub fn Game.best_size(self) -> Int? { @benches[@puzzle_index].best.map(best => best.gears.size) }
+
+// Whether each puzzle has its ✓.
 pub fn Game.progress(self) -> List<Bool> {
   claim result.size == @benches.size
-  claim every index, bench in @benches { result[index] == bench.has_been_solved }
+  claim every index, bench in @benches { result[index] == (bench.best is not none) }
 
-  @benches.map(bench => bench.has_been_solved)
+  @benches.map(bench => bench.best is not none)
 }
 
 pub fn Game.status(self) -> Status {
@@ -163,9 +170,21 @@ spec fn keeps_history(before: Bench, after: Bench, action: Action) -> Bool {
 pub fn Game.apply(edit self, action: Action) {
   // A ✓ is earned when the drive runs a solved board, and in no other way.
   claim every index, bench in @benches {
-    bench.has_been_solved
-      == ((old @benches)[index].has_been_solved
+    (bench.best is not none)
+      == ((old @benches)[index].best is not none
         or (index == @puzzle_index and @is_running and @board().is_solved()))
+  }
+
+  // That board becomes the best, unless the best so far is as small. Nothing else changes a best.
+  claim every index, bench in old @benches {
+    if index == @puzzle_index
+        and @is_running
+        and @board().is_solved()
+        and not (bench.best is some(best) and best.gears.size <= @board().gears.size) {
+      identical(@benches[index].best, some(@board()))
+    } else {
+      identical(@benches[index].best, bench.best)
+    }
   }
 
   // An action changes no puzzle but the open one.
@@ -217,7 +236,11 @@ pub fn Game.apply(edit self, action: Action) {
     :previous_puzzle => self = open(@benches, (@puzzle_index - 1).floor_mod(@benches.size))
   }
 
-  if @status() is :solved { @benches[@puzzle_index].has_been_solved = true }
+  if @status() is :solved {
+    edit bench = @benches[@puzzle_index]
+    is_smallest = bench.best.map(best => bench.board.gears.size < best.gears.size) else true
+    if is_smallest { bench.best = bench.board }
+  }
 }
 
 // Undo gives back the board from before any action that changed it, and the history too, so the

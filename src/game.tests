@@ -99,3 +99,12 @@ test "each puzzle starts at the least time-lapse that turns its drive or a hand 
   factors = puzzles.map(puzzle => Game.new([puzzle]).time_lapse.factor)
   expect factors == [1, 1, 1, 3, 1, 1, 10, 1, 300, 3, 10, 10]
 }
+
+test "a smaller train becomes the best only once the drive runs it" {
+  won = after(game_with(10, solutions[9] + [back(:t6, 11, 0)]), [:toggle_drive])
+  expect won.best_size() == 12
+
+  trimmed = after(won, [:toggle_drive, :lift])
+  expect trimmed.best_size() == 12 and after(trimmed, [:toggle_drive]).best_size() == 11
+  expect after(trimmed, [:next_puzzle]).best_size() is none
+}

@@ -21,7 +21,7 @@ pub fn show(game: Game, rows: Int) {
   ui.column(width: :fixed(width), () => {
     ui.label("{game.puzzle_index + 1}. {puzzle.name}", style: Style { bold: true })
     progress(game)
-    ui.label("")
+    ui.label(if game.best_size() is some(size) { "best {size} gears" } else { "" }, style: muted)
     heading("D", "Drive", drive_state(game))
     speed_row("turns", speed_text(puzzle.drive_speed), Style {})
     for hand in puzzle.hands {

@@ -236,6 +236,7 @@ test "every puzzle can be solved from the keyboard, and no text is cut off at 80
 
     screen = player.press("g")
     expect screen.contains("Solved!") and not screen.contains("…")
+    expect screen.contains("best {gears.size} gears")
     _ = player.press("n")
   }
 
@@ -421,4 +422,13 @@ test "a key that does nothing says why, and so does an idle gear" {
   expect screen_after("u").contains("nothing to undo")
   expect screen_after("l ").contains("18 teeth at the back: not driven")
   expect screen_after("nnnnn lll jjjh ").contains("18 teeth at the back: jammed")
+}
+
+test "the panel shows the best train, which counts idle gears and never grows" {
+  var player = Player { game: playing.game_with(10, solutions[9] + [back(:t6, 11, 0)]) }
+  expect not player.look().contains("best")
+  expect player.press("g").contains("best 12 gears")
+  expect player.press("x").contains("best 11 gears")
+  expect player.press("u").contains("best 11 gears") and player.game.board().gears.size == 12
+  expect player.press("c").contains("best 11 gears")
 }
