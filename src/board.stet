@@ -56,6 +56,13 @@ pub fn Board.gear_at(self, peg: Peg, layer: Layer) -> Gear? {
   @gears.first_where(gear => gear.peg == peg and gear.layer == layer)
 }
 
+// The order in which they were set down doesn't matter.
+pub fn Board.has_same_gears(self, other: Board) -> Bool {
+  claim result == every gear: Gear { @gears.has(gear) == other.gears.has(gear) }
+
+  @gears.all(gear => other.gears.has(gear)) and other.gears.all(gear => @gears.has(gear))
+}
+
 // Returns why this gear can't be set down, or none if it can.
 pub fn Board.refusal(self, gear: Gear) -> Refusal? {
   claim (result is none)

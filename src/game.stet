@@ -15,6 +15,7 @@ pub type Action =
   | switch_layer
   | undo
   | clear
+  | recall_best
   | toggle_drive
   | faster
   | slower
@@ -23,7 +24,7 @@ pub type Action =
   | toggle_help
 
 // Why the last action did nothing.
-pub type Notice = refused(Refusal) | not_in_puzzle | nothing_to_lift | nothing_to_undo
+pub type Notice = refused(Refusal) | not_in_puzzle | nothing_to_lift | nothing_to_undo | no_best
 
 pub type Status = stopped | turning | jammed | solved
 
@@ -143,6 +144,11 @@ spec fn Game.gears_after(self, action: Action) -> [Gear] {
     :lift => gears.filter(gear => not @would_lift(gear))
     :clear => []
     :undo if @benches[@puzzle_index].history.last() is some(earlier) => earlier.gears
+    :recall_best if @benches[@puzzle_index].best is some(best) => if @board().has_same_gears(best) {
+      gears
+    } else {
+      best.gears
+    }
     else => gears
   }
 }
@@ -228,6 +234,7 @@ pub fn Game.apply(edit self, action: Action) {
     :switch_layer => @layer = @layer.other()
     :undo => @undo()
     :clear => @clear()
+    :recall_best => @recall_best()
     :toggle_drive => @is_running = not @is_running
     :faster => @time_lapse = @time_lapse.faster()
     :slower => @time_lapse = @time_lapse.slower()
@@ -320,6 +327,15 @@ fn Game.clear(edit self) {
   } else {
     @change_to(Board(@board().puzzle))
   }
+}
+
+fn Game.recall_best(edit self) {
+  best = @benches[@puzzle_index].best else {
+    @notice = :no_best
+    return
+  }
+
+  if not @board().has_same_gears(best) { @change_to(best) }
 }
 
 fn Game.change_to(edit self, take board: Board) {

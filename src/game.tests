@@ -108,3 +108,23 @@ test "a smaller train becomes the best only once the drive runs it" {
   expect trimmed.best_size() == 12 and after(trimmed, [:toggle_drive]).best_size() == 11
   expect after(trimmed, [:next_puzzle]).best_size() is none
 }
+
+test "a tie keeps the earlier train" {
+  won = after(game_with(1, solutions[0]), [:toggle_drive, :clear])
+  tied = after(won, playing.actions_to_build(won, [front(:t18, 4, 4), front(:t18, 7, 4)]))
+  expect tied.status() == :solved and after(tied, [:recall_best]).board().gears == solutions[0]
+}
+
+test "the best train comes back as one change, and leaves the drive as it is" {
+  drive = List.filled(each(1, 2), Action.toggle_drive)
+  changed = after(game_with(5, solutions[4]), drive + [Action.undo, :undo, :undo])
+  recalled = after(changed, [:recall_best, :recall_best])
+  expect recalled.board().gears == solutions[4] and recalled.is_running == changed.is_running
+  expect after(recalled, [:undo]).board().gears == changed.board().gears
+}
+
+test "a board that's the best train, built in another order, isn't replaced" {
+  won = after(game_with(1, solutions[0]), [:toggle_drive, :clear])
+  rebuilt = after(won, playing.actions_to_build(won, solutions[0].reversed()))
+  expect after(rebuilt, [:recall_best, :undo]).board().gears == [back(:t18, 7, 4)]
+}

@@ -9,6 +9,7 @@ const page = """
   Space, Enter  set it down, or stack   n p  next or previous puzzle
   x, Backspace  lift a gear off         u    undo
   Tab           switch layers           c    clear the board
+  q             quit                    b    bring back the best train
 
   Carry the motion from the drive, D, to each hand: S, M and H.
 

@@ -32,6 +32,7 @@ const bindings: List<(Key, Action)> = [
   (:tab, :switch_layer),
   (:char('u'), :undo),
   (:char('c'), :clear),
+  (:char('b'), :recall_best),
   (:char('g'), :toggle_drive),
   (:char('+'), :faster),
   (:char('='), :faster),
@@ -138,6 +139,7 @@ fn notice_text(notice: Notice) -> Text {
     :not_in_puzzle => "This puzzle has no gear of that size."
     :nothing_to_lift => "There's no gear to lift. Move to a gear's hub."
     :nothing_to_undo => "There's nothing to undo."
+    :no_best => "Solve this puzzle first."
   }
 }
 

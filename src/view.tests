@@ -82,6 +82,8 @@ test gears_after {
   " lll hhh\x7f" => [back(:t18, 7, 4)]
   " lll hhhu"    => [back(:t18, 4, 4)]
   " lll c"       => []
+  " lll gcb"     => [back(:t18, 4, 4), back(:t18, 7, 4)]
+  " lll cb"      => []
   " lll cu"      => [back(:t18, 4, 4), back(:t18, 7, 4)]
 }
 
@@ -398,6 +400,7 @@ test "the help fits on the screen, and keeps keys from the board until it's clos
   var player = Player {}
   screen = player.press("? ")
   expect screen.contains("two ways at once")
+    and screen.contains("b    bring back the best train")
     and screen.contains("to go back")
     and not screen.contains("…")
   expect player.game.board().gears.is_empty()
@@ -419,6 +422,7 @@ test "no keys can make the screen fail, or lose a gear" (choices: List<u8>) {
 
 test "a key that does nothing says why, and so does an idle gear" {
   expect screen_after("1").contains("no gear of that size")
+  expect screen_after("b").contains("Solve this puzzle first.")
   expect screen_after("u").contains("nothing to undo")
   expect screen_after("l ").contains("18 teeth at the back: not driven")
   expect screen_after("nnnnn lll jjjh ").contains("18 teeth at the back: jammed")
