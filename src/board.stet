@@ -36,6 +36,17 @@ spec fn get_along(a: Gear, b: Gear) -> Bool { fit(a, b) is :meshed | :apart }
 
 pub fn Board.new(take puzzle: Puzzle) -> Board { Board { puzzle } }
 
+// Sets the gears down in turn, and fails as play would.
+pub fn Board.build(take puzzle: Puzzle, gears: [Gear]) -> Board {
+  claim if succeeds {
+    result.gears == gears and identical(result.puzzle, old puzzle)
+  }
+
+  var board = Board(puzzle)
+  for gear in gears { board.set_down(gear) }
+  board
+}
+
 // The tray isn't stored. It holds whatever isn't on the board.
 pub fn Board.in_tray(self, wheel: Wheel) -> Int {
   claim result >= 0
