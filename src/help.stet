@@ -22,6 +22,9 @@ const page = """
   one peg, ◉, share an axle. Gray posts block both layers.
 
   A loop locks up only if it would turn an axle in two ways at once.
+
+  Your work is kept in ~/.pegboard-clockwork. Start with --save PATH to
+  keep it elsewhere, or with --no-save to read and write nothing.
   """
 
 // Returns true when the reader closes it.

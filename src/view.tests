@@ -401,6 +401,8 @@ test "the help fits on the screen, and keeps keys from the board until it's clos
   screen = player.press("? ")
   expect screen.contains("two ways at once")
     and screen.contains("b    bring back the best train")
+    and screen.contains("--save PATH")
+    and screen.contains("--no-save")
     and screen.contains("to go back")
     and not screen.contains("…")
   expect player.game.board().gears.is_empty()

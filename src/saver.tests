@@ -1,0 +1,141 @@
+// These run the real main on a simulated machine, with a terminal of 80 by 24.
+import extra/tui
+import server/scenarios {
+  HostProcess, becomes_true, main_host, read_file, set_disk_fault, start_command, write_file,
+}
+import ./main
+
+fn on_machine(scene: fn()) {
+  scenarios.run(main.main, autostart: false, settings: ["HOME=/here"], scene: scene)
+}
+
+fn screen(app: HostProcess) -> Text {
+  var pane = tui.Pane.new(80, 24, 0)
+  _ = pane.push(app.terminal_output().bytes)
+  pane.frame(0).text()
+}
+
+// Types the keys, waits for the screen to show the text, and returns that screen.
+fn press(app: HostProcess, keys: Str, expected: Str) -> Text {
+  app.type_text(keys)
+  expect becomes_true(1s, () => screen(app).contains(expected))
+  screen(app)
+}
+
+fn start(arguments: Str = "--save my.save") -> HostProcess {
+  app = start_command(arguments, has_terminal: true)
+  expect becomes_true(1s, () => screen(app).contains("q quit"))
+  app
+}
+
+fn quit_after(app: HostProcess, keys: Str) {
+  app.type_text("{keys}q")
+  expect app.wait_for_exit(5s) == 0
+}
+
+// Returns what the program said, which must be without taking the screen.
+fn refusal() -> Text {
+  app = start_command("--save my.save", has_terminal: true)
+  expect app.wait_for_exit(5s) == 1 and not app.terminal_output().contains("\x1b")
+  expect app.stderr().contains("my.save")
+  app.stderr()
+}
+
+test "the game reopens on its puzzle, with every board, ✓ and best train" with scenarios {
+  on_machine(() => {
+    quit_after(start(), " lll gn ")
+    app = start()
+    shown = press(app, "", "2. Go-Between")
+    expect [
+      "Drive stopped",
+      "12 teeth at the back:",
+      "12 teeth × 1",
+      "24 teeth × 1",
+      "✓···········",
+    ].all(text => shown.contains(text))
+    _ = press(app, "u", "nothing to undo")
+    expect press(app, "p", "best 2 gears").contains("18 teeth × 0")
+    quit_after(app, "")
+  })
+}
+
+test "a solved board that was never run comes back without its ✓" with scenarios {
+  on_machine(() => {
+    quit_after(start(), " lll ")
+    app = start()
+    shown = press(app, "", "18 teeth × 0")
+    expect shown.contains("············") and not shown.contains("best")
+    expect press(app, "g", "best 2 gears").contains("✓···········")
+    quit_after(app, "")
+  })
+}
+
+test "a best train outlasts a cleared board" with scenarios {
+  on_machine(() => {
+    quit_after(start(), " lll gc")
+    app = start()
+    shown = press(app, "", "18 teeth × 2")
+    expect shown.contains("✓···········") and shown.contains("best 2 gears")
+    expect press(app, "b", "18 teeth × 0").contains("Drive stopped")
+    _ = press(app, "bu", "18 teeth × 2")
+    quit_after(app, "")
+  })
+}
+
+test "the save is in the home folder, and --no-save neither reads nor writes it" with scenarios {
+  on_machine(() => {
+    quit_after(start(""), "n")
+    expect read_file(".pegboard-clockwork") is not none
+    files = main_host().edit_disk(disk => copy disk.files)
+    app = start("--no-save")
+    expect not press(app, " ", "18 teeth × 1").contains("not saved")
+    quit_after(app, "")
+    expect main_host().edit_disk(disk => disk.files == files)
+  })
+}
+
+test "--save with --no-save is a usage error" with scenarios {
+  on_machine(() => {
+    expect start_command("--save my.save --no-save", has_terminal: true).wait_for_exit(5s) == 2
+  })
+}
+
+test "a damaged save is named with its trouble, and left as it is" with scenarios {
+  on_machine(() => {
+    quit_after(start(), " lll gn ")
+    whole = read_file("my.save") else panic("there's no save")
+    damage: List<(Text, Text)> = [
+      (whole.first_bytes(whole.size / 2), "cut short"),
+      ("", "empty"),
+      ("hello", "damaged"),
+      (whole.replace("t12", "t30"), "puzzle 2 has a gear that can't be set down"),
+      (whole.replace(`"column":7`, `"column":9`), "best train of puzzle 1 doesn't solve it"),
+    ]
+
+    for (damaged, trouble) in damage {
+      write_file("my.save", damaged)
+      expect refusal().contains(trouble) and read_file("my.save") == damaged
+    }
+  })
+}
+
+test "a second game is refused, but a killed one blocks nothing" with scenarios {
+  on_machine(() => {
+    first = start()
+    _ = press(first, "nnnnn lll jjjh g", "Locked up!")
+    expect refusal().contains("in use")
+    scenarios.wait(1s)
+    first.signal(:kill)
+    _ = first.wait_for_exit(1s)
+    quit_after(start(), "")
+  })
+}
+
+test "quitting says so if it can't save" with scenarios {
+  on_machine(() => {
+    app = start()
+    set_disk_fault(:full)
+    app.type_text(each(" q", " \x03"))
+    expect app.wait_for_exit(5s) == 1 and app.stderr().contains("not saved")
+  })
+}
