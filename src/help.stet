@@ -27,10 +27,11 @@ const page = """
   keep it elsewhere, or with --no-save to read and write nothing.
   """
 
-// Returns true when the reader closes it.
-pub fn show() -> Bool {
+// Returns true when the reader closes it. It covers the panel, so it repeats the warning there.
+pub fn show(is_unsaved: Bool) -> Bool {
   var is_closed = false
-  ui.dialog("help", "Pegboard Clockwork", width: :fixed(74), () => {
+  title = if is_unsaved { "Pegboard Clockwork (not saved)" } else { "Pegboard Clockwork" }
+  ui.dialog("help", title, width: :fixed(74), () => {
     ui.text(page)
     ui.label("Esc or ? to go back", style: Style { color: palette.muted }, align: :right)
     is_closed = [tui.Key.escape, :enter, :char('?'), :char('q')].any(key => ui.is_pressed(key))

@@ -8,8 +8,10 @@ import json
 import screen_io { ScreenIo }
 import settings
 import system
+import tasks
 import terminal
 import extra/term_ui as ui
+import ./autosave { Autosave, Outbox }
 import ./game { Game }
 import ./save_file
 import ./saver { Saver }
@@ -26,13 +28,23 @@ Options is cli.Cli { save as "--save PATH" }
 // How long the program has to finish after a signal such as SIGTERM.
 const time_to_stop = 5s
 
-// Takes over the terminal, runs the view until it ends, and then puts the terminal back.
-fn run_on_screen(edit game: Game) -> ui.Ending {
-  options = ui.Options { uses_mouse: false, uses_alt: false }
-  (ending, received) = terminal.full_screen(time_to_stop, screen => with ScreenIo = screen.io() {
+fn play(take game: Game, screen: terminal.Screen) -> ui.Ending {
+  options = ui.Options { uses_mouse: false, uses_alt: false, redraw_on: autosave.news }
+  ending = with ScreenIo = screen.io() {
     ui.run(edit game, options, (edit draft, edit provider) => with ui.View = edit provider {
-      view.show(edit draft)
+      view.show(edit draft, is_unsaved: Autosave.has_failed())
+      Autosave.post(draft.workshop())
     })
+  }
+
+  Autosave.close()
+  ending
+}
+
+// Takes over the terminal, runs the view until it ends, and then puts the terminal back.
+fn run_on_screen(game: Game, edit keeper: Saver) -> ui.Ending {
+  (ending, received) = terminal.full_screen(time_to_stop, screen => {
+    tasks.all(() => autosave.run(edit keeper), () => play(game, screen)).1
   })
 
   // If a signal stopped the program, it exits by that signal once main has returned.
@@ -59,14 +71,12 @@ fn load(options: Options) -> (Game, Saver) {
   }
 }
 
-fn main() -> u8 {
-  options = cli.read<Options>("clockwork") catch e { return cli.report(e) }
-  var (game, keeper) = load(options) catch e { return io.report(1, "clockwork: {e}") }
-  ending = run_on_screen(edit game) catch e {
+fn run(game: Game, edit keeper: Saver) -> u8 {
+  ending = run_on_screen(game, edit keeper) catch e {
     return io.report(1, "clockwork: can't use the terminal: {e}")
   }
 
-  keeper.save(game.workshop()) catch e {
+  keeper.save(Autosave.workshop()) catch e {
     return io.report(1, "clockwork: your workshop was not saved: {e}")
   }
 
@@ -74,4 +84,10 @@ fn main() -> u8 {
     :quit => 0
     :interrupted => 130  // as a shell reports Ctrl-C
   }
+}
+
+fn main() -> u8 {
+  options = cli.read<Options>("clockwork") catch e { return cli.report(e) }
+  var (game, keeper) = load(options) catch e { return io.report(1, "clockwork: {e}") }
+  with Autosave = Outbox(game.workshop(), keeper.is_behind()) { run(game, edit keeper) }
 }

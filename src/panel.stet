@@ -12,15 +12,20 @@ pub const width = 22
 
 const muted = Style { color: palette.muted }
 
+pub const save_warning = Run {
+  text: " not saved",
+  style: Style { color: palette.refused, bold: true },
+}
+
 // The rows that the panel needs besides those for the hands, if the tray has every size.
 const other_rows = 12
 
-pub fn show(game: Game, rows: Int) {
+pub fn show(game: Game, rows: Int, is_unsaved: Bool) {
   puzzle = game.board().puzzle
   is_roomy = rows >= other_rows + 4 * puzzle.hands.size
   ui.column(width: :fixed(width), () => {
     ui.label("{game.puzzle_index + 1}. {puzzle.name}", style: Style { bold: true })
-    progress(game)
+    progress(game, is_unsaved)
     ui.label(if game.best_size() is some(size) { "best {size} gears" } else { "" }, style: muted)
     heading("D", "Drive", drive_state(game))
     speed_row("turns", speed_text(puzzle.drive_speed), Style {})
@@ -36,7 +41,7 @@ pub fn show(game: Game, rows: Int) {
 
 fn line(take runs: List<Run>) { ui.styled_text(runs, wraps: false) }
 
-fn progress(game: Game) {
+fn progress(game: Game, is_unsaved: Bool) {
   var marks = List<Run>()
   for index, is_solved in game.progress() {
     style = Style {
@@ -47,6 +52,7 @@ fn progress(game: Game) {
     marks.push(Run { text: if is_solved { "✓" } else { "·" }, style })
   }
 
+  if is_unsaved { marks.push(save_warning) }
   line(marks)
 }
 

@@ -26,6 +26,8 @@ pub fn load(path: Path) -> (Game, Saver) {
   (game, Saver { place: :file(file), saved })
 }
 
+pub fn Saver.is_behind(self) -> Bool { @saved is none }
+
 pub fn Saver.save(edit self, workshop: Workshop) {
   if @saved == workshop { return }
 

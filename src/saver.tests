@@ -3,6 +3,8 @@ import extra/tui
 import server/scenarios {
   HostProcess, becomes_true, main_host, read_file, set_disk_fault, start_command, write_file,
 }
+import ./fixtures
+import ./geometry
 import ./main
 
 fn on_machine(scene: fn()) {
@@ -127,7 +129,11 @@ test "a second game is refused, but a killed one blocks nothing" with scenarios 
     scenarios.wait(1s)
     first.signal(:kill)
     _ = first.wait_for_exit(1s)
-    quit_after(start(), "")
+
+    next = start()
+    expect press(next, "", "6. Three's a Crowd").contains("Drive stopped")
+    expect press(next, "g", "Locked up!").count("✗") == 3
+    quit_after(next, "")
   })
 }
 
@@ -136,6 +142,85 @@ test "quitting says so if it can't save" with scenarios {
     app = start()
     set_disk_fault(:full)
     app.type_text(each(" q", " \x03"))
-    expect app.wait_for_exit(5s) == 1 and app.stderr().contains("not saved")
+    expect app.wait_for_exit(5s) == 1 and app.stderr().contains("workshop was not saved")
   })
+}
+
+test "play goes on after a failed save, and a later change saves everything" with scenarios {
+  on_machine(() => {
+    app = start()
+    set_disk_fault(each(scenarios.DiskFault.full, :error))
+    expect press(app, " ", "not saved").contains("18 teeth × 1")
+    set_disk_fault(:ok)
+    expect press(app, "lll", "would mesh with 1").contains("not saved")
+    app.type_text(" ")
+    expect becomes_true(1s, () => not screen(app).contains("not saved"))
+    quit_after(app, "")
+    expect saved_gears().size == 2
+  })
+}
+
+fn saved_gears() -> List<geometry.Gear> {
+  saved = read_file("my.save") else return []
+  Game.resume(Workshop.decode(saved)).board().gears
+}
+
+test "quitting in any way tries a failed save once more" with scenarios {
+  on_machine(() => {
+    app = start()
+    set_disk_fault(:full)
+    _ = press(app, " ", "not saved")
+    set_disk_fault(:ok)
+    code = each(0, 130, 129, 143)
+    match code {
+      0 => app.type_text("q")
+      130 => app.type_text("\x03")
+      129 => app.signal(:hup)
+      else => app.signal(:term)
+    }
+
+    expect app.wait_for_exit(5s) == code and saved_gears().size == 1
+  })
+}
+
+test "a game with nowhere to save says so from the start" with scenarios {
+  scenarios.run(main.main, autostart: false, settings: ["HOME="], () => {
+    app = start(each("", "--save missing/my.save"))
+    expect screen(app).contains("not saved")
+    expect press(app, " lll g", "Solved!").contains("not saved")
+    app.type_text("q")
+    expect app.wait_for_exit(5s) == 1 and app.stderr().contains("workshop was not saved")
+  })
+}
+
+// A gear is set down every 150 ms, which is faster than this disk can save.
+test "a kill or a power cut in busy play leaves a whole save, at most a second behind"
+    with scenarios {
+  on_machine(() => {
+    app = start()
+    set_disk_fault(:slow(100ms))
+    app.type_text("pjjjj")
+    for _ in 0..11 {
+      scenarios.wait(150ms)
+      app.type_text(" l")
+    }
+
+    pause = each(0..22) * 50
+    scenarios.wait(1ms * pause)
+    if each(true, false) { app.signal(:kill) } else { main_host().power_loss() }
+    _ = app.wait_for_exit(1s)
+
+    row = List.filled_by(11, column => fixtures.back(:t6, column, 5))
+    due = row.count(gear => (10 - gear.peg.column) * 150 + pause >= 1000)
+    expect saved_gears().size >= due and saved_gears() == row.first_items(saved_gears().size)
+  })
+}
+
+test "of two games that start together, just one gets the save" with scenarios {
+  simulate(only: [], () => on_machine(() => {
+    apps = [0, 1].map(_ => start_command("--save my.save", has_terminal: true))
+    scenarios.wait(1m)
+    expect apps.count(app => app.exit_code() == 1 and app.stderr().contains("in use")) == 1
+    expect apps.count(app => screen(app).contains("About Face")) == 1
+  }))
 }

@@ -46,10 +46,11 @@ const key_summary =
   "←↑↓→ move  1-5 pick  Space set  x lift  Tab layer  g go  n next  ? help  q quit"
 
 // This runs again after every key or timer, so the game changes only inside a handler.
-pub fn show(edit game: Game) {
+pub fn show(edit game: Game, is_unsaved: Bool = false) {
   if ui.is_pressed(:char('q')) { ui.quit() }
   ui.with_size((columns, rows) => {
     if columns < min_columns or rows < min_rows {
+      if is_unsaved { ui.styled_text([panel.save_warning]) }
       return ui.text(
         "Make the terminal at least {min_columns} by {min_rows} to play, or press q to quit."
       )
@@ -57,8 +58,8 @@ pub fn show(edit game: Game) {
 
     handle_keys(edit game)
     between_frames = if game.is_moving() { animate(edit game) } else { frame_time }
-    workbench(game, rows, between_frames)
-    if game.is_help_open and help.show() { game.apply(:toggle_help) }
+    workbench(game, rows, between_frames, is_unsaved)
+    if game.is_help_open and help.show(is_unsaved) { game.apply(:toggle_help) }
   })
 }
 
@@ -100,13 +101,13 @@ fn handle_keys(edit game: Game) {
   }
 }
 
-fn workbench(game: Game, rows: Int, between_frames: Duration) {
+fn workbench(game: Game, rows: Int, between_frames: Duration, is_unsaved: Bool) {
   ui.column(
     height: :fill,
     style: Style { color: palette.text, background: palette.backdrop },
     () => {
       ui.row(height: :fill, () => {
-        panel.show(game, rows - footer_rows)
+        panel.show(game, rows - footer_rows, is_unsaved)
         ui.column(width: :fill, () => {
           ui.label(game.board().puzzle.brief, style: Style { italic: true }, align: :center)
           ui.canvas((edit frame) => picture.draw(edit frame, game, between_frames))

@@ -7,11 +7,15 @@ import ./sight { Cell, angle_between, bearing, cells_in, dots_in }
 import ./solutions { solutions }
 import ./speed { Speed }
 
-type Player { game: Game = Game.new(), session: ui.Session = ui.Session.new((80, 24)) }
+type Player {
+  game: Game = Game.new(),
+  is_unsaved: Bool = false,
+  session: ui.Session = ui.Session.new((80, 24)),
+}
 
 fn Player.frame(edit self) -> tui.Frame {
   edit game = @game
-  @session.render((edit provider) => with ui.View = edit provider { show(edit game) })
+  @session.render((edit provider) => with ui.View = edit provider { show(edit game, @is_unsaved) })
 }
 
 fn Player.look(edit self) -> Text { @frame().text() }
@@ -437,4 +441,10 @@ test "the panel shows the best train, which counts idle gears and never grows" {
   expect player.press("x").contains("best 11 gears")
   expect player.press("u").contains("best 11 gears") and player.game.board().gears.size == 12
   expect player.press("c").contains("best 11 gears")
+}
+
+test "a failed save is shown whatever else is on the screen" {
+  var player = Player { is_unsaved: true, session: ui.Session.new(each((80, 24), (40, 10))) }
+  screen = player.press(each("p", "?", "u", " lll g", "nnnnn lll jjjh g"))
+  expect screen.contains("not saved") and not screen.contains("…")
 }

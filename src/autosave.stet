@@ -1,0 +1,62 @@
+// Saves each change in a task of its own, so that a slow disk doesn't hold up the screen.
+import tasks
+import ./saver { Saver }
+import ./workshop { Workshop }
+
+// This wakes both the saving task and the screen.
+pub const news = tasks.Notify.new()
+
+pub shared port Autosave = Outbox {
+  post,
+  close,
+  workshop,
+  has_failed,
+  has_news,
+  take_change,
+  report,
+}
+
+pub type Outbox {
+  latest: Workshop,
+  is_new: Bool = false,
+  is_closed: Bool = false,
+  is_failing: Bool,
+}
+
+pub fn Outbox.new(take latest: Workshop, is_failing: Bool) -> Outbox {
+  Outbox { latest, is_failing }
+}
+
+// Posting the same workshop again does nothing.
+pub fn Outbox.post(edit self, take workshop: Workshop) {
+  if workshop == @latest { return }
+  (@latest, @is_new) = (workshop, true)
+  news.wake_all()
+}
+
+pub fn Outbox.close(edit self) {
+  @is_closed = true
+  news.wake_all()
+}
+
+pub fn Outbox.workshop(self) -> Workshop { @latest }
+
+pub fn Outbox.has_failed(self) -> Bool { @is_failing }
+
+fn Outbox.has_news(self) -> Bool { @is_new or @is_closed }
+
+fn Outbox.take_change(edit self) -> Workshop? {
+  if replace(edit @is_new, false) { @latest } else { none }
+}
+
+fn Outbox.report(edit self, is_failing: Bool) {
+  if replace(edit @is_failing, is_failing) != is_failing { news.wake_all() }
+}
+
+// Runs until the outbox is closed. Changes that come during a save are saved together after it.
+pub fn run(edit saver: Saver) {
+  while news.wait_until(() => Autosave.has_news()) and Autosave.take_change() is some(workshop) {
+    saver.save(workshop) catch _ {}  // Quitting tries again, and gives the reason.
+    Autosave.report(saver.is_behind())
+  }
+}
