@@ -24,6 +24,20 @@ pub fn Speed.turns_in(self, time: Duration) -> F64 {
   time.float_seconds() / 60.0 * F64(@turns) / F64(@minutes)
 }
 
+// The exact time for one turn, in the largest unit that's whole. It's none if nothing turns.
+pub fn Speed.turn_time(self) -> Text? {
+  turns = @turns.abs()
+  if turns == 0 { return none }
+
+  seconds = 60 * @minutes
+  for (unit, length) in [("h", 3600), ("min", 60), ("s", 1)] {
+    if seconds % (turns * length) == 0 { return "{seconds / (turns * length)} {unit}" }
+  }
+
+  common = seconds.gcd(turns)
+  "{seconds / common}/{turns / common} s"
+}
+
 // Meshed gears pass the same number of teeth each minute, in opposite directions.
 pub spec fn roll_together(a: Speed, a_teeth: Int, b: Speed, b_teeth: Int) -> Bool {
   a.turns * a_teeth * b.minutes == -b.turns * b_teeth * a.minutes
@@ -94,3 +108,10 @@ expect Speed(1).through(6, 30) == Speed(-1, 5)
 expect Speed(-2, 3).through(18, 12) == Speed(1)
 expect "{Speed(-60)}" == "↺ ccw 60" and "{Speed(2, 1440)}" == "↻ cw 1/720"
 expect Speed(-3, 2).turns_in(30s) == -0.75
+
+test "a turn's time is exact, in the largest unit that's whole" {
+  speeds = [(1, 720), (-1, 60), (1, 90), (1, 1), (2, 3), (6, 1), (-9, 1), (120, 1)]
+  expect speeds.filter_map(((turns, minutes)) => Speed(turns, minutes).turn_time())
+    == ["12 h", "1 h", "90 min", "1 min", "90 s", "10 s", "20/3 s", "1/2 s"]
+  expect Speed(0).turn_time() is none
+}

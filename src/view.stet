@@ -58,7 +58,7 @@ pub fn show(edit game: Game, is_unsaved: Bool = false) {
 
     handle_keys(edit game)
     between_frames = if game.is_moving() { animate(edit game) } else { frame_time }
-    workbench(game, rows, between_frames, is_unsaved)
+    workbench(game, columns, rows, between_frames, is_unsaved)
     if game.is_help_open and help.show(is_unsaved) { game.apply(:toggle_help) }
   })
 }
@@ -101,7 +101,7 @@ fn handle_keys(edit game: Game) {
   }
 }
 
-fn workbench(game: Game, rows: Int, between_frames: Duration, is_unsaved: Bool) {
+fn workbench(game: Game, columns: Int, rows: Int, between_frames: Duration, is_unsaved: Bool) {
   ui.column(
     height: :fill,
     style: Style { color: palette.text, background: palette.backdrop },
@@ -114,11 +114,30 @@ fn workbench(game: Game, rows: Int, between_frames: Duration, is_unsaved: Bool) 
         })
       })
 
-      (text, color) = message(game)
-      ui.label(text, style: Style { color })
+      message_line(game, columns)
       ui.label(key_summary, style: Style { color: palette.muted })
     },
   )
+}
+
+fn message_line(game: Game, columns: Int) {
+  (text, color) = message(game)
+  ui.row(() => {
+    ui.label(text, style: Style { color })
+    ui.spacer()
+    if describe_hand(game, columns - text.char_count()) is some(needs) { ui.label(needs) }
+  })
+}
+
+// The time for a turn of the hand at the cursor. Beside a long message it gives up a word, so that
+// neither is cut off.
+fn describe_hand(game: Game, room: Int) -> Text? {
+  if game.notice is not none or game.status() is :jammed | :solved { return none }
+
+  hand = try game.board().puzzle.hands.first_where(other => other.peg == game.cursor)
+  turn = "a turn in {try hand.needs.turn_time()}"
+  in_full = "{hand.kind.letter} needs {turn}"
+  if in_full.char_count() < room { in_full } else { "{hand.kind.letter}: {turn}" }
 }
 
 fn message(game: Game) -> (Text, tui.Color) {

@@ -448,3 +448,38 @@ test "a failed save is shown whatever else is on the screen" {
   screen = player.press(each("p", "?", "u", " lll g", "nnnnn lll jjjh g"))
   expect screen.contains("not saved") and not screen.contains("…")
 }
+
+fn message_at(game: Game, peg: geometry.Peg) -> Text {
+  var player = Player { game: playing.with_cursor_on(game, peg) }
+  copy player.look().lines()[22]
+}
+
+test "the cursor on a hand also shows the time for the turn that it needs" {
+  (number, peg, needs) = each(
+    (12, at(10, 3), "H needs a turn in 12 h"),
+    (12, at(7, 7), "M needs a turn in 1 h"),
+    (12, at(3, 1), "S needs a turn in 1 min"),
+    (8, at(2, 2), "S needs a turn in 20/3 s"),
+    (8, at(8, 4), "M needs a turn in 15 s"),
+  )
+
+  line = message_at(playing.game_with(number, []), peg)
+  expect line.starts_with("Here, 6 teeth at the back would mesh with nothing.")
+  expect line.ends_with(needs)
+}
+
+test "that time gives way to a refusal, a jam or a win" {
+  expect ["lll", "lll ", " lll "].all(keys => screen_after(keys).contains("a turn in 10 s"))
+  expect not screen_after(each("", "ll l ", "lllb", " lll g", "nnnnn lll jjjh g"))
+    .contains("a turn")
+}
+
+test "that time fits beside a stack's speed" {
+  train = [back(:t12, 5, 7), back(:t6, 7, 6), back(:t18, 8, 4), front(:t12, 8, 4)]
+  expect message_at(playing.game_with(8, train), at(8, 4))
+    == "18 teeth at the back, 12 teeth at the front: ↻ cw 4 rpm   M needs a turn in 15 s"
+
+  stacked = playing.game_with(8, solutions[7].first_items(4) + [front(:t12, 2, 2)])
+  expect message_at(stacked, at(2, 2))
+    == "12 teeth at the back, 12 teeth at the front: ↺ ccw 9 rpm     S: a turn in 20/3 s"
+}
