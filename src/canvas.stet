@@ -28,6 +28,8 @@ pub fn Canvas.new(columns: Size, rows: Size) -> Canvas {
 // The width of a dot, in the board's units.
 pub fn Canvas.dot(self) -> F64 { 1.0 / @projection.dots_per_unit() }
 
+pub fn Canvas.room_around(self, point: Point) -> F64 { @projection.room_around(point) }
+
 fn Canvas.cell(self, column: Int, row: Int) -> edit Cell {
   @cells[row * @projection.columns + column]
 }

@@ -40,6 +40,15 @@ pub fn Projection.dots_per_unit(self) -> F64 { @row_pitch * unit_per_row_pitch }
 
 fn Projection.dots_per_unit_down(self) -> F64 { @row_pitch / 3.0.sqrt() }
 
+// How far this point is from the nearest edge of the picture, in the board's units.
+pub fn Projection.room_around(self, point: Point) -> F64 {
+  x = @left / @dots_per_unit() + point.x
+  y = @top / @dots_per_unit_down() + point.y
+  width = F64(2 * @columns) / @dots_per_unit()
+  height = F64(4 * @rows) / @dots_per_unit_down()
+  min(min(x, width - x), min(y, height - y))
+}
+
 // Returns the dot that holds this point, or the nearest one on the screen.
 pub fn Projection.dot_at(self, point: Point) -> (Int, Int) {
   x = (@left + point.x * @dots_per_unit()).floor().to_int_clamped(0, 2 * @columns - 1)

@@ -143,12 +143,14 @@ fn Scene.draw_hand(self, edit canvas: Canvas, hand: Hand) {
   if @stride(hand.peg) > longest_stride { return }
 
   (hub, angle) = (center(hand.peg), @game.angle(hand.peg))
-  (length, dots_wide) = match hand.kind {
+  (full_length, dots_wide) = match hand.kind {
     :second => (2.9, 1.2)
     :minute => (2.9, 2.0)
     :hour => (2.2, 2.6)
   }
 
+  // A hand near the edge is shorter, so that it fits all the way round.
+  length = min(full_length, canvas.room_around(hub))
   needle = Ray(hub, angle, dots_wide * canvas.dot())
   canvas.paint_over(hub, length, @hand_ink(hand), point => needle.covers(point))
 }

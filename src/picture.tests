@@ -1,5 +1,6 @@
 import math
 import extra/tui { Color }
+import ./catalog
 import ./dots { Projection, min_columns, min_rows }
 import ./fixtures { at, back, front, random_train }
 import ./game { Action }
@@ -699,4 +700,20 @@ test "the peg that solves the first puzzle has a green +" {
 test "the cursor doesn't turn a label of 30 into 0" {
   game = with_cursor_on(game_with(5, [back(:t30, 2, 4)]), at(2, 6))
   expect picture_of(game).text().contains("30")
+}
+
+// A hand that's cut off is shorter in some directions than in others. Each is on the drive here, so
+// that it turns, and the cursor is out of its way.
+test "every hand of every puzzle has its whole length all the way round" {
+  size = each(sizes[0], sizes[1], (min_columns, 60), (200, min_rows))
+  for hand in each(catalog.puzzles).hands {
+    clock = bare_game_with([Gear { peg: hand.peg, layer: :back, wheel: :t6 }], [hand])
+    game = after(with_cursor_on(clock, at(11, 9)), [:toggle_drive])
+    lengths = List.filled_by(8, eighth => {
+      needle = Snapshot(later(game, 1.25 * F64(eighth)), size).marks.filter(mark => mark.ink.bold)
+      needle.map(mark => center(hand.peg).distance_to(mark.place)).max() else panic("it's hidden")
+    })
+
+    expect lengths.all(length => length > 1.1 and (length - lengths[0]).abs() < 0.3)
+  }
 }
