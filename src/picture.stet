@@ -41,7 +41,7 @@ pub fn draw(edit frame: Frame, game: Game, between_frames: Duration) {
   }
 
   var canvas = Canvas(frame.columns, frame.rows)
-  for peg in all_pegs() { canvas.write(center(peg), "•", Style { color: palette.peg }) }
+  scene.draw_pegs(edit canvas)
 
   // The layer that's being worked on is drawn over the other, whichever of them is in front, and
   // the gears that jam are drawn over all the rest.
@@ -53,6 +53,18 @@ pub fn draw(edit frame: Frame, game: Game, between_frames: Duration) {
   scene.draw_labels(edit canvas)
   canvas.write(center(game.cursor), "[ ]", Style { color: palette.highlight, bold: true })
   canvas.copy_to(edit frame)
+}
+
+// A gear on the layer that's being worked on hides the pegs that its teeth can reach.
+fn Scene.draw_pegs(self, edit canvas: Canvas) {
+  covers = @game.board().gears.filter(gear => gear.layer == @game.layer)
+  for place in all_pegs().map(center) {
+    is_hidden = covers.any(gear => {
+      center(gear.peg).distance_to(place) <= F64(gear.wheel.radius) + tooth_depth
+    })
+
+    if not is_hidden { canvas.write(place, "•", Style { color: palette.peg }) }
+  }
 }
 
 // The teeth glint where they mesh. On a large screen, a single cell could fall between them.

@@ -717,3 +717,31 @@ test "every hand of every puzzle has its whole length all the way round" {
     expect lengths.all(length => length > 1.1 and (length - lengths[0]).abs() < 0.3)
   }
 }
+
+fn pegs_shown(snapshot: Snapshot) -> List<Peg> {
+  all_pegs().filter(peg => snapshot.symbol_at(center(peg)) == '•')
+}
+
+test "a gear on the working layer hides the pegs under it, and not those around it" (ms: u16) {
+  gear = Gear { peg: at(5, 4), layer: each(Layer.all), wheel: each(Wheel.all) }
+  shown = pegs_shown(Snapshot(later(running([gear]), F64(ms) / 1000.0), each(sizes[0], sizes[2])))
+  for peg in all_pegs() {
+    height = center(gear.peg).distance_to(center(peg)) - F64(gear.wheel.radius)
+    if height < 0.3 { expect not shown.has(peg) }
+    if height > 0.9 { expect shown.has(peg) }
+  }
+}
+
+test "pegs still show through a gear on the other layer" {
+  game = working_on(bare_game_with([back(:t30, 5, 4)]), :front)
+  expect pegs_shown(Snapshot(game, each(sizes))).has(at(5, 6))
+}
+
+test "a hub, a letter and the cursor still show under a gear" {
+  hands = [Hand { kind: :hour, peg: at(6, 4), needs: Speed(1) }]
+  game = with_cursor_on(bare_game_with([back(:t30, 5, 4), front(:t6, 4, 4)], hands), at(5, 6))
+  snapshot = Snapshot(working_on(game, :back), each(sizes))
+  expect [4, 5, 6].filter_map(column => snapshot.symbol_at(center(at(column, 4))))
+    == ['●', 'D', 'H']
+  expect written_at(snapshot, at(5, 6)) == ['[', ']']
+}
