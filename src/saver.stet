@@ -29,6 +29,8 @@ pub fn load(path: Path) -> (Game, Saver) {
 pub fn Saver.is_behind(self) -> Bool { @saved is none }
 
 pub fn Saver.save(edit self, workshop: Workshop) {
+  claim @is_behind() == fails
+
   if @saved == workshop { return }
 
   @saved = none

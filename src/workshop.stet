@@ -13,3 +13,7 @@ pub Workshop is Json { is_saved = true }
 pub fn Workshop.encode(self) -> Text { json.encode(self) }
 
 pub fn Workshop.decode(saved: [u8]) -> Workshop { json.decode_saved<Workshop>(saved) }
+
+pub proof fn a_save_reads_back(workshop: Workshop) {
+  claim (some(Workshop.decode(workshop.encode())) catch _ { none }) == workshop
+}
