@@ -5,4 +5,4 @@ limits src/main.stet
   may run nothing
   // That's the save and its lock. No narrower entry can name a file beside the one given by --save.
   may edit anything
-  only src/save_file may use files
+  only src/save_file, test/run may use files

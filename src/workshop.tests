@@ -26,6 +26,13 @@ test "a saved game reopens as n would open it, with nothing to undo" (
   }
 }
 
+test "a board and a smaller best train are both kept" {
+  left = after(game_with(10, solutions[9] + [back(:t6, 11, 0)]), [:toggle_drive, :lift, :undo])
+  resumed = Game.resume(Workshop.decode(left.workshop().encode()))
+  expect resumed.board().gears.size == 12
+  expect after(resumed, [:recall_best]).board().gears == solutions[9]
+}
+
 // Puzzle 4 has posts, and four gears of 6 teeth, two of 12 and one of 18.
 fn trouble_in_puzzle_4(take gears: List<Gear>, take best: List<Gear>?) -> Text {
   var workshop = Game.new().workshop()

@@ -1,6 +1,8 @@
 // Types into the built program, PROGRAM, on a terminal of its own. It solves the first puzzle and
-// the largest, on the smallest screen and on a very large one.
+// the largest, on the smallest screen and on a very large one. Then it kills the game, and finds
+// that work again in the next one.
 import exec
+import io
 import net
 import settings
 import tasks
@@ -16,17 +18,25 @@ fn wait_for(terminal: net.Conn, edit screen: tui.Pane, text: Str) {
   }
 }
 
-fn play(columns: u16, rows: u16) {
+fn start(folder: Path, columns: u16, rows: u16) -> exec.Child {
   program = settings.text("PROGRAM") else panic("PROGRAM isn't set")
+  save = "{folder.display()}/save"
   options = exec.Start {
     input: :terminal,
     output: :terminal,
+    error: :terminal,
     rows,
     columns,
     input_permit: exec.any_input(),
   }
 
-  :started(child) = exec.start("{program} --no-save", options) else panic("it didn't start")
+  :started(child) =
+    exec.start("{program} --save {exec.any_argument(save)}", options) else panic("it didn't start")
+  child
+}
+
+fn play_until_killed(folder: Path, columns: u16, rows: u16) {
+  child = start(folder, columns, rows)
   terminal = Exec.stream(child, :input) else panic("it has no terminal")
   var screen = tui.Pane.new(columns, rows, 0)
   wait_for(terminal, edit screen, "About Face")
@@ -38,6 +48,27 @@ fn play(columns: u16, rows: u16) {
   wait_for(terminal, edit screen, "running ×10")
   wait_for(terminal, edit screen, "gets  ↻ cw 1/720 rpm")
   wait_for(terminal, edit screen, "Solved!")
+
+  second = start(folder, 400, 24)
+  its_terminal = Exec.stream(second, :input) else panic("it has no terminal")
+  var its_screen = tui.Pane.new(400, 24, 0)
+  wait_for(its_terminal, edit its_screen, "in use")
+  if not exec.wait_for_end(second) is :exited(1) { panic("a second game wasn't refused") }
+
+  // The screen isn't read meanwhile, and that mustn't hold up the save.
+  _ = tasks.sleep(1s)
+  _ = Exec.signal(child, :kill, group: false)
+  _ = exec.wait_for_end(child)
+}
+
+fn come_back(folder: Path, columns: u16, rows: u16) {
+  child = start(folder, columns, rows)
+  terminal = Exec.stream(child, :input) else panic("it has no terminal")
+  var screen = tui.Pane.new(columns, rows, 0)
+  for text in ["12. Tower Clock", "✓··········✓", "best 17 gears", "That looks right."] {
+    wait_for(terminal, edit screen, text)
+  }
+
   terminal.add("q".bytes)
 
   // Read to the end, since it can't end while the terminal's buffer is full.
@@ -46,6 +77,11 @@ fn play(columns: u16, rows: u16) {
 }
 
 fn main() {
-  play(80, 24)
-  play(400, 120)
+  sizes: List<(u16, u16)> = [(80, 24), (400, 120)]
+  for (columns, rows) in sizes {
+    io.with_temp_folder(folder => {
+      play_until_killed(folder, columns, rows)
+      come_back(folder, columns, rows)
+    })
+  }
 }
