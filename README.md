@@ -16,10 +16,21 @@ It needs a terminal of at least 80 by 24 whose font has braille characters, and 
 | `g` | Start or stop the drive |
 | `+` `-` | Change the time-lapse, to watch a slow hand |
 | `u`, `c` | Undo, clear the board |
+| `b` | Bring back your best train for this puzzle |
 | `n`, `p` | Next puzzle, previous puzzle |
 | `?`, `q` | Help, quit |
 
-`D` is the drive, and `S`, `M` and `H` are the hands. Brass gears are at the back and blue ones in front, and the layer that you're not working on is dim. Gears mesh only on their own layer, and their teeth glint white where they do, unless both are red in a jam. `◉` is a stack of two on one axle, and a gray block is a post that no gear may touch. A green `+`, on a peg or beside its letter or hub, marks each one where the gear that you hold would mesh. Teeth that are too fast to see blur into a band, and spokes and hands that are too fast vanish.
+`D` is the drive, and `S`, `M` and `H` are the hands. Brass gears are at the back and blue ones in front, and the layer that you're not working on is dim. Gears mesh only on their own layer, and their teeth glint white where they do, unless both are red in a jam. `◉` is a stack of two on one axle, and a gray block is a post that no gear may touch. A green `+`, on a peg or beside its letter or hub, marks each one where the gear that you hold would mesh. Teeth that are too fast to see blur into a band, and spokes and hands that are too fast vanish. With the cursor on a hand, the line below the board gives the time that its turn should take.
+
+## Your workshop
+Each puzzle's gears, ✓ and best train are saved as they change, and so is which puzzle is open. The best train is the one with the fewest gears that has won. `b` puts it back on the board, and `u` takes that back.
+
+| Option | What it does |
+|-|-|
+| `--save PATH` | Keep the workshop there, and not in `.pegboard-clockwork` in your home folder |
+| `--no-save` | Start a new game, and read and write nothing |
+
+If the save is damaged, or another game is using it, the program says so, leaves it alone and exits with 1. If saving fails, play goes on, and the screen shows "not saved" until a later change is saved. Quitting tries once more, and exits with 1 if that fails too. An empty file whose name ends in `.lock` stays beside the save, and blocks nothing once its game has ended.
 
 ## What's proved
 These hold for any gears on any board, unless a fraction overflows, which stops the move and never gives a wrong answer.
@@ -30,15 +41,21 @@ These hold for any gears on any board, unless a fraction overflows, which stops 
 - No gear overlaps or grazes another on its layer, touches a post or hangs over the edge, and a gear that's in the tray is refused for no other reason.
 
 These hold for any action in any state of the game.
-- Setting down adds just the held gear at the cursor, unless the board refuses it. Lifting takes off just the gear at the cursor, or from a stack, the one on the layer being worked on. Clearing takes them all, and nothing else but undo changes the gears.
+- Setting down adds just the held gear at the cursor, unless the board refuses it. Lifting takes off just the gear at the cursor, or from a stack, the one on the layer being worked on. Clearing takes them all, and `b` leaves just the best train's, or changes nothing if the board is that train already or there's no best. Nothing else but undo changes the gears.
 - Undo gives back the board from before the last change to it, and the next undo goes back another step.
 - No action changes a puzzle's tray or goal, or anything of a puzzle that isn't open.
-- A puzzle starts without its ✓, earns it exactly when the drive runs its solved board, and never loses it.
+- In a new game, a puzzle starts without its ✓. It earns it exactly when the drive runs its solved board, and never loses it.
+- A puzzle has a best train exactly when it has its ✓. That train solves it from its tray, and is replaced exactly when the drive runs a solved board with fewer gears.
 - The drive is stopped at first, starts only when it's asked to, and stops when it's asked to or the puzzle changes. Next and previous go one puzzle along, and wrap around.
 - While the drive runs unjammed, each axle's angle gains what its own speed gives in the time that's passed in, times the time-lapse. Nothing else moves it, except that a change of puzzle puts it back to twelve. Time passing changes nothing else. The formula that turns a speed and a time into an angle is only tested.
 - The pegs chosen for a green `+` are exactly those where the held gear could be set down on this layer and would mesh.
 
-The proofs begin at an action and end at the game's state. None is about which key gives an action, or about anything that's drawn or written on the screen.
+These hold for any save.
+- The text that's made for a save has exactly the game's gears, best trains and open puzzle, and reads back the same.
+- If a save is accepted, the game has exactly what it holds, with the drive stopped and nothing to undo, and its boards and best trains obey the rules above.
+- A run that refuses a save exits with 1, and never saves.
+
+The proofs begin at an action or a save's text, and end at the game's state. None is about which key gives an action, or about anything that's drawn or written on the screen.
 
 ## What's only tested
 - The geometry that those proofs rest on, which says when gears mesh, overlap, graze or touch a post or the edge. Each is compared with measured distances, for every size of gear. It's proved only that two gears fit the same way from either side, and never across layers.
@@ -51,6 +68,9 @@ The proofs begin at an action and end at the game's state. None is about which k
 - That each green `+`, letter and label can be read in the picture, while each solution is being built.
 - That the panel and the message below the board give the true speeds and state, for random trains.
 - That every puzzle can be solved with its tray. The tests play a solution to each, key by key.
+- That a save which came from play is accepted, and that a damaged one is refused with its name and its trouble.
+- That changes reach the disk. The real `main` runs on a simulated machine with kills, power cuts, signals, a full, failing or slow disk, and a second game. A script also kills the built program. A disk that takes over half a second for one save can leave it more than a second behind.
+- The time shown for a hand's turn, that every hand fits all the way round, and which pegs a gear hides.
 - The keys, as a terminal sends them, and how they move the cursor and choose the held gear, the layer and the time-lapse.
 
 ## The code
@@ -59,6 +79,7 @@ The proofs begin at an action and end at the game's state. None is about which k
 | geometry, speed, train | The pegs and how gears fit, exact fractions, and how motion spreads or jams |
 | puzzle, catalog, board | What a puzzle is, the twelve of them, and the gears set down on one |
 | game, time_lapse | The state of play, and each action |
+| workshop, save_file, saver, autosave | What's saved, its file and lock, loading and saving it, and the task that saves during play |
 | pose, dots, canvas, palette, picture | The drawing of the board |
 | panel, help, view, main | The rest of the screen, the keys and the terminal |
 
