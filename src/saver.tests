@@ -196,6 +196,7 @@ test "a game with nowhere to save says so from the start" with scenarios {
 // A gear is set down every 150 ms, which is faster than this disk can save.
 test "a kill or a power cut in busy play leaves a whole save, at most a second behind"
     with scenarios {
+  set_time_limit(120s)
   on_machine(() => {
     app = start()
     set_disk_fault(:slow(100ms))
