@@ -1,8 +1,7 @@
 # Notes
 
 ## Open questions about the spec
-- Should a failed save be tried again without waiting for a change? The ticket names only a later change and quitting, so here it isn't, and a kill loses whatever is shown as "not saved".
-- Should puzzle 11's second hand move in from the edge? That would change the puzzle, so here the hand is drawn shorter instead: about half its length at 80 by 24.
+- What should `f` do if a gear would overlap or graze another on its new layer? The ticket doesn't say, but that board would break rule 3, and its save would be refused. So here the whole flip is refused with the reason, and nothing changes, not even the working layer.
 
 ## Rules that must always hold
 1. Every axle turns at exactly the speed, and in the direction, that the tooth counts give.
@@ -17,6 +16,8 @@
 10. I get back exactly the boards, ✓s and best trains that I left. Even a kill leaves a whole save, at most a second behind.
 11. A puzzle has a best train exactly when it has its ✓. That train solves it from its tray, and never grows.
 12. No save, however damaged or edited, gives me a board that I couldn't have built, or is overwritten after being refused.
+13. `f` never changes the tray, or the gears on any other peg.
+14. One `u` takes back a whole flip.
 
 ## Other rules that a player would notice
 - Two gears on a layer mesh if their rims are within half of the smallest gear's radius of touching. A near miss, with a gap of less than 1¼ of that radius, is refused, since it would look meshed.
@@ -33,11 +34,13 @@
 - A solved board becomes the best when the drive runs it, if there's none yet or it has fewer gears. Idle gears count, a stack is two, and a tie keeps the earlier train.
 - For `b`, the board is already the best train if it has the same gears in the same places, in whatever order they were set down.
 - Only a change to the gears, a best train or the open puzzle is saved. A game in which none of those changes doesn't write the save.
+- A failed save is tried again only at the next change or on quitting, so a kill loses whatever is shown as "not saved".
 - If there's no home folder, or the save's lock can't be made, "not saved" shows from the start, and quitting exits 1 unless it can save by then. A missing folder isn't created.
 - A game that couldn't lock its save, or whose lock file was removed, never replaces a save that something else has written in the meantime. It shows "not saved".
 - Ctrl-C and signals save as `q` does. If that fails, they say so, and Ctrl-C exits 1.
 - The time for a hand's turn is at the right of the message line. It gives way to a key's refusal, a jam or a win, but is shown beside "That looks right" and beside a warning that the held gear wouldn't fit.
-- A hand that would cross the edge of the picture is drawn shorter, at one length all the way round.
+- A hand that would cross the edge of the picture is drawn shorter, at one length all the way round. Puzzle 11's second hand has about half its length at 80 by 24.
+- The held gear's outline never hides a hand. Where they cross, the hand is drawn over it.
 - A bare peg is hidden if it's within reach of the teeth of a gear on the working layer.
 - The time-lapse changes only the animation. Each puzzle starts at the least one that makes its drive or a hand turn five times a minute.
 - The animation has 25 frames a second. If the terminal can't keep up, frames are skipped, and the hands still keep time.
