@@ -12,6 +12,7 @@ It needs a terminal of at least 80 by 24 whose font has braille characters, and 
 | `1` to `5` | Pick a gear of 6, 12, 18, 24 or 30 teeth |
 | Space or Enter | Set it down, or stack it on the gear that's there |
 | `x` or Backspace | Lift a gear off |
+| `f` | Flip a gear to the other layer, or turn a stack over, if it fits that way |
 | Tab | Switch between the back layer and the front |
 | `g` | Start or stop the drive |
 | `+` `-` | Change the time-lapse, to watch a slow hand |

@@ -111,6 +111,19 @@ pub fn Board.lift(edit self, gear: Gear) {
   @gears.retain(other => other != gear)
 }
 
+// The board with each gear on this peg moved to its other layer. Fails if one wouldn't fit there.
+pub fn Board.flipped(self, peg: Peg) -> Board {
+  (front, back) = (@gear_at(peg, :front), @gear_at(peg, :back))
+  var board = copy self
+
+  // Both come off first, so that neither is in the other's way.
+  if front is some(gear) { board.lift(gear) }
+  if back is some(gear) { board.lift(gear) }
+  if front is some(gear) { board.set_down(gear.flipped()) }
+  if back is some(gear) { board.set_down(gear.flipped()) }
+  board
+}
+
 pub fn Board.meshes(self) -> List<Mesh> { train.find_meshes(@gears) }
 
 // Whether these gears let the axles turn at these speeds.

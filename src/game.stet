@@ -13,6 +13,7 @@ pub type Action =
   | pick(Wheel)
   | set_down
   | lift
+  | flip
   | switch_layer
   | undo
   | clear
@@ -25,7 +26,14 @@ pub type Action =
   | toggle_help
 
 // Why the last action did nothing.
-pub type Notice = refused(Refusal) | not_in_puzzle | nothing_to_lift | nothing_to_undo | no_best
+pub type Notice =
+  | refused(Refusal)
+  | flip_refused(Refusal)
+  | not_in_puzzle
+  | nothing_to_lift
+  | nothing_to_flip
+  | nothing_to_undo
+  | no_best
 
 pub type Status = stopped | turning | jammed | solved
 
@@ -300,6 +308,7 @@ pub fn Game.apply(edit self, action: Action) {
     :pick(wheel) => @pick(wheel)
     :set_down => @set_down()
     :lift => @lift()
+    :flip => @flip()
     :switch_layer => @layer = @layer.other()
     :undo => @undo()
     :clear => @clear()
@@ -388,6 +397,23 @@ fn Game.lift(edit self) {
   board.lift(gear)
   @change_to(board)
   (@held, @layer) = (gear.wheel, gear.layer)
+}
+
+// The working layer follows a lone gear, and stays as it is for a stack.
+fn Game.flip(edit self) {
+  gears = @board().gears.filter(gear => gear.peg == @cursor)
+  if gears.is_empty() {
+    @notice = :nothing_to_flip
+    return
+  }
+
+  board = @board().flipped(@cursor) catch reason {
+    @notice = :flip_refused(reason)
+    return
+  }
+
+  if gears is [lone] { @layer = lone.layer.other() }
+  if not @board().has_same_gears(board) { @change_to(board) }
 }
 
 fn Game.clear(edit self) {

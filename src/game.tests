@@ -1,6 +1,6 @@
 import ./catalog { puzzles }
-import ./fixtures { at, back, front }
-import ./playing { after, game_with }
+import ./fixtures { at, back, front, random_train }
+import ./playing { after, bare_game_with, game_with, running, with_cursor_on, working_on }
 import ./solutions { solutions }
 
 test "a puzzle counts as solved once the drive has run it" {
@@ -127,4 +127,33 @@ test "a board that's the best train, built in another order, isn't replaced" {
   won = after(game_with(1, solutions[0]), [:toggle_drive, :clear])
   rebuilt = after(won, playing.actions_to_build(won, solutions[0].reversed()))
   expect after(rebuilt, [:recall_best, :undo]).board().gears == [back(:t18, 7, 4)]
+}
+
+test "a flip is refused whole if a gear wouldn't fit on its new layer" {
+  (gears, reason): (List<Gear>, Refusal) = each(
+    ([front(:t18, 3, 4), back(:t6, 4, 4)], :overlaps),
+    ([back(:t6, 2, 4), front(:t12, 4, 4)], :grazes),
+    ([back(:t6, 3, 4), back(:t6, 4, 4), front(:t18, 4, 4)], :overlaps),
+    ([front(:t6, 2, 4), front(:t6, 4, 4), back(:t12, 4, 4)], :grazes),
+  )
+
+  game = working_on(bare_game_with(gears), each(Layer.all))
+  expect after(game, [:flip]) == Game { ..game, notice: :flip_refused(reason) }
+}
+
+test "a flip gives the board that could be built with that peg's layers traded" (
+  seed: u64,
+  choice: u8,
+  layer: Layer,
+) {
+  gears = random_train(seed).filter(gear => gear.is_within_edge())
+  peg = gears[choice % gears.size].peg
+  traded = gears.map(gear => {
+    is_in_front = (gear.layer is :front) != (gear.peg == peg)
+    Gear { ..gear, layer: if is_in_front { :front } else { :back } }
+  })
+
+  game = with_cursor_on(working_on(running(gears), layer), peg)
+  expected = Board.build(game.board().puzzle, traded) catch _ { game.board() }
+  expect Set.of(after(game, [:flip]).board().gears) == Set.of(expected.gears)
 }

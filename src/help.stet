@@ -8,10 +8,12 @@ const page = """
   1 to 5        pick a gear             + -  change the time-lapse
   Space, Enter  set it down, or stack   n p  next or previous puzzle
   x, Backspace  lift a gear off         u    undo
-  Tab           switch layers           c    clear the board
-  q             quit                    b    bring back the best train
+  f             flip a gear or a stack  c    clear the board
+  Tab           switch layers           b    bring back the best train
+  q             quit
 
   Carry the motion from the drive, D, to each hand: S, M and H.
+  A loop locks up only if it would turn an axle in two ways at once.
 
   Meshed gears turn opposite ways, and twice the teeth turn half as
   fast. Their teeth glint white where they meet. A green + marks each
@@ -20,8 +22,6 @@ const page = """
   Brass gears are at the back, and blue ones in front. Gears mesh only
   on their own layer, and slide past everything on the other. Two on
   one peg, ◉, share an axle. Gray posts block both layers.
-
-  A loop locks up only if it would turn an axle in two ways at once.
 
   Your work is kept in ~/.pegboard-clockwork. Start with --save PATH to
   keep it elsewhere, or with --no-save to read and write nothing.

@@ -275,7 +275,7 @@ fn hand_angle(game: Game, peg: Peg) -> F64 {
   phase(needle, peg, 1)
 }
 
-type Turn = wait | lift(u8) | undo | clear | toggle_drive | faster
+type Turn = wait | lift(u8) | flip(u8) | undo | clear | toggle_drive | faster
 
 test "only time turns a hand, and by just its speed then" (seed: u64, turns: List<Turn>) {
   gears = random_train(seed).filter(gear => gear.is_within_edge())
@@ -292,6 +292,7 @@ test "only time turns a hand, and by just its speed then" (seed: u64, turns: Lis
         later(game, 1.7)
       }
       :lift(index) => after(with_cursor_on(game, gears[index % gears.size].peg), [:lift])
+      :flip(index) => after(with_cursor_on(game, gears[index % gears.size].peg), [:flip])
       :undo => after(game, [:undo])
       :clear => after(game, [:clear])
       :toggle_drive => after(game, [:toggle_drive])

@@ -84,6 +84,23 @@ test "a best train outlasts a cleared board" with scenarios {
   })
 }
 
+test "a flip can win, and is saved like any other change" with scenarios {
+  on_machine(() => {
+    first = start()
+    won = press(first, " lll\t gf", "Solved!")
+    expect won.contains("✓···········") and won.contains("best 2 gears")
+    spoiled = press(first, "f", "gets  nothing")
+    expect spoiled.contains("Drive running") and spoiled.contains("Tray  front layer")
+    quit_after(first, "")
+
+    next = start()
+    expect press(next, "lll", "18 teeth at the front: not driven").contains("✓···········")
+    _ = press(next, "b", "That looks right.")
+    quit_after(next, "")
+    expect saved_gears() == [fixtures.back(:t18, 4, 4), fixtures.back(:t18, 7, 4)]
+  })
+}
+
 test "the save is in the home folder, and --no-save neither reads nor writes it" with scenarios {
   on_machine(() => {
     quit_after(start(""), "n")

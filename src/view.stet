@@ -29,6 +29,7 @@ const bindings: List<(Key, Action)> = [
   (:enter, :set_down),
   (:char('x'), :lift),
   (:backspace, :lift),
+  (:char('f'), :flip),
   (:tab, :switch_layer),
   (:char('u'), :undo),
   (:char('c'), :clear),
@@ -155,9 +156,11 @@ fn message(game: Game) -> (Text, tui.Color) {
 
 fn notice_text(notice: Notice) -> Text {
   match notice {
-    :refused(reason) => reason.message
+    :flip_refused(:overlaps) => "That gear would run into another on its new layer."
+    :refused(reason) | :flip_refused(reason) => reason.message
     :not_in_puzzle => "This puzzle has no gear of that size."
     :nothing_to_lift => "There's no gear to lift. Move to a gear's hub."
+    :nothing_to_flip => "There's no gear to flip."
     :nothing_to_undo => "There's nothing to undo."
     :no_best => "Solve this puzzle first."
   }

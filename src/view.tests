@@ -405,6 +405,7 @@ test "the help fits on the screen, and keeps keys from the board until it's clos
   screen = player.press("? ")
   expect screen.contains("two ways at once")
     and screen.contains("b    bring back the best train")
+    and screen.contains("f             flip a gear or a stack")
     and screen.contains("--save PATH")
     and screen.contains("--no-save")
     and screen.contains("to go back")
@@ -482,4 +483,63 @@ test "that time fits beside a stack's speed" {
   stacked = playing.game_with(8, solutions[7].first_items(4) + [front(:t12, 2, 2)])
   expect message_at(stacked, at(2, 2))
     == "12 teeth at the back, 12 teeth at the front: ↺ ccw 9 rpm     S: a turn in 20/3 s"
+}
+
+// What the panel says that each hand gets, from the top.
+fn Player.hands_get(edit self) -> List<Text> {
+  @panel_lines().filter_map(line => line.strip_prefix("gets  ").map(rest => copy rest))
+}
+
+test "f flips a lone gear, and u takes that back, with the tray empty throughout" {
+  var player = Player {}
+  expect player.press(" lll\t ").contains("18 teeth × 0") and player.hands_get() == ["nothing"]
+
+  flipped = player.press("f")
+  expect player.hands_get() == ["↺ ccw 6 rpm"] and flipped.contains("Tray  back layer")
+  expect flipped.lines()[22].starts_with("That looks right.")
+  expect flipped.contains("············") and flipped.contains("18 teeth × 0")
+
+  expect player.press("u").contains("18 teeth × 0") and player.hands_get() == ["nothing"]
+  expect player.game.board().gears == [back(:t18, 4, 4), front(:t18, 7, 4)]
+}
+
+test "the working layer follows a lone gear, whichever it was before" {
+  (once, twice) = (game_after(" \tf"), game_after(" \tff"))
+  expect once.board().gears == [front(:t18, 4, 4)] and once.layer == :front
+  expect twice.board().gears == [back(:t18, 4, 4)] and twice.layer == :back
+}
+
+test "a stack is turned over as one change, and the working layer and the held size stay" {
+  var player = Player {}
+  expect player.press("nnnn5 1 ").contains("30 teeth at the back, 6 teeth at the front")
+  expect player.press("f").contains("6 teeth at the back, 30 teeth at the front")
+  expect player.game.layer == :front and player.game.held == :t6
+  expect player.press("u").contains("30 teeth at the back, 6 teeth at the front")
+}
+
+test "flipping a bare peg, or a stack of one size, leaves nothing more to undo" {
+  expect screen_after("f").contains("There's no gear to flip.")
+  expect screen_after("fu").contains("nothing to undo")
+  expect gears_after("f  fu") == [back(:t18, 4, 4)]
+  expect screen_after("f  fu").contains("18 teeth × 1")
+  expect gears_after("\t  fu") == [front(:t18, 4, 4)]
+}
+
+test "a flip frees the running train, and another locks it up" {
+  var player = Player {}
+  expect player.press("nnnnn lll jjjh g").contains("Locked up!")
+
+  freed = player.press("f")
+  expect freed.contains("Drive running") and player.hands_get() == ["↺ ccw 6 rpm", "nothing"]
+  expect not cells_in(player.frame()).any(cell => cell.style.color == palette.jam)
+  player.wait(200ms)
+  expect player.look() != freed
+
+  locked = player.press("f")
+  expect locked.contains("Locked up!") and locked.count("✗") == 3
+}
+
+test "a flip that's refused says why" {
+  expect screen_after(" l\t f").contains("That gear would run into another on its new layer.")
+  expect screen_after("nn1 ll\t2 f").contains("Its teeth would graze another gear's")
 }
