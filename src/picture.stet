@@ -48,8 +48,12 @@ pub fn draw(edit frame: Frame, game: Game, between_frames: Duration) {
   gears = board.gears.sorted_by(gear => (scene.offenders.has(gear), gear.layer == game.layer))
   for gear in gears { scene.draw_gear(edit canvas, gear) }
   scene.draw_glints(edit canvas)
+
+  // The outline goes under the hands, since it could hide the whole of a short one.
+  has_guides = game.status() is not :solved
+  if has_guides { scene.draw_outline(edit canvas) }
   for hand in board.puzzle.hands { scene.draw_hand(edit canvas, hand) }
-  if game.status() is not :solved { scene.draw_guides(edit canvas) }
+  if has_guides { scene.draw_meshing_pegs(edit canvas) }
   scene.draw_labels(edit canvas)
   canvas.write(center(game.cursor), "[ ]", Style { color: palette.highlight, bold: true })
   canvas.copy_to(edit frame)
@@ -168,25 +172,26 @@ fn Scene.draw_hand(self, edit canvas: Canvas, hand: Hand) {
 }
 
 // The held gear is only a thin circle, with no teeth that could look meshed.
-fn Scene.draw_guides(self, edit canvas: Canvas) {
-  if @game.preview() is some(gear) {
-    (hub, radius, dot) = (center(gear.peg), F64(gear.wheel.radius), canvas.dot())
-    color = if @game.board().refusal(gear) is not none {
-      palette.refused
-    } else if @game.board().partners(gear) > 0 {
-      palette.good
-    } else {
-      palette.text
-    }
-
-    canvas.paint_over(
-      hub,
-      radius + dot / 2.0,
-      Style { color },
-      point => hub.distance_to(point) > radius - dot / 2.0,
-    )
+fn Scene.draw_outline(self, edit canvas: Canvas) {
+  gear = @game.preview() else return
+  (hub, radius, dot) = (center(gear.peg), F64(gear.wheel.radius), canvas.dot())
+  color = if @game.board().refusal(gear) is not none {
+    palette.refused
+  } else if @game.board().partners(gear) > 0 {
+    palette.good
+  } else {
+    palette.text
   }
 
+  canvas.paint_over(
+    hub,
+    radius + dot / 2.0,
+    Style { color },
+    point => hub.distance_to(point) > radius - dot / 2.0,
+  )
+}
+
+fn Scene.draw_meshing_pegs(self, edit canvas: Canvas) {
   for peg in @game.meshing_pegs() {
     mark = if @has_symbol(peg) { "  +" } else { "+" }
     canvas.write(center(peg), mark, Style { color: palette.good, bold: true })

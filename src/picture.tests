@@ -746,3 +746,26 @@ test "a hub, a letter and the cursor still show under a gear" {
     == ['●', 'D', 'H']
   expect written_at(snapshot, at(5, 6)) == ['[', ']']
 }
+
+// There's no outline until the only gear is back in the tray. The hand turns with the drive.
+test "the held gear's outline hides no dot of a hand" {
+  (kind, seconds, cursor) = each(
+    (HandKind.second, 0.0, at(5, 4)),
+    (HandKind.minute, 2.5, at(8, 4)),
+    (HandKind.hour, 6.0, at(3, 8)),
+  )
+
+  (gear, size) = (back(each(Wheel.all), 5, 4), each(sizes[0], sizes[2]))
+  clock = bare_game_with([gear], [Hand { kind, peg: gear.peg, needs: Speed(1) }])
+  turned = later(after(clock, [:toggle_drive, :switch_layer]), seconds)
+  plain = with_cursor_on(turned, cursor)
+  outlined = after(plain, [:clear])
+  expect plain.preview() is none and outlined.preview() is not none
+
+  needles = [plain, outlined].map(game => {
+    needle = Snapshot(game, size).marks.filter(mark => mark.ink.bold)
+    needle.map(mark => (mark.x, mark.y, mark.ink.color))
+  })
+
+  expect not needles[0].is_empty() and needles[1] == needles[0]
+}

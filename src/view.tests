@@ -543,3 +543,18 @@ test "a flip that's refused says why" {
   expect screen_after(" l\t f").contains("That gear would run into another on its new layer.")
   expect screen_after("nn1 ll\t2 f").contains("Its teeth would graze another gear's")
 }
+
+test "puzzle 11's second hand shows at twelve, with the cursor and the outline around it" {
+  var player = Player {}
+  expect player.press("ppjjjjhh").contains("[S]")
+  (hub, dots) = (player.find('S'), dots_in(player.frame()))
+  near = dots.filter(dot => (dot.x / 2 - hub.column).abs() <= 3)
+  needle = near.filter(dot => dot.ink.bold)
+  expect needle.size >= 3
+  expect needle.all(dot => dot.x / 2 == hub.column and dot.y / 4 < hub.row)
+
+  outline = near.filter(dot => dot.ink.color == palette.text)
+  expect [(-1, -1), (1, -1), (-1, 1), (1, 1)].all(corner => {
+    outline.any(dot => (dot.x / 2 - hub.column, dot.y / 4 - hub.row) == corner)
+  })
+}
