@@ -111,17 +111,138 @@ pub fn Board.lift(edit self, gear: Gear) {
   @gears.retain(other => other != gear)
 }
 
+fn Board.clear_peg(edit self, peg: Peg) {
+  claim @gears == (old @gears).filter(gear => gear.peg != peg)
+  claim identical(@puzzle, old @puzzle)
+
+  prove every gear: Gear {
+    @gears.filter(other => other.peg != peg).count(other => other == gear)
+      <= @gears.count(other => other == gear)
+  } by {
+    filter_adds_none(@gears, other => other.peg != peg, gear)
+  }
+
+  @gears.retain(gear => gear.peg != peg)
+}
+
+pub proof fn filter_adds_none(gears: [Gear], keeps: fn(Gear) -> Bool, gear: Gear) {
+  claim gears.filter(keeps).count(other => other == gear) <= gears.count(other => other == gear)
+
+  if not gears.is_empty() { filter_adds_none(gears[..gears.size - 1], keeps, gear) }
+}
+
+// Whether the gears on this peg, on their other layers, would get along with those on other pegs.
+pub spec fn Board.can_flip(self, peg: Peg) -> Bool {
+  every gear in @gears {
+    every other in @gears {
+      if gear.peg == peg and other.peg != peg { get_along(gear.flipped(), other) }
+    }
+  }
+}
+
+// The gears on this peg have traded layers, and the rest are as they were.
+pub spec fn Board.is_flip_of(self, before: Board, peg: Peg) -> Bool {
+  every gear: Gear {
+    @gears.has(gear) == before.gears.has(if gear.peg == peg { gear.flipped() } else { gear })
+  }
+}
+
+// A flipped gear comes last, as if it had just been set down, and a stack is listed from the back.
+pub spec fn Board.gears_flipped(self, peg: Peg) -> [Gear] {
+  @gears.filter(gear => gear.peg != peg) + @flipped_from(peg, :front) + @flipped_from(peg, :back)
+}
+
+spec fn Board.flipped_from(self, peg: Peg, layer: Layer) -> [Gear] {
+  if @gear_at(peg, layer) is some(gear) { [gear.flipped()] } else { [] }
+}
+
 // The board with each gear on this peg moved to its other layer. Fails if one wouldn't fit there.
 pub fn Board.flipped(self, peg: Peg) -> Board {
+  claim succeeds == @can_flip(peg)
+  claim if succeeds { result.gears == @gears_flipped(peg) }
+  claim if succeeds {
+    result.is_flip_of(self, peg) and identical(result.puzzle, @puzzle)
+  }
+
+  claim if succeeds {
+    every wheel: Wheel { result.in_tray(wheel) == @in_tray(wheel) }
+  }
+
   (front, back) = (@gear_at(peg, :front), @gear_at(peg, :back))
   var board = copy self
 
   // Both come off first, so that neither is in the other's way.
-  if front is some(gear) { board.lift(gear) }
-  if back is some(gear) { board.lift(gear) }
+  board.clear_peg(peg)
+  prove every gear: Gear {
+    board.gears.has(gear) == (@gears.has(gear) and gear.peg != peg)
+  }
+
+  prove every wheel: Wheel {
+    @gears.count(gear => gear.wheel == wheel)
+      == board.gears.count(gear => gear.wheel == wheel)
+        + (if front?.wheel == wheel { 1 } else { 0 })
+        + (if back?.wheel == wheel { 1 } else { 0 })
+  } by {
+    count_around_peg(@gears, peg, front, back, wheel)
+  }
+
+  prove if front is some(gear) and @can_flip(peg) {
+    every other in board.gears { get_along(gear.flipped(), other) }
+  }
+
+  prove if front is some(gear) {
+    has_room(gear.flipped(), @puzzle.posts) and board.in_tray(gear.wheel) > 0
+  }
+
   if front is some(gear) { board.set_down(gear.flipped()) }
+  prove if back is some(gear) and @can_flip(peg) {
+    every other in board.gears { get_along(gear.flipped(), other) }
+  }
+
+  prove if back is some(gear) {
+    has_room(gear.flipped(), @puzzle.posts) and board.in_tray(gear.wheel) > 0
+  }
+
   if back is some(gear) { board.set_down(gear.flipped()) }
+  prove every gear: Gear {
+    board.gears.has(gear)
+      == if gear.peg == peg {
+        front == gear.flipped() or back == gear.flipped()
+      } else {
+        @gears.has(gear)
+      }
+  }
+
+  prove board.is_flip_of(self, peg)
+  prove every wheel: Wheel {
+    board.gears.count(gear => gear.wheel == wheel) == @gears.count(gear => gear.wheel == wheel)
+  }
+
   board
+}
+
+// The gears of a size are those on other pegs, and those at the front and the back of this one.
+proof fn count_around_peg(gears: [Gear], peg: Peg, front: Gear?, back: Gear?, wheel: Wheel) {
+  require every gear in gears {
+    (gear.peg == peg) == (front == gear or back == gear) and not (front == gear and back == gear)
+  }
+
+  claim gears.count(gear => gear.wheel == wheel)
+    == gears.filter(gear => gear.peg != peg).count(gear => gear.wheel == wheel)
+      + (if front is some(one) and one.wheel == wheel {
+        gears.count(gear => gear == one)
+      } else {
+        0
+      })
+      + (if back is some(one) and one.wheel == wheel {
+        gears.count(gear => gear == one)
+      } else {
+        0
+      })
+
+  if not gears.is_empty() {
+    count_around_peg(gears[..gears.size - 1], peg, front, back, wheel)
+  }
 }
 
 pub fn Board.meshes(self) -> List<Mesh> { train.find_meshes(@gears) }

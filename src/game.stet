@@ -219,6 +219,8 @@ spec fn Game.gears_after(self, action: Action) -> [Gear] {
   match action {
     :set_down if @board().refusal(@next_gear()) is none => gears + [@next_gear()]
     :lift => gears.filter(gear => not @would_lift(gear))
+    :flip if @board().can_flip(@cursor) and not @board().is_flip_of(@board(), @cursor) =>
+      @board().gears_flipped(@cursor)
     :clear => []
     :undo if @benches[@puzzle_index].history.last() is some(earlier) => earlier.gears
     :recall_best if @benches[@puzzle_index].best is some(best) => if @board().has_same_gears(best) {
@@ -237,6 +239,15 @@ spec fn Game.has_gear_here(self) -> Bool {
 // From a stack, only the gear on this layer is lifted.
 spec fn Game.would_lift(self, gear: Gear) -> Bool {
   gear.peg == @cursor and (gear.layer == @layer or not @has_gear_here())
+}
+
+spec fn Game.layer_after_flip(self) -> Layer {
+  if not @board().can_flip(@cursor) { return @layer }
+  match (@board().gear_at(@cursor, :back), @board().gear_at(@cursor, :front)) {
+    (some(_), none) => :front
+    (none, some(_)) => :back
+    else => @layer
+  }
 }
 
 // Undo steps back through the history, and each other change to the board adds a step to it.
@@ -293,6 +304,22 @@ pub fn Game.apply(edit self, action: Action) {
       old @puzzle_index - 1
     }
     else => old @puzzle_index
+  }
+
+  // A flip never changes the tray, or the gears on any other peg.
+  claim if action is :flip {
+    every wheel: Wheel { @board().in_tray(wheel) == (old self).board().in_tray(wheel) }
+  }
+
+  claim every gear: Gear {
+    if action is :flip and gear.peg != old @cursor {
+      @board().gears.has(gear) == (old self).board().gears.has(gear)
+    }
+  }
+
+  // It leaves the cursor and the held size, and the working layer follows only a lone gear.
+  claim if action is :flip {
+    @cursor == old @cursor and @held == old @held and @layer == (old self).layer_after_flip()
   }
 
   // No action turns an axle, but a puzzle opens with its hands at twelve.
@@ -401,8 +428,13 @@ fn Game.lift(edit self) {
 
 // The working layer follows a lone gear, and stays as it is for a stack.
 fn Game.flip(edit self) {
-  gears = @board().gears.filter(gear => gear.peg == @cursor)
-  if gears.is_empty() {
+  claim @board().gears == (old self).gears_after(:flip)
+  claim @layer == (old self).layer_after_flip()
+  claim keeps_history((old @benches)[@puzzle_index], @benches[@puzzle_index], :flip)
+  claim every wheel: Wheel { @board().in_tray(wheel) == (old self).board().in_tray(wheel) }
+
+  (front, back) = (@board().gear_at(@cursor, :front), @board().gear_at(@cursor, :back))
+  if front is none and back is none {
     @notice = :nothing_to_flip
     return
   }
@@ -412,7 +444,10 @@ fn Game.flip(edit self) {
     return
   }
 
-  if gears is [lone] { @layer = lone.layer.other() }
+  prove @board().has_same_gears(board) == @board().is_flip_of(@board(), @cursor)
+  prove if not @board().has_same_gears(board) { board.gears != @board().gears }
+  if back is none { @layer = :back }
+  if front is none { @layer = :front }
   if not @board().has_same_gears(board) { @change_to(board) }
 }
 

@@ -37,7 +37,11 @@ pub fn Layer.other(self) -> Layer {
   if self is :back { :front } else { :back }
 }
 
-pub fn Gear.flipped(self) -> Gear { Gear { ..self, layer: @layer.other() } }
+pub fn Gear.flipped(self) -> Gear {
+  claim result.peg == @peg and result.wheel == @wheel and result.layer != @layer
+
+  Gear { ..self, layer: @layer.other() }
+}
 
 // How far the peg is to the right of the first one.
 pub fn Peg.x(self) -> Int { 2 * @column + @row % 2 }
