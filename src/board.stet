@@ -1,4 +1,6 @@
 // A puzzle and the gears that have been set down on it. Every change to those goes through here.
+part proofs/board
+
 import ./geometry { Gear, Layer, Peg, Wheel, fit }
 import ./puzzle { Hand, Puzzle }
 import ./speed { Speed, are_equal }
@@ -125,12 +127,6 @@ fn Board.clear_peg(edit self, peg: Peg) {
   @gears.retain(gear => gear.peg != peg)
 }
 
-pub proof fn filter_adds_none(gears: [Gear], keeps: fn(Gear) -> Bool, gear: Gear) {
-  claim gears.filter(keeps).count(other => other == gear) <= gears.count(other => other == gear)
-
-  if not gears.is_empty() { filter_adds_none(gears[..gears.size - 1], keeps, gear) }
-}
-
 // Whether the gears on this peg, on their other layers, would get along with those on other pegs.
 pub spec fn Board.can_flip(self, peg: Peg) -> Bool {
   every gear in @gears {
@@ -173,10 +169,6 @@ pub fn Board.flipped(self, peg: Peg) -> Board {
 
   // Both come off first, so that neither is in the other's way.
   board.clear_peg(peg)
-  prove every gear: Gear {
-    board.gears.has(gear) == (@gears.has(gear) and gear.peg != peg)
-  }
-
   prove every wheel: Wheel {
     @gears.count(gear => gear.wheel == wheel)
       == board.gears.count(gear => gear.wheel == wheel)
@@ -190,17 +182,9 @@ pub fn Board.flipped(self, peg: Peg) -> Board {
     every other in board.gears { get_along(gear.flipped(), other) }
   }
 
-  prove if front is some(gear) {
-    has_room(gear.flipped(), @puzzle.posts) and board.in_tray(gear.wheel) > 0
-  }
-
   if front is some(gear) { board.set_down(gear.flipped()) }
   prove if back is some(gear) and @can_flip(peg) {
     every other in board.gears { get_along(gear.flipped(), other) }
-  }
-
-  prove if back is some(gear) {
-    has_room(gear.flipped(), @puzzle.posts) and board.in_tray(gear.wheel) > 0
   }
 
   if back is some(gear) { board.set_down(gear.flipped()) }
@@ -213,36 +197,7 @@ pub fn Board.flipped(self, peg: Peg) -> Board {
       }
   }
 
-  prove board.is_flip_of(self, peg)
-  prove every wheel: Wheel {
-    board.gears.count(gear => gear.wheel == wheel) == @gears.count(gear => gear.wheel == wheel)
-  }
-
   board
-}
-
-// The gears of a size are those on other pegs, and those at the front and the back of this one.
-proof fn count_around_peg(gears: [Gear], peg: Peg, front: Gear?, back: Gear?, wheel: Wheel) {
-  require every gear in gears {
-    (gear.peg == peg) == (front == gear or back == gear) and not (front == gear and back == gear)
-  }
-
-  claim gears.count(gear => gear.wheel == wheel)
-    == gears.filter(gear => gear.peg != peg).count(gear => gear.wheel == wheel)
-      + (if front is some(one) and one.wheel == wheel {
-        gears.count(gear => gear == one)
-      } else {
-        0
-      })
-      + (if back is some(one) and one.wheel == wheel {
-        gears.count(gear => gear == one)
-      } else {
-        0
-      })
-
-  if not gears.is_empty() {
-    count_around_peg(gears[..gears.size - 1], peg, front, back, wheel)
-  }
 }
 
 pub fn Board.meshes(self) -> List<Mesh> { train.find_meshes(@gears) }

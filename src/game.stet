@@ -444,8 +444,6 @@ fn Game.flip(edit self) {
     return
   }
 
-  prove @board().has_same_gears(board) == @board().is_flip_of(@board(), @cursor)
-  prove if not @board().has_same_gears(board) { board.gears != @board().gears }
   if back is none { @layer = :back }
   if front is none { @layer = :front }
   if not @board().has_same_gears(board) { @change_to(board) }
