@@ -49,6 +49,14 @@ fn play_until_killed(folder: Path, columns: u16, rows: u16) {
   wait_for(terminal, edit screen, "gets  ↻ cw 1/720 rpm")
   wait_for(terminal, edit screen, "Solved!")
 
+  // The gear on H has no room at the front, but the one on S has.
+  terminal.add("f".bytes)
+  wait_for(terminal, edit screen, "on its new layer")
+  terminal.add("hhhhhhhkkf".bytes)
+  wait_for(terminal, edit screen, "6 teeth at the front: not driven")
+  terminal.add("f".bytes)
+  wait_for(terminal, edit screen, "Solved!")
+
   second = start(folder, 400, 24)
   its_terminal = Exec.stream(second, :input) else panic("it has no terminal")
   var its_screen = tui.Pane.new(400, 24, 0)
