@@ -42,8 +42,9 @@ These hold for any gears on any board, unless a fraction overflows, which stops 
 - No gear overlaps or grazes another on its layer, touches a post or hangs over the edge, and a gear that's in the tray is refused for no other reason.
 
 These hold for any action in any state of the game.
-- Setting down adds just the held gear at the cursor, unless the board refuses it. Lifting takes off just the gear at the cursor, or from a stack, the one on the layer being worked on. Clearing takes them all, and `b` leaves just the best train's, or changes nothing if the board is that train already or there's no best. Nothing else but undo changes the gears.
-- Undo gives back the board from before the last change to it, and the next undo goes back another step.
+- Setting down adds just the held gear at the cursor, unless the board refuses it. Lifting takes off just the gear at the cursor, or from a stack, the one on the layer being worked on. Clearing takes them all, and `b` leaves just the best train's, or changes nothing if the board is that train already or there's no best. Nothing else but a flip or undo changes the gears.
+- A flip moves each gear at the cursor to its other layer, unless one would overlap or graze a gear there, and then it moves none. It never changes the tray, the gears on any other peg, the cursor or the held size. The working layer follows a lone gear that's flipped, and otherwise stays.
+- Undo gives back the board from before the last change to it, and the next undo goes back another step. A whole flip is one change, and a flip that leaves the same gears is none.
 - No action changes a puzzle's tray or goal, or anything of a puzzle that isn't open.
 - In a new game, a puzzle starts without its ✓. It earns it exactly when the drive runs its solved board, and never loses it.
 - A puzzle has a best train exactly when it has its ✓. That train solves it from its tray, and is replaced exactly when the drive runs a solved board with fewer gears.
@@ -71,14 +72,15 @@ The proofs begin at an action or a save's text, and end at the game's state. Non
 - That every puzzle can be solved with its tray. The tests play a solution to each, key by key.
 - That a save which came from play is accepted, and that a damaged one is refused with its name and its trouble.
 - That changes reach the disk. The real `main` runs on a simulated machine with kills, power cuts, signals, a full, failing or slow disk, and a second game. A script also kills the built program. A disk that takes over half a second for one save can leave it more than a second behind.
-- The time shown for a hand's turn, that every hand fits all the way round, and which pegs a gear hides.
-- The keys, as a terminal sends them, and how they move the cursor and choose the held gear, the layer and the time-lapse.
+- The time shown for a hand's turn, that every hand fits all the way round, that the held gear's outline hides none of a hand, and which pegs a gear hides.
+- The keys, as a terminal sends them, and how they move the cursor and choose the held gear, the layer and the time-lapse, apart from what's proved of a flip.
 
 ## The code
 | In src/ | What it has |
 |-|-|
 | geometry, speed, train | The pegs and how gears fit, exact fractions, and how motion spreads or jams |
 | puzzle, catalog, board | What a puzzle is, the twelve of them, and the gears set down on one |
+| proofs/board | Lemmas for the proof of a flip |
 | game, time_lapse | The state of play, and each action |
 | workshop, save_file, saver, autosave | What's saved, its file and lock, loading and saving it, and the task that saves during play |
 | pose, dots, canvas, palette, picture | The drawing of the board |
