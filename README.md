@@ -34,6 +34,8 @@ Each puzzle's gears, ✓ and best train are saved as they change, and so is whic
 If the save is damaged, or another game is using it, the program says so, leaves it alone and exits with 1. If saving fails, play goes on, and the screen shows "not saved" until a later change is saved. Quitting tries once more, and exits with 1 if that fails too. An empty file whose name ends in `.lock` stays beside the save, and blocks nothing once its game has ended.
 
 ## What's proved
+The proofs are about the game's rules and state. None is about which key does what, or about anything that's shown on the screen. They also take on trust the geometry that says when gears mesh, overlap, graze or touch a post or the edge, which is only tested.
+
 These hold for any gears on any board, unless a fraction overflows, which stops the move and never gives a wrong answer.
 - The speeds that a board works out are exact. The drive has its own speed, and any two meshed gears that it turns pass the same number of teeth a minute, in opposite directions. No axle turns unless it's forced to.
 - A board jams only when its axles have no way to turn together, and always then.
@@ -42,30 +44,30 @@ These hold for any gears on any board, unless a fraction overflows, which stops 
 - No gear overlaps or grazes another on its layer, touches a post or hangs over the edge, and a gear that's in the tray is refused for no other reason.
 
 These hold for any action in any state of the game.
-- Setting down adds just the held gear at the cursor, unless the board refuses it. Lifting takes off just the gear at the cursor, or from a stack, the one on the layer being worked on. Clearing takes them all, and `b` leaves just the best train's, or changes nothing if the board is that train already or there's no best. Nothing else but a flip or undo changes the gears.
+- Setting down adds just the held gear at the cursor, unless the board refuses it. Lifting takes off just the gear at the cursor, or from a stack, the one on the layer being worked on. Clearing takes them all. `b` replaces them with the best train, unless there's none or it's already on the board. Nothing else but a flip or undo changes the gears.
 - A flip moves each gear at the cursor to its other layer, unless one would overlap or graze a gear there, and then it moves none. It never changes the tray, the gears on any other peg, the cursor or the held size. The working layer follows a lone gear that's flipped, and otherwise stays.
-- Undo gives back the board from before the last change to it, and the next undo goes back another step. A whole flip is one change, and a flip that leaves the same gears is none.
+- Undo puts the gears back as they were before the last change to them, and the next undo goes back another step. A whole flip is one change, and a flip that leaves the same gears isn't a change.
 - No action changes a puzzle's tray or goal, or anything of a puzzle that isn't open.
 - In a new game, a puzzle starts without its ✓. It earns it exactly when the drive runs its solved board, and never loses it.
 - A puzzle has a best train exactly when it has its ✓. That train solves it from its tray, and is replaced exactly when the drive runs a solved board with fewer gears.
 - The drive is stopped at first, starts only when it's asked to, and stops when it's asked to or the puzzle changes. Next and previous go one puzzle along, and wrap around.
-- While the drive runs unjammed, each axle's angle gains what its own speed gives in the time that's passed in, times the time-lapse. Nothing else moves it, except that a change of puzzle puts it back to twelve. Time passing changes nothing else. The formula that turns a speed and a time into an angle is only tested.
+- While the drive runs unjammed, each axle turns by its own speed times the time-lapse. Nothing else moves it, except that a change of puzzle puts it back to twelve. Time passing changes nothing else. Measuring the time, and working out an angle from it, are only tested.
 - The pegs chosen for a green `+` are exactly those where the held gear could be set down on this layer and would mesh.
 
 These hold for any save.
 - The text that's made for a save has exactly the game's gears, best trains and open puzzle, and reads back the same.
-- If a save is accepted, the game has exactly what it holds, with the drive stopped and nothing to undo, and its boards and best trains obey the rules above.
+- A game that's restored from a save has exactly what the save holds, with the drive stopped and nothing to undo. Each of its boards could have been built from the tray, and each best train solves its puzzle.
 - A run that refuses a save exits with 1, and never saves.
 
-The proofs begin at an action or a save's text, and end at the game's state. None is about which key gives an action, or about anything that's drawn or written on the screen.
+That your work comes back isn't proved from end to end. It's only tested that the save is written and found again, that a good one is accepted, and that a damaged one is refused and not taken for a new game.
 
 ## What's only tested
 - The geometry that those proofs rest on, which says when gears mesh, overlap, graze or touch a post or the edge. Each is compared with measured distances, for every size of gear. It's proved only that two gears fit the same way from either side, and never across layers.
-- That gears look as they behave. This is measured from the dots of the finished picture, for each way that two gears can lie close together, at several scales, and at random sizes up to 400 by 120.
+- That gears look as they behave. This is measured from the dots of the finished picture, for each way that two gears can lie close together with no hand over them, at several scales, and at random sizes up to 400 by 120.
   - Meshed gears that aren't red have at most one blank dot between them, a tooth faces a gap, and they glint. Other gears on the layer have at least two blank dots between them, and don't glint.
   - A gear on the other layer never touches the teeth of one on this layer.
   - A tooth faces a gap at each mesh of each solution. In a ring on one layer, that isn't always possible (NOTES.md).
-- That the picture turns as the train does. Teeth and hands are measured against the exact speeds in each solution, and spokes and hub arrows on samples. A hand is also timed on the whole screen, against the speed and the time-lapse that the panel shows, with frames up to a second apart. Whatever would seem to turn backward is blurred, and moving a gear makes no hand jump.
+- That the picture turns as the train does. Teeth and hands are measured against the exact speeds in each solution, and spokes and hub arrows on samples. A hand is also timed on the whole screen, against the speed and the time-lapse that the panel shows, with frames up to a second apart. At the full 25 frames a second, whatever would seem to turn backward is blurred. Moving a gear makes no hand jump.
 - Which gears are to blame for a jam. That's compared with a walk around every loop of random trains, and the red in the picture is compared with it, on both layers and under other gears.
 - That each green `+`, letter and label can be read in the picture, while each solution is being built.
 - That the panel and the message below the board give the true speeds and state, for random trains.
