@@ -21,3 +21,29 @@ I saw each of these. None plainly breaks a rule, and some are deliberate.
 - Saves that were doubled, edited, reformatted or another program's JSON. Saves reached by links, including a dangling one and a loop, and a folder, a pipe, a device or an odd name as the save. No home folder, a removed lock with a second game, five signals, a closed terminal, and the program piped into itself.
 - Resizing from 1 by 1 to 500 by 24 and 80 by 200 while the drive ran, a screen of 600 by 170, keys while the help was open, pasted text, unknown keys, fewer colors, and 6,000 flips in one puzzle.
 - Not tried: a save or folder that the player may not write, since I ran as root.
+
+## 2027-01-07, second review, of a6e51d9
+Two small bugs, both seen in the built program. I found no wrong jam, red gear or save in ordinary play, and no panic.
+
+### Bug: the held gear's outline can make meshed gears look apart
+- **Input.** In a new game at 80 by 24, press `n` three times, Space, ↑ twice, `2` and Space. That meshes 12 teeth with the 6 on puzzle 4's drive, and they glint. Now press `3`.
+- **Right answer.** The two still look meshed. NOTES.md's rule 3 says that gears that look apart are apart, and README.md says that meshed teeth glint unless both are red. NOTES.md lets only other gears hide a mesh.
+- **What it did.** The teeth where they meet were wiped out, with the glint. Four rows of dots lay between the gears, blank but for the thin outline, while the message said "↺ ccw 3/2 rpm". The glint stayed away with the drive running. It's common: on partly built solutions at 80 by 24, 984 choices of cursor and held gear near the train took away a glint 104 times. This input keeps its glint at 100 by 30, but others lose theirs there too.
+
+### Bug: a game that's suspended during a save stays behind, and a kill then loses the change
+- **Input.** Run the game from a shell, on a disk that takes 100 ms for each sync (I used `strace -e inject=fsync,fdatasync:delay_exit=100000`). Press Space, → three times and Space, and wait. Press `g`, and Ctrl-Z 50 ms later. Wait three seconds, and run `kill -9 %1`.
+- **Right answer.** The save has puzzle 1's ✓ and best train. Rule 10 says that a kill leaves it at most a second behind, and README.md excuses only a disk that takes over half a second.
+- **What it did.** It showed "Solved!", and the save had neither, before the kill or after. This is rare. Nothing was lost with half a second between the keys. On a fast disk, it happened only when both keys came together, and then `fg`, a plain `kill` or closing the terminal still saved the win.
+
+### For the owner to decide
+I saw each of these. All are deliberate, at least in part.
+1. **A stack of two equal gears on D, S, M or H looks like one gear.** The letter takes the place of `◉`, and the working layer hides the other gear and its meshes. Puzzle 6 is solved with such a stack. Set gears at the back on D and S, and at the front on D and M: S turns, with nothing to be seen that drives it until Tab is pressed.
+2. **The cursor can hide a green `+`, with no outline to stand in for it.** In puzzle 6, set a gear at the front on D and one at the back on M, and press Tab with the cursor on M. The held gear would mesh there, but nothing says so. The test of `+` leaves out the cursor's peg because "the outline is green there instead".
+3. **A letter or a hub can cover a glint.** In puzzle 8, 12 teeth at the back on each side of D mesh right under its letter, and don't glint.
+4. **What `b` or `c` replaces is gone for good on quitting.** Solve puzzle 1, start a different train, press `b` and `q`, and start again: "There's nothing to undo." NOTES.md says so, but README.md says only that `u` takes `b` back.
+
+### What I tried
+- 4,200 screens of random trains in the built program, on all twelve puzzles, from 80 by 24 to about 160 by 50, with 970 of them jammed. Against a separate model, each ✗ was on the right peg, and so was each `+` but those under the cursor. No hand was hidden at twelve. Of 4,819 meshes on the working layer, 24 had no glint, for the reasons above.
+- File permissions, which the last review left out, by running the game without root's right to ignore them. A read-only or unreadable save or folder, a lock that it may not open, a save or folder made writable during play, and a limit on file size. Each was refused or shown as "not saved", exited 1 unless it was mended, and left the save whole.
+- Ctrl-Z followed by `fg`, `bg`, a second game, a kill or a closed terminal. Keys sent in one burst around `q`, `?`, Esc and Ctrl-C. Hard links, a lock file with contents, and `-`, an empty name, a trailing slash and very long names for `--save`.
+- Speed: the last puzzle keeps 25 frames a second at 320 by 90, and at 80 by 24 with 4,000 changes to undo.
