@@ -3,7 +3,7 @@ import ./catalog { puzzles }
 import ./fixtures { at, back, front, random_train }
 import ./playing { actions_to_build, bare_game_with }
 import ./puzzle { Hand, HandKind }
-import ./sight { Cell, angle_between, bearing, cells_in, dots_in }
+import ./sight { Cell, Dot, angle_between, bearing, cells_in, dots_in }
 import ./solutions { solutions }
 import ./speed { Speed }
 
@@ -557,4 +557,38 @@ test "puzzle 11's second hand shows at twelve, with the cursor and the outline a
   expect [(-1, -1), (1, -1), (-1, 1), (1, 1)].all(corner => {
     outline.any(dot => (dot.x / 2 - hub.column, dot.y / 4 - hub.row) == corner)
   })
+}
+
+fn Player.glints(edit self) -> List<Dot> {
+  dots_in(@frame()).filter(dot => dot.ink.color == palette.highlight and not dot.ink.bold)
+}
+
+// The dots within a column of the drive's letter, in the two rows above it.
+fn Player.dots_above_drive(edit self) -> List<Dot> {
+  hub = @find('D')
+  dots_in(@frame())
+    .filter(dot => (dot.x / 2 - hub.column).abs() <= 1 and 1 <= hub.row - dot.y / 4 <= 2)
+}
+
+test "two gears still meet and glint where the outline of a third crosses their mesh" {
+  var player = Player {}
+  _ = player.press("nnn \x1b[A\x1b[A2 ")
+  (teeth, glints) = (player.dots_above_drive(), player.glints())
+  _ = player.press("3")
+  expect player.dots_above_drive() == teeth
+  expect not glints.is_empty() and player.glints() == glints
+
+  cursor = player.find('[')
+  outline = dots_in(player.frame()).filter(dot => dot.ink.color == palette.text)
+  expect [(-1, -1), (1, -1), (-1, 1), (1, 1)].all(corner => {
+    outline.any(
+      dot => ((dot.x / 2 - cursor.column).sign(), (dot.y / 4 - cursor.row).sign()) == corner
+    )
+  })
+
+  expect player.press("g").lines()[22].ends_with("↺ ccw 3/2 rpm")
+  for _ in 0..25 {
+    player.wait(frame_time)
+    expect not player.glints().is_empty()
+  }
 }
