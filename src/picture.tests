@@ -769,3 +769,66 @@ test "the held gear's outline hides no dot of a hand" {
 
   expect not needles[0].is_empty() and needles[1] == needles[0]
 }
+
+// Each mesh of `plain` has all of its dots in `covered`, and the two glint alike. A dot may be lost
+// under a symbol that only `covered` has, such as a green +.
+fn expect_same_meshes(plain: Snapshot, covered: Snapshot) {
+  written = covered.cells.filter(cell => cell.symbol is not '\u{2800}'..='⣿')
+  hidden = Set.of(written.map(cell => (cell.column, cell.row)))
+  dots = covered.dots()
+  for mesh in plain.game.board().meshes() {
+    for mark in plain.dots_between(mesh.from, mesh.to) {
+      expect dots.has((mark.x, mark.y)) or hidden.has((mark.x / 2, mark.y / 4))
+    }
+  }
+
+  expect glints_in(covered)
+    == glints_in(plain).filter(mark => not hidden.has((mark.x / 2, mark.y / 4)))
+}
+
+// `plain` is the same game with nothing left to hold.
+fn expect_outline_to_spare_meshes(plain: Game, holding: Game, size: (Size, Size)) {
+  snapshot = Snapshot(holding, size)
+  expect_same_meshes(Snapshot(plain, size), snapshot)
+
+  gear = holding.preview() else return
+  inks = [palette.text, palette.good, palette.refused]
+  outline =
+    snapshot.marks.filter(mark => inks.has(mark.ink.color) and mark.height_over(gear).abs() < 0.15)
+  expect outline.size >= 6 * gear.wheel.radius
+}
+
+// The train may be stopped, turning or jammed. The cursor is on or near one of its gears.
+test "the outline is seen, and leaves every mesh its teeth and its glint" (
+  seed: u64,
+  held: Wheel,
+  layer: Layer,
+  place: u8,
+  ms: u16?,
+) {
+  gears = random_train(seed).filter(gear => gear.is_within_edge())
+  near = all_pegs().filter(peg => {
+    gears.any(gear => center(gear.peg).distance_to(center(peg)) < F64(held.radius) + 2.5)
+  })
+
+  // A solved board has no outline, and one with no hands is solved.
+  hands = [Hand { kind: :hour, peg: at(11, 9), needs: Speed(1, 7) }]
+  games = [bare_game_with(gears, hands), bare_game_with(gears, hands, [held])].map(built => {
+    game = with_cursor_on(working_on(after(built, [:pick(held)]), layer), near[place % near.size])
+    if ms is some(time) { later(after(game, [:toggle_drive]), F64(time) / 1000.0) } else { game }
+  })
+
+  expect_outline_to_spare_meshes(games[0], games[1], each(sizes[..3]))
+}
+
+test "and so it does in the thickest crowd of meshes" {
+  crowd = all_pegs()
+    .filter(peg => center(peg).distance_to(center(at(5, 4))) < 3.5)
+    .map(peg => Gear { peg, layer: :back, wheel: :t6 })
+
+  (held, size) = (each(Wheel.t12, :t18), each(sizes[..3]))
+  games = [bare_game_with(crowd), bare_game_with(crowd, spares: [held])].map(
+    game => with_cursor_on(after(game, [:pick(held)]), at(5, 4))
+  )
+  expect_outline_to_spare_meshes(games[0], games[1], size)
+}

@@ -1,6 +1,6 @@
 // Helpers that play the game for the tests.
 import ./game { Action, Game }
-import ./geometry { Gear, Layer, Peg }
+import ./geometry { Gear, Layer, Peg, Wheel }
 import ./puzzle { Hand, Puzzle }
 import ./speed { Speed }
 
@@ -33,8 +33,8 @@ pub fn game_with(number: Int, gears: [Gear]) -> Game {
 }
 
 // A board that has nothing but these gears and hands, with the drive under the first gear. The tray
-// is left empty, so no guides are drawn.
-pub fn bare_game_with(gears: [Gear], hands: [Hand] = []) -> Game {
+// is left empty but for the spares, so without those no guides are drawn.
+pub fn bare_game_with(gears: [Gear], hands: [Hand] = [], spares: [Wheel] = []) -> Game {
   puzzle = Puzzle {
     name: "Bare",
     brief: "",
@@ -42,7 +42,7 @@ pub fn bare_game_with(gears: [Gear], hands: [Hand] = []) -> Game {
     drive_speed: Speed(6),
     hands,
     posts: [],
-    tray: gears.map(gear => gear.wheel),
+    tray: gears.map(gear => gear.wheel) + spares,
   }
 
   with_gears(Game.new([puzzle]), gears)
