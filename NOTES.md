@@ -1,7 +1,7 @@
 # Notes
 
 ## Open questions about the spec
-- What should `f` do if a gear would overlap or graze another on its new layer? The ticket doesn't say, but that board would break rule 3, and its save would be refused. So here the whole flip is refused with the reason, and nothing changes, not even the working layer.
+None.
 
 ## Rules that must always hold
 1. Every axle turns at exactly the speed, and in the direction, that the tooth counts give.
@@ -29,6 +29,9 @@
 - Gears can be moved while the drive runs. That leaves each hand where it is, and shifts other gears by less than a tooth, to mesh.
 - In a jam, a hand or a gear is called jammed only if the drive reaches it.
 - Every gear in any loop that jams is red, even if it's also in a loop that doesn't.
+- A flip that would make a gear overlap or graze another is refused whole, with its reason, and changes nothing, not even the working layer.
+- Undo leaves the working layer alone.
+- A letter, a hub or the cursor may cover a glint, a `+` or the mark of a stack.
 - Stacking a gear, or lifting one, switches to that gear's layer. A lifted gear stays in hand.
 - Each puzzle keeps its undo history until the program ends. `n` and `p` wrap around, stop the drive and put the hands back to twelve. A saved game reopens as `n` would open its puzzle, with nothing to undo.
 - A solved board becomes the best when the drive runs it, if there's none yet or it has fewer gears. Idle gears count, a stack is two, and a tie keeps the earlier train.
