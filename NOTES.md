@@ -44,6 +44,7 @@ None.
 - The time for a hand's turn is at the right of the message line. It gives way to a key's refusal, a jam or a win, but is shown beside "That looks right" and beside a warning that the held gear wouldn't fit.
 - A hand that would cross the edge of the picture is drawn shorter, at one length all the way round. Puzzle 11's second hand has about half its length at 80 by 24.
 - The held gear's outline never hides a hand. Where they cross, the hand is drawn over it.
+- The outline passes behind each mesh, for about a tooth all round it. If that would hide most of the outline, it gives its color to the teeth that it crosses instead, but never to a glint. A green `+` may cover a glint on the other layer.
 - A bare peg is hidden if it's within reach of the teeth of a gear on the working layer.
 - The time-lapse changes only the animation. Each puzzle starts at the least one that makes its drive or a hand turn five times a minute.
 - The animation has 25 frames a second. If the terminal can't keep up, frames are skipped, and the hands still keep time.

@@ -5,6 +5,9 @@ import ./geometry { Layer }
 import ./palette
 import ./pose { Point }
 
+// What a cell is part of. A `mesh` is all that's around the place where two gears meet.
+type Role = plain | mesh | glint
+
 // A cell shows its symbol if it has one, and otherwise its dots. If a gear was the last to paint
 // it, `layer` is that gear's.
 type Cell {
@@ -13,10 +16,20 @@ type Cell {
   ink: Style = Style {},
   background: Color = palette.pegboard,
   layer: Layer? = none,
+  role: Role = :plain,
 }
 
-fn Cell.recolor(edit self, layer: Layer, ink: Style) {
-  if @layer == layer { @ink = ink }
+fn Cell.glint(edit self, layer: Layer, ink: Style) {
+  if @layer == layer and @dots != 0 { (@ink, @role) = (ink, :glint) }
+}
+
+// Draws something other than a gear. A cell has only one color, so a mesh's teeth take this ink.
+fn Cell.cover(edit self, dots: u8, ink: Style) {
+  match @role {
+    :plain => self = Cell { dots, ink, background: @background }
+    :mesh => (@dots, @symbol, @ink) = (@dots | dots, none, ink)
+    :glint => {}
+  }
 }
 
 pub type Canvas { projection: Projection, cells: List<Cell> }
@@ -78,6 +91,39 @@ pub fn Canvas.paint_over(
   @paint(none, middle, reach, ink, covers)
 }
 
+// Like `paint_over`, but the shape passes behind each mesh. If that would hide most of it, the
+// teeth that it crosses take its ink. No mesh loses a dot or a glint.
+pub fn Canvas.paint_behind_meshes(
+  edit self,
+  middle: Point,
+  reach: F64,
+  ink: Style,
+  covers: fn(Point) -> Bool,
+) {
+  var pieces = List<(Int, Int, u8)>()
+  @projection.trace(middle, reach, covers, (column, row, dots) => pieces.push((column, row, dots)))
+  in_the_clear = pieces.count(((column, row, _)) => @cell(column, row).role is :plain)
+  for (column, row, dots) in pieces {
+    edit cell = @cell(column, row)
+    if cell.role is :plain or 2 * in_the_clear < pieces.size { cell.cover(dots, ink) }
+  }
+}
+
+// Marks each cell that a circle touches as part of a mesh. That includes blank ones, so that what
+// passes behind it doesn't flicker as the teeth turn.
+pub fn Canvas.mark_mesh(edit self, middle: Point, radius: F64) {
+  projection = @projection
+  projection.trace(
+    middle,
+    radius,
+    _ => true,
+    (column, row, _) => {
+      edit cell = @cell(column, row)
+      if cell.role is :plain { cell.role = :mesh }
+    },
+  )
+}
+
 // Changes the cells that are mostly inside a circle.
 fn Canvas.edit_circle(edit self, middle: Point, radius: F64, change: fn(edit Cell)) {
   projection = @projection
@@ -96,12 +142,12 @@ pub fn Canvas.tint(edit self, middle: Point, radius: F64, color: Color) {
   @edit_circle(middle, radius, (edit cell) => { cell.background = color })
 }
 
-// Gives this ink to a layer's cells in a circle. One that's smaller than a cell takes the cell that
-// it's in.
-pub fn Canvas.recolor(edit self, layer: Layer, middle: Point, radius: F64, ink: Style) {
+// Makes a layer's cells in a circle glint. One that's smaller than a cell takes the cell that it's
+// in.
+pub fn Canvas.glint(edit self, layer: Layer, middle: Point, radius: F64, ink: Style) {
   (column, row) = @projection.cell_at(middle)
-  @cell(column, row).recolor(layer, ink)
-  @edit_circle(middle, radius, (edit cell) => cell.recolor(layer, ink))
+  @cell(column, row).glint(layer, ink)
+  @edit_circle(middle, radius, (edit cell) => cell.glint(layer, ink))
 }
 
 // Centers the text on a point that's well inside the board. A space leaves its cell as it is.

@@ -14,6 +14,9 @@ const tooth_depth = 0.32
 // Half of a tooth's width, as a share of the distance from one tooth to the next.
 const half_tooth = 0.23
 
+// How far a mesh reaches from its point of contact, which is about a tooth each way.
+const mesh_reach = 1.0
+
 // Like a wagon wheel in a film, a pattern that moves half of its length between frames seems to go
 // backward. It's blurred from a little less than that.
 const longest_stride = 0.4
@@ -47,7 +50,7 @@ pub fn draw(edit frame: Frame, game: Game, between_frames: Duration) {
   // the gears that jam are drawn over all the rest.
   gears = board.gears.sorted_by(gear => (scene.offenders.has(gear), gear.layer == game.layer))
   for gear in gears { scene.draw_gear(edit canvas, gear) }
-  scene.draw_glints(edit canvas)
+  scene.draw_meshes(edit canvas)
 
   // The outline goes under the hands, since it could hide the whole of a short one.
   has_guides = game.status() is not :solved
@@ -72,11 +75,12 @@ fn Scene.draw_pegs(self, edit canvas: Canvas) {
 }
 
 // The teeth glint where they mesh. On a large screen, a single cell could fall between them.
-fn Scene.draw_glints(self, edit canvas: Canvas) {
+fn Scene.draw_meshes(self, edit canvas: Canvas) {
   for mesh in @meshes {
+    canvas.mark_mesh(contact(mesh), mesh_reach)
     if not @offenders.has(mesh.from) {
       glint = Style { color: palette.highlight, dim: mesh.from.layer != @game.layer }
-      canvas.recolor(mesh.from.layer, contact(mesh), tooth_depth, glint)
+      canvas.glint(mesh.from.layer, contact(mesh), tooth_depth, glint)
     }
   }
 }
@@ -183,7 +187,7 @@ fn Scene.draw_outline(self, edit canvas: Canvas) {
     palette.text
   }
 
-  canvas.paint_over(
+  canvas.paint_behind_meshes(
     hub,
     radius + dot / 2.0,
     Style { color },
