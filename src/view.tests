@@ -592,3 +592,31 @@ test "two gears still meet and glint where the outline of a third crosses their 
     expect not player.glints().is_empty()
   }
 }
+
+// Whether the hand with this letter can be seen straight above it, in the color of its letter.
+fn Player.has_hand_at_twelve(edit self, letter: Char) -> Bool {
+  hub = @find(letter)
+  needle = dots_in(@frame())
+    .filter(dot => dot.ink.color == hub.style.color and (dot.x / 2 - hub.column).abs() <= 3)
+  needle.any(dot => dot.y / 4 < hub.row - 1)
+    and needle.all(dot => (dot.x / 2 - hub.column).abs() <= 1 and dot.y / 4 <= hub.row)
+}
+
+test "a hand that joins two gears that are apart doesn't have the color of a glint" {
+  var player = Player {}
+  _ = player.press("ppjjjlllll1 kk ")
+  expect player.game.board().gears == [back(:t6, 7, 7), back(:t6, 7, 5)]
+  expect player.has_hand_at_twelve('H')
+  expect not dots_in(player.frame()).any(dot => dot.ink.color == palette.highlight)
+}
+
+test "a mesh still glints where a hand crosses it" {
+  var player = Player {}
+  _ = player.press("pppkkkllllllll1 kk2 ")
+  expect player.game.board().gears == [back(:t6, 8, 5), back(:t12, 8, 3)]
+  expect player.has_hand_at_twelve('M')
+
+  (hub, glints) = (player.find('M'), player.glints())
+  expect not glints.is_empty()
+  expect glints.all(dot => (dot.x / 2 - hub.column).abs() <= 1 and 1 <= hub.row - dot.y / 4 <= 2)
+}
