@@ -1,3 +1,4 @@
+import colors { ColorSupport }
 import math
 import extra/tui { Color }
 import ./catalog
@@ -831,4 +832,76 @@ test "and so it does in the thickest crowd of meshes" {
     game => with_cursor_on(after(game, [:pick(held)]), at(5, 4))
   )
   expect_outline_to_spare_meshes(games[0], games[1], size)
+}
+
+fn needle_in(snapshot: Snapshot) -> List<Mark> {
+  snapshot.marks.filter(mark => mark.ink.bold and mark.ink.color != palette.jam)
+}
+
+// A hand can reach the meshes of its own gear, and others on either layer. It's stopped for the
+// picture, since it may be too fast to see.
+test "a hand is seen, and leaves every mesh its teeth and its glint" (
+  seed: u64,
+  kind: HandKind,
+  layer: Layer,
+  place: u8,
+  ms: u16,
+) {
+  gears = random_train(seed).filter(gear => gear.is_within_edge())
+  pegs = gears.map(gear => gear.peg).filter(peg => 1 <= peg.column <= 10 and 1 <= peg.row <= 8)
+  hand = Hand { kind, peg: pegs[place % pegs.size], needs: Speed(-6) }
+  size = each(sizes[..3])
+  snapshots = [bare_game_with(gears), bare_game_with(gears, [hand])].map(built => {
+    game = after(with_cursor_on(working_on(built, layer), at(11, 0)), [:toggle_drive])
+    Snapshot(after(later(game, F64(ms) / 1000.0), [:toggle_drive]), size)
+  })
+
+  expect_same_meshes(snapshots[0], snapshots[1])
+  expect not needle_in(snapshots[1]).is_empty()
+}
+
+// The hand is turned first, since so many gears would jam.
+test "every hand of every puzzle is seen all the way round, with meshes on every side" {
+  size = each(sizes[..2])
+  for hand in each(catalog.puzzles).hands {
+    axle = Gear { peg: hand.peg, layer: :back, wheel: :t6 }
+    ring = all_pegs().map(peg => Gear { ..axle, peg }).filter(gear => fit(axle, gear) is :meshed)
+    clock = bare_game_with([axle], [hand], ring.map(gear => gear.wheel))
+    for step in 0..36 {
+      turned = after(later(after(clock, [:toggle_drive]), F64(step) / 3.6), [:toggle_drive])
+      game = with_cursor_on(after(turned, playing.actions_to_build(turned, ring)), at(11, 9))
+      needle = needle_in(Snapshot(game, size))
+      expect not needle.is_empty()
+      expect angle_between(phase(needle, hand.peg, 1), F64(step) / 36.0) < 0.125
+    }
+  }
+}
+
+// What a terminal is sent for this color. With few colors, different ones can come out the same.
+fn as_shown(color: Color, terminal: ColorSupport) -> Text {
+  tui.format_runs([tui.Run { text: "x", style: Style { color } }], terminal)
+}
+
+test "only a mesh has the color of a glint, with any hand or outline, on any terminal" (
+  seed: u64,
+  hand: HandKind,
+  hub: Peg,
+  held: Wheel,
+  cursor: Peg,
+  is_running: Bool,
+) {
+  gears = random_train(seed).filter(gear => gear.is_within_edge())
+  built = bare_game_with(gears, [Hand { kind: hand, peg: hub, needs: Speed(-6) }], [held])
+  game = with_cursor_on(after(built, [:pick(held)]), cursor)
+  snapshot = Snapshot(if is_running { after(game, [:toggle_drive]) } else { game }, sizes[0])
+  meshes = game.board().meshes()
+  far_from_meshes = snapshot.marks.filter(mark => {
+    meshes.all(mesh => max(mark.height_over(mesh.from), mark.height_over(mesh.to)) > 1.3)
+  })
+
+  for color in Set.of(far_from_meshes.map(mark => mark.ink.color)) {
+    for terminal in [ColorSupport.ansi16, :ansi256, :true_color] {
+      expect as_shown(color, terminal) != as_shown(palette.highlight, terminal)
+    }
+  }
 }
