@@ -18,6 +18,7 @@ None.
 12. No save, however damaged or edited, gives me a board that I couldn't have built, or is overwritten after being refused.
 13. `f` never changes the tray, or the gears on any other peg.
 14. One `u` takes back a whole flip.
+15. Neither the outline nor a hand makes meshed gears look apart, or gears that are apart glint.
 
 ## Other rules that a player would notice
 - Two gears on a layer mesh if their rims are within half of the smallest gear's radius of touching. A near miss, with a gap of less than 1¼ of that radius, is refused, since it would look meshed.
@@ -45,6 +46,7 @@ None.
 - A hand that would cross the edge of the picture is drawn shorter, at one length all the way round. Puzzle 11's second hand has about half its length at 80 by 24.
 - The held gear's outline never hides a hand. Where they cross, the hand is drawn over it.
 - The outline passes behind each mesh, for about a tooth all round it. If that would hide most of the outline, it gives its color to the teeth that it crosses instead, but never to a glint. A green `+` may cover a glint on the other layer.
+- A hand passes behind a glint. The other teeth that it crosses within half a tooth of a mesh stay, and take its color.
 - A bare peg is hidden if it's within reach of the teeth of a gear on the working layer.
 - The time-lapse changes only the animation. Each puzzle starts at the least one that makes its drive or a hand turn five times a minute.
 - The animation has 25 frames a second. If the terminal can't keep up, frames are skipped, and the hands still keep time.

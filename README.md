@@ -21,7 +21,7 @@ It needs a terminal of at least 80 by 24 whose font has braille characters, and 
 | `n`, `p` | Next puzzle, previous puzzle |
 | `?`, `q` | Help, quit |
 
-`D` is the drive, and `S`, `M` and `H` are the hands. Brass gears are at the back and blue ones in front, and the layer that you're not working on is dim. Gears mesh only on their own layer, and their teeth glint white where they do, unless both are red in a jam. `◉` is a stack of two on one axle, and a gray block is a post that no gear may touch. A green `+`, on a peg or beside its letter or hub, marks each one where the gear that you hold would mesh. Teeth that are too fast to see blur into a band, and spokes and hands that are too fast vanish. With the cursor on a hand, the line below the board gives the time that its turn should take.
+`D` is the drive, and `S`, `M` and `H` are the hands. Brass gears are at the back and blue ones in front, and the layer that you're not working on is dim. Gears mesh only on their own layer, and their teeth glint white where they do, unless both are red in a jam. A hand is pink until it gets what it needs, and then green. `◉` is a stack of two on one axle, and a gray block is a post that no gear may touch. A green `+`, on a peg or beside its letter or hub, marks each one where the gear that you hold would mesh. Teeth that are too fast to see blur into a band, and spokes and hands that are too fast vanish. With the cursor on a hand, the line below the board gives the time that its turn should take.
 
 ## Your workshop
 Each puzzle's gears, ✓ and best train are saved as they change, and so is which puzzle is open. The best train is the one with the fewest gears that has won. `b` puts it back on the board, and `u` takes that back.

@@ -5,8 +5,8 @@ import ./geometry { Layer }
 import ./palette
 import ./pose { Point }
 
-// What a cell is part of. A `mesh` is all that's around the place where two gears meet.
-type Role = plain | mesh | glint
+// How close a cell is to the place where two gears meet, from the farthest to the closest.
+pub type Role = plain | near_mesh | mesh | glint
 
 // A cell shows its symbol if it has one, and otherwise its dots. If a gear was the last to paint
 // it, `layer` is that gear's.
@@ -23,13 +23,13 @@ fn Cell.glint(edit self, layer: Layer, ink: Style) {
   if @layer == layer and @dots != 0 { (@ink, @role) = (ink, :glint) }
 }
 
-// Draws something other than a gear. A cell has only one color, so a mesh's teeth take this ink.
-fn Cell.cover(edit self, dots: u8, ink: Style) {
-  match @role {
-    :plain => self = Cell { dots, ink, background: @background }
-    :mesh => (@dots, @symbol, @ink) = (@dots | dots, none, ink)
-    :glint => {}
-  }
+fn Cell.draw_over(edit self, dots: u8, ink: Style) {
+  self = Cell { dots, ink, background: @background, role: @role }
+}
+
+// A cell has only one color, so the teeth in it take this ink. A glint is left as it is.
+fn Cell.draw_among_teeth(edit self, dots: u8, ink: Style) {
+  if @role is not :glint { (@dots, @symbol, @ink) = (@dots | dots, none, ink) }
 }
 
 pub type Canvas { projection: Projection, cells: List<Cell> }
@@ -51,7 +51,7 @@ fn Canvas.cell(self, column: Int, row: Int) -> edit Cell {
 // any dots that it had take this ink too.
 pub fn Canvas.paint(
   edit self,
-  layer: Layer?,
+  layer: Layer,
   middle: Point,
   reach: F64,
   ink: Style,
@@ -64,22 +64,16 @@ pub fn Canvas.paint(
   })
 }
 
-// Removes all the dots from each cell that the shape touches. Given a layer, it spares other cells.
-pub fn Canvas.erase(
-  edit self,
-  layer: Layer?,
-  middle: Point,
-  reach: F64,
-  covers: fn(Point) -> Bool,
-) {
+// Removes all the dots from each of a layer's cells that the shape touches.
+pub fn Canvas.erase(edit self, layer: Layer, middle: Point, reach: F64, covers: fn(Point) -> Bool) {
   projection = @projection
   projection.trace(middle, reach, covers, (column, row, _) => {
     edit cell = @cell(column, row)
-    if layer is none or cell.layer == layer { cell.dots = 0 }
+    if cell.layer == layer { cell.dots = 0 }
   })
 }
 
-// Like `paint`, but the shape has its cells to itself.
+// Like `paint`, but the shape has its cells to itself, except that no mesh loses a dot or a glint.
 pub fn Canvas.paint_over(
   edit self,
   middle: Point,
@@ -87,12 +81,18 @@ pub fn Canvas.paint_over(
   ink: Style,
   covers: fn(Point) -> Bool,
 ) {
-  @erase(none, middle, reach, covers)
-  @paint(none, middle, reach, ink, covers)
+  projection = @projection
+  projection.trace(middle, reach, covers, (column, row, dots) => {
+    edit cell = @cell(column, row)
+    match cell.role {
+      :plain | :near_mesh => cell.draw_over(dots, ink)
+      :mesh | :glint => cell.draw_among_teeth(dots, ink)
+    }
+  })
 }
 
-// Like `paint_over`, but the shape passes behind each mesh. If that would hide most of it, the
-// teeth that it crosses take its ink. No mesh loses a dot or a glint.
+// Like `paint_over`, but the shape passes behind all that's near a mesh. If that would hide most of
+// it, it's drawn among those teeth.
 pub fn Canvas.paint_behind_meshes(
   edit self,
   middle: Point,
@@ -105,13 +105,17 @@ pub fn Canvas.paint_behind_meshes(
   in_the_clear = pieces.count(((column, row, _)) => @cell(column, row).role is :plain)
   for (column, row, dots) in pieces {
     edit cell = @cell(column, row)
-    if cell.role is :plain or 2 * in_the_clear < pieces.size { cell.cover(dots, ink) }
+    if cell.role is :plain {
+      cell.draw_over(dots, ink)
+    } else if 2 * in_the_clear < pieces.size {
+      cell.draw_among_teeth(dots, ink)
+    }
   }
 }
 
-// Marks each cell that a circle touches as part of a mesh. That includes blank ones, so that what
-// passes behind it doesn't flicker as the teeth turn.
-pub fn Canvas.mark_mesh(edit self, middle: Point, radius: F64) {
+// Gives a role to each cell that a circle touches, unless it has a closer one. That includes blank
+// cells, so that what passes behind them doesn't flicker as the teeth turn.
+pub fn Canvas.mark(edit self, middle: Point, radius: F64, role: Role) {
   projection = @projection
   projection.trace(
     middle,
@@ -119,7 +123,7 @@ pub fn Canvas.mark_mesh(edit self, middle: Point, radius: F64) {
     _ => true,
     (column, row, _) => {
       edit cell = @cell(column, row)
-      if cell.role is :plain { cell.role = :mesh }
+      if Int(cell.role) < Int(role) { cell.role = role }
     },
   )
 }

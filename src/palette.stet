@@ -1,4 +1,4 @@
-// The colors. Red is kept for the gears that jam.
+// The colors. Red is kept for the gears that jam, and no dots are white but a glint's.
 import extra/tui { Color }
 import ./geometry { Layer }
 
@@ -10,6 +10,8 @@ pub const peg = Color.rgb(105, 98, 90)
 pub const post = Color.rgb(150, 150, 160)
 pub const highlight = Color.rgb(255, 255, 255)
 pub const good = Color.rgb(110, 235, 130)
+pub const wrong_hand = Color.rgb(255, 110, 190)
+pub const outline = Color.rgb(180, 176, 168)
 pub const refused = Color.rgb(200, 130, 230)
 pub const jam = Color.rgb(255, 60, 50)
 pub const jam_face = Color.rgb(90, 20, 18)

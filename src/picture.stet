@@ -14,8 +14,8 @@ const tooth_depth = 0.32
 // Half of a tooth's width, as a share of the distance from one tooth to the next.
 const half_tooth = 0.23
 
-// How far a mesh reaches from its point of contact, which is about a tooth each way.
-const mesh_reach = 1.0
+// The distance from one tooth to the next, near enough.
+const tooth_pitch = 1.0
 
 // Like a wagon wheel in a film, a pattern that moves half of its length between frames seems to go
 // backward. It's blurred from a little less than that.
@@ -77,7 +77,8 @@ fn Scene.draw_pegs(self, edit canvas: Canvas) {
 // The teeth glint where they mesh. On a large screen, a single cell could fall between them.
 fn Scene.draw_meshes(self, edit canvas: Canvas) {
   for mesh in @meshes {
-    canvas.mark_mesh(contact(mesh), mesh_reach)
+    canvas.mark(contact(mesh), tooth_pitch, :near_mesh)
+    canvas.mark(contact(mesh), tooth_pitch / 2.0, :mesh)
     if not @offenders.has(mesh.from) {
       glint = Style { color: palette.highlight, dim: mesh.from.layer != @game.layer }
       canvas.glint(mesh.from.layer, contact(mesh), tooth_depth, glint)
@@ -156,7 +157,7 @@ fn GearShape.covers(self, point: Point) -> Bool {
 
 fn Scene.hand_ink(self, hand: Hand) -> Style {
   is_right = hand.is_satisfied(@speeds)
-  Style { color: if is_right { palette.good } else { palette.highlight }, bold: true }
+  Style { color: if is_right { palette.good } else { palette.wrong_hand }, bold: true }
 }
 
 fn Scene.draw_hand(self, edit canvas: Canvas, hand: Hand) {
@@ -184,7 +185,7 @@ fn Scene.draw_outline(self, edit canvas: Canvas) {
   } else if @game.board().partners(gear) > 0 {
     palette.good
   } else {
-    palette.text
+    palette.outline
   }
 
   canvas.paint_behind_meshes(

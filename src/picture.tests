@@ -167,7 +167,7 @@ test "teeth, spokes and hands are seen to move as their axle does, or are too fa
   hands = [Hand { kind: :second, peg: gear.peg, needs: Speed(1, 7) }]
   clock = after(bare_game_with([drive, gear], hands), start)
   needles =
-    [0.0, seconds].map(time => white_needle(Snapshot(later(clock, time), sizes[3]), gear.peg))
+    [0.0, seconds].map(time => wrong_needle(Snapshot(later(clock, time), sizes[3]), gear.peg))
   expect_no_false_motion(needles, gear.peg, 1, turns)
 }
 
@@ -215,37 +215,46 @@ test "a gear's spokes turn with it" {
   expect angle_between(phases[1] - phases[0], 3.0 / 20.0) < 0.03
 }
 
+// Teeth that a hand crosses at a mesh take its color, so its angle is measured with the gears
+// cleared away. With them there, it has the same dots, but for those behind a glint or a label.
 test "each hand is drawn turning at the speed that it needs, from twelve o'clock" {
   (index, size) = (each(0..solutions.size), each(sizes[0], sizes[2]))
   game = after(game_with(index + 1, solutions[index]), [:toggle_drive])
   for hand in game.board().puzzle.hands {
     seconds_a_turn = 60.0 * F64(hand.needs.minutes) / F64(hand.needs.turns.abs())
     for turns in [0.0, 0.3, 100.1] {
-      needle = Snapshot(later(game, turns * seconds_a_turn), size).marks.filter(mark => {
-        mark.ink.color == palette.good and 0.5 < center(hand.peg).distance_to(mark.place) < 1.5
-      })
-
+      turned = later(game, turns * seconds_a_turn)
+      needle = wrong_needle(Snapshot(after(turned, [:clear]), size), hand.peg)
+        .filter(mark => center(hand.peg).distance_to(mark.place) < 1.5)
       expect angle_between(phase(needle, hand.peg, 1), turns * F64(hand.needs.turns.sign())) < 0.03
+
+      solved = Snapshot(turned, size)
+      green = solved.marks.filter(mark => mark.ink.color == palette.good)
+      expect green.any(mark => center(hand.peg).distance_to(mark.place) < 3.0)
+      for mark in needle {
+        expect green.any(dot => dot.place == mark.place)
+          or glints_in(solved).any(dot => (dot.x / 2, dot.y / 4) == (mark.x / 2, mark.y / 4))
+          or (solved.symbol_at(mark.place) is some(symbol) and symbol.is_digit())
+      }
     }
   }
 }
 
-// A glint is white too, but isn't bold.
-fn white_needle(snapshot: Snapshot, peg: Peg) -> List<Mark> {
+fn wrong_needle(snapshot: Snapshot, peg: Peg) -> List<Mark> {
   snapshot.marks.filter(mark => {
-    mark.ink.color == palette.highlight
+    mark.ink.color == palette.wrong_hand
       and mark.ink.bold
       and center(peg).distance_to(mark.place) > 0.5
   })
 }
 
-test "a wrong hand is white, and is drawn turning at the speed that it gets" {
+test "a wrong hand is pink, and is drawn turning at the speed that it gets" {
   gears = [back(:t6, 3, 4), back(:t18, 5, 4)]  // The hand gets 2 rpm, counterclockwise.
   needs = each(Speed(2), Speed(-3))
   game = bare_game_with(gears, [Hand { kind: each(HandKind.all), peg: at(5, 4), needs }])
   snapshot = Snapshot(later(after(game, [:toggle_drive]), 6.0), sizes[2])
   expect not snapshot.marks.any(mark => mark.ink.color == palette.good)
-  expect angle_between(phase(white_needle(snapshot, at(5, 4)), at(5, 4), 1), -0.2) < 0.03
+  expect angle_between(phase(wrong_needle(snapshot, at(5, 4)), at(5, 4), 1), -0.2) < 0.03
 }
 
 test "a hand that the drive doesn't reach stands still, and so does all of a jammed train" {
@@ -319,7 +328,7 @@ test "a gear shifts by less than a tooth when another is lifted" (ms: u16) {
 test "a hand stays where it is when the drive is stopped and its gear is lifted" {
   run = later(after(game_with(1, solutions[0]), [:toggle_drive]), 2.5)
   snapshot = Snapshot(after(run, [:toggle_drive, :lift]), sizes[2])
-  expect angle_between(phase(white_needle(snapshot, at(7, 4)), at(7, 4), 1), -0.25) < 0.03
+  expect angle_between(phase(wrong_needle(snapshot, at(7, 4)), at(7, 4), 1), -0.25) < 0.03
 }
 
 test "the arrow on a hub points the way that its axle turns" {
@@ -616,7 +625,8 @@ test "neighbors that turn opposite ways have different shades" {
 
 test "each layer, each direction and a jam has a color of its own" {
   metals = Layer.all.flat_map(layer => [true, false].map(way => palette.metal(layer, way)))
-  expect Set.of(metals + [palette.jam, palette.highlight, palette.good]).size == 7
+  expect Set.of(metals + [palette.jam, palette.highlight, palette.good, palette.wrong_hand]).size
+    == 8
 }
 
 test "a mesh on the other layer glints too, but dimly" {
@@ -653,7 +663,7 @@ test "the drive, each hand and each post is shown on its own peg" {
 test "the held gear's outline is where its rim would be" {
   (wheel, size) = (each(Wheel.t6, :t12, :t18, :t30), each(sizes))
   snapshot = Snapshot(after(game_with(3, []), [:pick(wheel)]), size)
-  outline = snapshot.marks.filter(mark => mark.ink.color == palette.text)
+  outline = snapshot.marks.filter(mark => mark.ink.color == palette.outline)
   expect not outline.is_empty()
   expect outline.all(mark => mark.height_over(back(wheel, 2, 4)).abs() < 0.15)
 }
@@ -771,14 +781,14 @@ test "the held gear's outline hides no dot of a hand" {
   expect not needles[0].is_empty() and needles[1] == needles[0]
 }
 
-// Each mesh of `plain` has all of its dots in `covered`, and the two glint alike. A dot may be lost
-// under a symbol that only `covered` has, such as a green +.
-fn expect_same_meshes(plain: Snapshot, covered: Snapshot) {
+// Each mesh of `plain` has its dots in `covered`, as far as `reach`, and the two glint alike. A dot
+// may be lost under a symbol that only `covered` has, such as a green +.
+fn expect_same_meshes(plain: Snapshot, covered: Snapshot, reach: F64) {
   written = covered.cells.filter(cell => cell.symbol is not '\u{2800}'..='⣿')
   hidden = Set.of(written.map(cell => (cell.column, cell.row)))
   dots = covered.dots()
   for mesh in plain.game.board().meshes() {
-    for mark in plain.dots_between(mesh.from, mesh.to) {
+    for mark in plain.dots_between(mesh.from, mesh.to, reach) {
       expect dots.has((mark.x, mark.y)) or hidden.has((mark.x / 2, mark.y / 4))
     }
   }
@@ -790,10 +800,10 @@ fn expect_same_meshes(plain: Snapshot, covered: Snapshot) {
 // `plain` is the same game with nothing left to hold.
 fn expect_outline_to_spare_meshes(plain: Game, holding: Game, size: (Size, Size)) {
   snapshot = Snapshot(holding, size)
-  expect_same_meshes(Snapshot(plain, size), snapshot)
+  expect_same_meshes(Snapshot(plain, size), snapshot, reach: 0.8)
 
   gear = holding.preview() else return
-  inks = [palette.text, palette.good, palette.refused]
+  inks = [palette.outline, palette.good, palette.refused]
   outline =
     snapshot.marks.filter(mark => inks.has(mark.ink.color) and mark.height_over(gear).abs() < 0.15)
   expect outline.size >= 6 * gear.wheel.radius
@@ -856,8 +866,30 @@ test "a hand is seen, and leaves every mesh its teeth and its glint" (
     Snapshot(after(later(game, F64(ms) / 1000.0), [:toggle_drive]), size)
   })
 
-  expect_same_meshes(snapshots[0], snapshots[1])
+  expect_same_meshes(snapshots[0], snapshots[1], reach: 0.35)
   expect not needle_in(snapshots[1]).is_empty()
+}
+
+// The hand is on the first gear, and points at the second or just past it. Its own dots don't
+// count.
+test "meshed gears still meet where a hand crosses between them" {
+  set_time_limit(120s)
+  (kind, size) = (each(HandKind.second, :hour), each(sizes[..3]))
+  for index, (a, b) in pairs_on_one_layer.filter(((a, b)) => fit(a, b) is :meshed) {
+    turns = 1.0 + center(a.peg).angle_to(center(b.peg)) + 0.01 * F64(index % 9 - 4)
+    clock = bare_game_with([a, b], [Hand { kind, peg: a.peg, needs: Speed(1) }])
+    snapshots = [running([a, b]), after(clock, [:toggle_drive])].map(
+      game => Snapshot(later(game, 10.0 * turns), size)
+    )
+
+    dots = snapshots[1].dots()
+    teeth = snapshots[0].dots_between(a, b, 1.5).filter(mark => dots.has((mark.x, mark.y)))
+    expect steps_between(
+      teeth.filter(mark => mark.height_over(a) < mark.height_over(b)),
+      teeth.filter(mark => mark.height_over(a) >= mark.height_over(b)),
+    ) <= 2
+    expect not glints_in(snapshots[1]).is_empty()
+  }
 }
 
 // The hand is turned first, since so many gears would jam.

@@ -59,12 +59,12 @@ pub fn Snapshot.teeth_of(self, gear: Gear) -> List<Mark> {
   })
 }
 
-// The dots around the place where two gears' rims come closest, down to the roots of their teeth.
-pub fn Snapshot.dots_between(self, a: Gear, b: Gear) -> List<Mark> {
+// The dots within `reach` of the place where two gears' rims come closest.
+pub fn Snapshot.dots_between(self, a: Gear, b: Gear, reach: F64) -> List<Mark> {
   (from, to) = (center(a.peg), center(b.peg))
   halfway = (from.distance_to(to) + F64(a.wheel.radius - b.wheel.radius)) / 2.0
   middle = from.toward(from.angle_to(to), halfway)
-  @marks.filter(mark => middle.distance_to(mark.place) < 0.8)
+  @marks.filter(mark => middle.distance_to(mark.place) < reach)
 }
 
 // Where a pattern that repeats `count` times around a peg has got to, as a share of one repeat. At

@@ -553,14 +553,14 @@ test "puzzle 11's second hand shows at twelve, with the cursor and the outline a
   expect needle.size >= 3
   expect needle.all(dot => dot.x / 2 == hub.column and dot.y / 4 < hub.row)
 
-  outline = near.filter(dot => dot.ink.color == palette.text)
+  outline = near.filter(dot => dot.ink.color == palette.outline)
   expect [(-1, -1), (1, -1), (-1, 1), (1, 1)].all(corner => {
     outline.any(dot => (dot.x / 2 - hub.column, dot.y / 4 - hub.row) == corner)
   })
 }
 
 fn Player.glints(edit self) -> List<Dot> {
-  dots_in(@frame()).filter(dot => dot.ink.color == palette.highlight and not dot.ink.bold)
+  dots_in(@frame()).filter(dot => dot.ink.color == palette.highlight)
 }
 
 // The dots within a column of the drive's letter, in the two rows above it.
@@ -579,7 +579,7 @@ test "two gears still meet and glint where the outline of a third crosses their 
   expect not glints.is_empty() and player.glints() == glints
 
   cursor = player.find('[')
-  outline = dots_in(player.frame()).filter(dot => dot.ink.color == palette.text)
+  outline = dots_in(player.frame()).filter(dot => dot.ink.color == palette.outline)
   expect [(-1, -1), (1, -1), (-1, 1), (1, 1)].all(corner => {
     outline.any(
       dot => ((dot.x / 2 - cursor.column).sign(), (dot.y / 4 - cursor.row).sign()) == corner
