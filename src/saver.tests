@@ -242,3 +242,51 @@ test "of two games that start together, just one gets the save" with scenarios {
     expect apps.count(app => screen(app).contains("About Face")) == 1
   }))
 }
+
+test "a backup that's put over the save during play is left alone" with scenarios {
+  on_machine(() => {
+    quit_after(start("--save backup"), " lll g")
+    backup = read_file("backup") else panic("there's no backup")
+    app = start()
+    write_file("my.save", backup)
+    if each(true, false) {
+      _ = press(app, "n", "not saved")
+      app.type_text("q")
+      expect app.wait_for_exit(5s) == 1
+      expect ["workshop was not saved", "my.save", "changed"].all(
+        text => app.stderr().contains(text)
+      )
+    } else {
+      quit_after(app, "")
+    }
+
+    expect read_file("my.save") == backup
+    next = start()
+    shown = press(next, "", "1. About Face")
+    expect shown.contains("✓···········") and shown.contains("best 2 gears")
+    quit_after(next, "")
+  })
+}
+
+test "a save that's removed during play is written again on quitting" with scenarios {
+  on_machine(() => {
+    app = start()
+    _ = press(app, " lll g", "Solved!")
+    scenarios.wait(1s)
+    scenarios.remove_file("my.save")
+    expect read_file("my.save") is none
+    quit_after(app, "")
+
+    next = start()
+    shown = press(next, "", "best 2 gears")
+    expect shown.contains("✓···········") and saved_gears().size == 2
+    quit_after(next, "")
+  })
+}
+
+test "a new game that's quit with no change writes no save" with scenarios {
+  on_machine(() => {
+    quit_after(start(), "lg")
+    expect read_file("my.save") is none
+  })
+}
