@@ -1,4 +1,5 @@
 // These run the real main on a simulated machine, with a terminal of 80 by 24.
+import sim
 import extra/tui
 import server/scenarios {
   HostProcess, becomes_true, main_host, read_file, set_disk_fault, start_command, write_file,
@@ -288,5 +289,94 @@ test "a new game that's quit with no change writes no save" with scenarios {
   on_machine(() => {
     quit_after(start(), "lg")
     expect read_file("my.save") is none
+  })
+}
+
+fn saved_puzzle() -> Int {
+  Workshop.decode(read_file("my.save") else panic("there's no save")).open
+}
+
+// `edit_one_byte` keeps the size, and `break_disk` lets a save get partway.
+type Happening = play | replace | empty | edit_one_byte | remove | break_disk(Bool) | mend_disk
+
+test "whatever happens to the save, nobody's work is lost without a word" (
+  is_new: Bool,
+  happenings: List<Happening>,
+  quits_by_key: Bool,
+) with scenarios {
+  on_machine(() => {
+    if not is_new { quit_after(start(), " ") }
+    app = start()
+    var theirs: Text? = none, open = 0, is_behind = false, is_disk_broken = false
+    for happening in happenings.first_items(10) {
+      match happening {
+        :play => {
+          app.type_text("n")
+          (open, is_behind) = (open + 1, theirs is not none or is_disk_broken)
+        }
+        :replace => theirs = "a backup"
+        :empty => theirs = ""
+        :edit_one_byte => theirs = read_file("my.save").map(text => text.replace("open", "Open"))
+        :remove => {
+          theirs = none
+          if read_file("my.save") is not none { scenarios.remove_file("my.save") }
+        }
+        :break_disk(is_late) => {
+          set_disk_fault(:error_after(Int(is_late)), optional: true, checks_next_run: false)
+          is_disk_broken = true
+        }
+        :mend_disk => {
+          set_disk_fault(:ok)
+          is_disk_broken = false
+        }
+      }
+
+      if happening is :replace | :empty | :edit_one_byte and theirs is some(text) {
+        write_file("my.save", text)
+      }
+
+      scenarios.wait(1s)
+      expect screen(app).contains("not saved") == is_behind
+      if theirs is not none { expect read_file("my.save") == theirs }
+      if happening is :play and not is_behind { expect saved_puzzle() == open }
+    }
+
+    set_disk_fault(:ok)
+    app.type_text(if quits_by_key { "q" } else { "\x03" })
+    is_refused = is_behind and theirs is not none
+    expect app.wait_for_exit(5s) == if is_refused { 1 } else if quits_by_key { 0 } else { 130 }
+    expect app.stderr().contains("changed") == is_refused
+    if theirs is not none or (is_new and open == 0) {
+      expect read_file("my.save") == theirs
+    } else {
+      expect saved_puzzle() == open
+    }
+  })
+}
+
+test "a change in the middle of a save is kept, unless it's just before the rename" with scenarios {
+  on_machine(() => {
+    var lost = List<Int>()
+    for operation in 1..=40 {
+      app = start("--save {operation}.save")
+      _ = press(app, "n", "Go-Between")
+      scenarios.wait(1s)
+      (_, change) = sim.pause_at_file_operation(
+        operation,
+        1m,
+        () => {
+          app.type_text("n")
+          scenarios.wait(1s)
+        },
+        _ => write_file("{operation}.save", "theirs"),
+      )
+
+      app.type_text("q")
+      _ = app.wait_for_exit(5s)
+      if operation == 40 { expect change is none }  // So no operation was left out.
+      if change is not none and read_file("{operation}.save") != "theirs" { lost.push(operation) }
+    }
+
+    expect lost.size <= 1
   })
 }
