@@ -33,6 +33,8 @@ Each puzzle's gears, ✓ and best train are saved as they change, and so is whic
 
 If the save is damaged, or another game is using it, the program says so, leaves it alone and exits with 1. If saving fails, play goes on, and the screen shows "not saved" until a later change is saved. Quitting tries once more, and exits with 1 if that fails too. An empty file whose name ends in `.lock` stays beside the save, and blocks nothing once its game has ended.
 
+If something else changes the save during play, the game leaves it alone and plays on. It shows "not saved" from your next change, and quitting then gives the reason and exits with 1. A save that's removed is written again at the next change, or on quitting. The game looks just before it replaces the file, so a change in the instant between the two can't be noticed, and is lost.
+
 ## What's proved
 The proofs are about the game's rules and state. None is about which key does what, or about anything that's shown on the screen. They also take on trust the geometry that says when gears mesh, overlap, graze or touch a post or the edge, which is only tested.
 

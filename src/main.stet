@@ -88,7 +88,7 @@ fn run(game: Game, edit keeper: Saver) -> u8 {
 
 fn main() -> u8 {
   // A save that's refused is never overwritten.
-  claim if saver.load failed { result == 1 and io.save never called }
+  claim if saver.load failed { result == 1 and io.update never called }
 
   options = cli.read<Options>("clockwork") catch e { return cli.report(e) }
   var (game, keeper) = load(options) catch e { return io.report(1, "clockwork: {e}") }

@@ -15,8 +15,14 @@ fn Lock.new(save: Path) -> Lock {
 // A lock keeps nobody out once its file has been removed.
 fn Lock.is_in_place(self) -> Bool { io.stat(@path) is some(file) and file.is_same_file(@file) }
 
-// `contents` is what this game last read or wrote, or none if there has been no save.
-pub type SaveFile { path: Path, lock: Lock?, pub readonly contents: List<u8>? }
+// `contents` is what this game last read or wrote, or none if there has been no save. A write can
+// fail after it has replaced the file, so that may hold what was `attempted` instead.
+pub type SaveFile {
+  path: Path,
+  lock: Lock?,
+  pub readonly contents: List<u8>?,
+  attempted: List<u8>? = none,
+}
 
 pub data InUse {}
 
@@ -41,16 +47,31 @@ fn contents_of(path: Path) -> List<u8>? {
 
 pub fn SaveFile.is_locked(self) -> Bool { @lock is not none }
 
+pub fn SaveFile.was_removed(self) -> Bool { @contents is not none and io.stat(@path) is none }
+
+// Fails with `changed` if something else has changed the save, though not if it's been removed.
 // After a crash, the save has all of the old contents or all of the new.
 pub fn SaveFile.write(edit self, contents: [u8]) {
   if not (@lock is some(lock) and lock.is_in_place()) { @lock_late() }
-  io.save(@path, contents)
-  @contents = copy contents
+  path = copy @path
+  io.update(path, had => {
+    if had is some(found) { @recognize(found) }
+    @attempted = copy contents
+    copy contents
+  })
+
+  @contents = @attempted.take()
 }
 
-// While this game had no lock, another may have saved work that this one hasn't seen.
+// Fails unless this game read or wrote what's been found in the save.
+fn SaveFile.recognize(edit self, found: [u8]) {
+  if @contents != found and @attempted != found { fail io.error(@path, :changed) }
+  @contents = copy found
+}
+
+// While this game had no lock, another may have saved. That save is left free for it to reopen.
 fn SaveFile.lock_late(edit self) {
   lock = Lock(@path)
-  if contents_of(@path) is some(found) and @contents != found { fail io.error(@path, :changed) }
+  if contents_of(@path) is some(found) { @recognize(found) }
   @lock = lock
 }

@@ -31,11 +31,9 @@ pub fn Saver.is_behind(self) -> Bool { @saved is none }
 pub fn Saver.save(edit self, workshop: Workshop) {
   claim @is_behind() == fails
 
-  if @saved == workshop { return }
-
-  @saved = none
+  is_unchanged = @saved.take() == workshop
   match edit @place {
-    :file(file) => file.write(workshop.encode())
+    :file(file) => if not is_unchanged or file.was_removed() { file.write(workshop.encode()) }
     :no_home => fail error.other("there's no home folder, so use --save PATH")
     :not_wanted => {}
   }

@@ -377,6 +377,21 @@ test "a change in the middle of a save is kept, unless it's just before the rena
       if change is not none and read_file("{operation}.save") != "theirs" { lost.push(operation) }
     }
 
-    expect lost.size <= 1
+    // There are five quick operations from the last look at the save to the rename.
+    expect lost.size <= 5 and lost.all(operation => operation - lost[0] < 5)
+  })
+}
+
+test "and so is one that comes while a slow disk is syncing" with scenarios {
+  on_machine(() => {
+    if each(true, false) { quit_after(start(), " ") }
+    app = start()
+    set_disk_fault(:slow(100ms))
+    app.type_text("n")
+    scenarios.wait(each(5ms, 50ms, 95ms, 105ms, 195ms))
+    write_file("my.save", "theirs")
+    _ = press(app, "n", "not saved")
+    app.type_text("q")
+    expect app.wait_for_exit(5s) == 1 and read_file("my.save") == "theirs"
   })
 }
