@@ -395,3 +395,21 @@ test "and so is one that comes while a slow disk is syncing" with scenarios {
     expect app.wait_for_exit(5s) == 1 and read_file("my.save") == "theirs"
   })
 }
+
+test "a save that failed after its rename isn't taken for something else's" with scenarios {
+  on_machine(() => {
+    app = start()
+    set_disk_fault(:error_after(1), checks_next_run: false)
+    _ = press(app, "n", "not saved")
+    expect saved_puzzle() == 1
+
+    // This one fails before its rename.
+    _ = press(app, "n", "Slow Down")
+    scenarios.wait(1s)
+    expect saved_puzzle() == 1
+
+    set_disk_fault(:ok)
+    quit_after(app, "n")
+    expect saved_puzzle() == 3
+  })
+}
