@@ -26,7 +26,12 @@ pub data Snapshot { game: Game, projection: Projection, cells: List<Cell>, marks
 pub fn Snapshot.new(take game: Game, size: (Size, Size)) -> Snapshot {
   var frame = Frame.new(size)
   picture.draw(edit frame, game, 40ms)
-  projection = Projection(size.0, size.1)
+  Snapshot.of(game, frame)
+}
+
+// The frame has just the board.
+pub fn Snapshot.of(take game: Game, frame: Frame) -> Snapshot {
+  projection = Projection(frame.columns, frame.rows)
   marks = dots_in(frame).map(dot => {
     Mark { x: dot.x, y: dot.y, place: projection.middle_of_dot(dot.x, dot.y), ink: dot.ink }
   })

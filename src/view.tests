@@ -4,6 +4,7 @@ import ./fixtures { at, back, front, random_train }
 import ./playing { actions_to_build, bare_game_with }
 import ./puzzle { Hand, HandKind }
 import ./sight { Cell, Dot, angle_between, bearing, cells_in, dots_in }
+import ./snapshot { Snapshot, has_pattern, phase }
 import ./solutions { solutions }
 import ./speed { Speed }
 
@@ -619,4 +620,38 @@ test "a mesh still glints where a hand crosses it" {
   (hub, glints) = (player.find('M'), player.glints())
   expect not glints.is_empty()
   expect glints.all(dot => (dot.x / 2 - hub.column).abs() <= 1 and 1 <= hub.row - dot.y / 4 <= 2)
+}
+
+// The board is to the right of the panel, between the brief and the footer.
+fn Player.snapshot(edit self) -> Snapshot {
+  screen = @frame()
+  var board = tui.Frame.new((screen.columns - panel.width, screen.rows - 1 - footer_rows))
+  for cell in cells_in(screen).filter(cell => cell.column >= panel.width) {
+    board.put(cell.column - panel.width, cell.row - 1, "{cell.symbol}", cell.style)
+  }
+
+  Snapshot.of(@game, board)
+}
+
+// How far clockwise a pattern seems to have gone. The eye takes the shortest way.
+fn seeming_step(from: F64, to: F64) -> F64 { to - from - (to - from).round() }
+
+// Where the teeth of puzzle 3's drive are in each frame, or none where they're blurred.
+fn teeth_in_frames(gaps: [Duration]) -> List<F64?> {
+  var player = Player {}
+  expect player.press("nn2 ++g").contains("turns ↻ cw 5 rpm")
+  gear = back(:t12, 2, 4)
+  List.filled_by(25, index => {
+    player.session.advance(gaps[index % gaps.size])
+    teeth = player.snapshot().teeth_of(gear)
+    if has_pattern(teeth, gear.peg, 12) { some(phase(teeth, gear.peg, 12)) } else { none }
+  })
+}
+
+test "teeth that are sharp at the full rate go clockwise or blur on a slower terminal" {
+  expect teeth_in_frames([40ms]).all(teeth => teeth is not none)
+
+  cases: List<List<Duration>> = [[40ms], [52ms], [55ms], [59ms], [40ms, 55ms], [55ms, 40ms]]
+  sharp = teeth_in_frames(each(cases)).filter_map(teeth => teeth)
+  for index in 1..sharp.size { expect seeming_step(sharp[index - 1], sharp[index]) > 0.0 }
 }
