@@ -655,3 +655,64 @@ test "teeth that are sharp at the full rate go clockwise or blur on a slower ter
   sharp = teeth_in_frames(each(cases)).filter_map(teeth => teeth)
   for index in 1..sharp.size { expect seeming_step(sharp[index - 1], sharp[index]) > 0.0 }
 }
+
+table Pattern | count: Int | wheel: Wheel {
+  few_teeth   | 6          | :t6
+  many_teeth  | 30         | :t30
+  spokes      | 3          | :t24
+  hand        | 1          | :t6
+}
+
+// The hand is the only thing that's bold.
+fn Pattern.phase_in(self, snapshot: Snapshot, gear: geometry.Gear) -> F64? {
+  marks = match self {
+    :few_teeth | :many_teeth => snapshot.teeth_of(gear)
+    :spokes => snapshot.marks.filter(mark => mark.height_over(gear) < -0.7)
+    :hand => snapshot.marks.filter(mark => mark.ink.bold)
+  }
+
+  if has_pattern(marks, gear.peg, @count) { phase(marks, gear.peg, @count) } else { none }
+}
+
+type Lateness = Int where 0 <= it <= 30  // in milliseconds
+type Gap = on_time | a_little_late(Lateness) | late(Delay) | late_and_slower(Lateness)
+
+// The drive turns clockwise. The eye follows a pattern across a short blur, but not a long one.
+test "nothing is seen turning backward, however the frames come" (gaps: List<Gap>) {
+  set_time_limit(120s)
+  (pattern, keys) = each(
+    (Pattern.few_teeth, "++"),
+    (Pattern.many_teeth, ""),
+    (Pattern.many_teeth, "+"),
+    (Pattern.spokes, "+++"),
+    (Pattern.hand, "+++"),
+    (Pattern.hand, "++++"),
+  )
+
+  gear = back(pattern.wheel, 5, 4)
+  hand = Hand { kind: :second, peg: gear.peg, needs: Speed(6) }
+  var player = Player { game: bare_game_with([gear], if pattern is :hand { [hand] } else { [] }) }
+  _ = player.press("{keys}kkkkg")
+  var last_seen = pattern.phase_in(player.snapshot(), gear), blurred_for = 0s
+  for gap in (gaps.first_items(6) + gaps.first_items(6)) {
+    time = match gap {
+      :on_time => frame_time
+      :a_little_late(ms) | :late_and_slower(ms) => frame_time + 1ms * ms
+      :late(ms) => 1ms * ms
+    }
+
+    player.session.advance(time)
+    if gap is :late_and_slower(_) { player.session.send_keys("-") }
+    seen = pattern.phase_in(player.snapshot(), gear) else {
+      blurred_for += time
+      continue
+    }
+
+    // The dots are coarse, so a pattern that hardly moves can seem to slip a little.
+    if last_seen is some(before) and (blurred_for == 0s or blurred_for + time < 500ms) {
+      expect seeming_step(before, seen) > -0.05
+    }
+
+    (last_seen, blurred_for) = (seen, 0s)
+  }
+}
