@@ -20,6 +20,7 @@ None.
 14. One `u` takes back a whole flip.
 15. Neither the outline nor a hand makes meshed gears look apart, or gears that are apart glint.
 16. My game never overwrites a save that something else has changed.
+17. Nothing is seen turning backward, at any frame rate.
 
 ## Other rules that a player would notice
 - Two gears on a layer mesh if their rims are within half of the smallest gear's radius of touching. A near miss, with a gap of less than 1¼ of that radius, is refused, since it would look meshed.
@@ -52,6 +53,6 @@ None.
 - A bare peg is hidden if it's within reach of the teeth of a gear on the working layer.
 - The time-lapse changes only the animation. Each puzzle starts at the least one that makes its drive or a hand turn five times a minute.
 - The animation has 25 frames a second. If the terminal can't keep up, frames are skipped, and the hands still keep time.
-- Whatever is too fast for the frames, and so would seem to turn backward, is blurred: teeth become a solid band, and spokes and hands vanish. The arrow on a hub, and the panel, still give the direction.
+- Whatever is too fast for the frames, and so would seem to turn backward, is blurred: teeth become a solid band, and spokes and hands vanish. The arrow on a hub, and the panel, still give the direction. What a late frame blurs stays blurred for half a second.
 - The layer being worked on is drawn over the other, with a blank margin around its teeth. That can hide a gear or a mesh on the other layer. Red gears are drawn over all the rest, so they can hide one on either layer. In a jam, only red gears show their number of teeth, and two red gears don't glint where they mesh.
 - A terminal smaller than 80 by 24 shows a request for more room, and takes no moves.

@@ -18,7 +18,8 @@ const half_tooth = 0.23
 const tooth_pitch = 1.0
 
 // Like a wagon wheel in a film, a pattern that moves half of its length between frames seems to go
-// backward. It's blurred from a little less than that.
+// backward. It's blurred from a little less than that, which leaves room for the jitter that
+// pace.stet doesn't count.
 const longest_stride = 0.4
 
 // What one picture is drawn from.

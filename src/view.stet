@@ -6,6 +6,7 @@ import ./dots
 import ./game { Action, Game, Notice }
 import ./geometry { Wheel }
 import ./help
+import ./pace { LateFrames, frame_time }
 import ./palette
 import ./panel
 import ./picture
@@ -13,8 +14,6 @@ import ./picture
 const min_columns = panel.width + dots.min_columns
 const footer_rows = 2
 const min_rows = 1 + dots.min_rows + footer_rows
-
-const frame_time = 40ms
 
 const bindings: List<(Key, Action)> = [
   (:left, :move(-1, 0)),
@@ -64,32 +63,33 @@ pub fn show(edit game: Game, is_unsaved: Bool = false) {
   })
 }
 
-// When the last two frames were drawn.
-type LastFrames = (Duration, Duration)
+// When the last frame was drawn, and those that were late.
+type Frames = (Duration, LateFrames)
 
 // A frame can be late, so the train moves on by the time that has really passed. The view forgets
 // the last frame whenever the train isn't moving, so that time isn't counted. Returns the time
-// between frames, in whole frames so that it's steady.
+// between frames.
 fn animate(edit game: Game) -> Duration {
   now = ui.elapsed()
-  var gap = frame_time
+  var between_frames = frame_time
   ui.with_state(
     "animation",
     "train",
-    (now - frame_time, now),
-    bytes.try_decode<LastFrames>,
-    bytes.encode_to<LastFrames>,
-    (edit last) => {
+    (now, LateFrames()),
+    bytes.try_decode<Frames>,
+    bytes.encode_to<Frames>,
+    (edit frames) => {
       if ui.every("frame", frame_time) {
-        game.pass_time(now - last.1)
-        last = (last.1, now)
+        gap = now - replace(edit frames.0, now)
+        game.pass_time(gap)
+        pace.note_frame(edit frames.1, now, gap, game.time_lapse)
       }
 
-      gap = last.1 - last.0
+      between_frames = pace.between_frames(frames.1, game.time_lapse)
     },
   )
 
-  frame_time * max((gap + frame_time / 2).ms() / frame_time.ms(), 1)
+  between_frames
 }
 
 fn handle_keys(edit game: Game) {

@@ -375,12 +375,13 @@ test "a hand shows the time that the drive has run, however late the frames are"
 test "a hand that would seem to go backward on a slow terminal isn't drawn until that catches up" {
   var player = Player {}
   expect player.press(" lll g+++").contains("running ×30")
-  is_drawn = [40ms, 200ms, 40ms].map(delay => {
+  is_drawn = ([40ms, 200ms][..] + List.filled(13, 40ms)).map(delay => {
     player.session.advance(delay)
     dots_in(player.frame()).any(dot => dot.ink.color == palette.good)
   })
 
-  expect is_drawn == [true, false, true]
+  // It's back half a second after the late frame.
+  expect is_drawn == [true][..] + List.filled(13, false) + [true]
 }
 
 // A gear is blurred if it moves more than 0.4 of a tooth in a frame.
