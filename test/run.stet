@@ -1,6 +1,6 @@
 // Types into the built program, PROGRAM, on a terminal of its own. It solves the first puzzle and
 // the largest, on the smallest screen and on a very large one. Then it kills the game, and finds
-// that work again in the next one.
+// that work again in the next one. It also stops reading the screen, as a slow link would.
 import exec
 import io
 import net
@@ -84,7 +84,38 @@ fn come_back(folder: Path, columns: u16, rows: u16) {
   if not exec.wait_for_end(child) is :exited(0) { panic("it didn't end cleanly") }
 }
 
+// Only a hand's dots are bold.
+fn shows_hand(screen: tui.Pane) -> Bool {
+  screen.frame(0).runs().any(row => {
+    row.any(run => run.style.bold and run.text.chars.any(symbol => symbol is '⠁'..='⣿'))
+  })
+}
+
+// The hand goes more than half way round between the frames on each side of the stall.
+fn stall(folder: Path) {
+  child = start(folder, 80, 24)
+  terminal = Exec.stream(child, :input) else panic("it has no terminal")
+  var screen = tui.Pane.new(80, 24, 0)
+  wait_for(terminal, edit screen, "About Face")
+  terminal.add(" lll g+".bytes)
+  wait_for(terminal, edit screen, "running ×3")
+  _ = tasks.sleep(5s)
+
+  resumed = Clock.monotonic()
+  for should_show in [true, false, true] {
+    while shows_hand(screen) != should_show {
+      if Clock.monotonic() - resumed > 10s { panic("the hand didn't vanish and come back") }
+      _ = screen.push(terminal.next() else panic("it ended"))
+    }
+  }
+
+  _ = Exec.signal(child, :kill, group: false)
+  _ = exec.wait_for_end(child)
+}
+
 fn main() {
+  io.with_temp_folder(folder => stall(folder))
+
   sizes: List<(u16, u16)> = [(80, 24), (400, 120)]
   for (columns, rows) in sizes {
     io.with_temp_folder(folder => {
