@@ -12,6 +12,7 @@ import tasks
 import terminal
 import extra/term_ui as ui
 import ./autosave { Autosave, Outbox }
+import ./backlog { Backlog, Sending, WatchedScreen }
 import ./game { Game }
 import ./save_file
 import ./saver { Saver }
@@ -30,9 +31,13 @@ const time_to_stop = 5s
 
 fn play(take game: Game, screen: terminal.Screen) -> ui.Ending {
   options = ui.Options { uses_mouse: false, uses_alt: false, redraw_on: autosave.news }
-  ending = with ScreenIo = screen.io() {
+  ending = with Backlog = Sending(), ScreenIo = screen.io(), ScreenIo = WatchedScreen {} {
     ui.run(edit game, options, (edit draft, edit provider) => with ui.View = edit provider {
-      view.show(edit draft, is_unsaved: Autosave.has_failed())
+      view.show(
+        edit draft,
+        is_unsaved: Autosave.has_failed(),
+        backlog: Backlog.age(Clock.monotonic()),
+      )
       Autosave.post(draft.workshop())
     })
   }

@@ -45,8 +45,9 @@ const bindings: List<(Key, Action)> = [
 const key_summary =
   "←↑↓→ move  1-5 pick  Space set  x lift  Tab layer  g go  n next  ? help  q quit"
 
-// This runs again after every key or timer, so the game changes only inside a handler.
-pub fn show(edit game: Game, is_unsaved: Bool = false) {
+// This runs again after every key or timer, so the game changes only inside a handler. `backlog` is
+// how long the terminal has kept the last frame waiting.
+pub fn show(edit game: Game, is_unsaved: Bool = false, backlog: Duration = 0s) {
   if ui.is_pressed(:char('q')) { ui.quit() }
   ui.with_size((columns, rows) => {
     if columns < min_columns or rows < min_rows {
@@ -57,7 +58,7 @@ pub fn show(edit game: Game, is_unsaved: Bool = false) {
     }
 
     handle_keys(edit game)
-    between_frames = if game.is_moving() { animate(edit game) } else { frame_time }
+    between_frames = if game.is_moving() { animate(edit game, backlog) } else { frame_time }
     workbench(game, columns, rows, between_frames, is_unsaved)
     if game.is_help_open and help.show(is_unsaved) { game.apply(:toggle_help) }
   })
@@ -69,7 +70,7 @@ type Frames = (Duration, LateFrames)
 // A frame can be late, so the train moves on by the time that has really passed. The view forgets
 // the last frame whenever the train isn't moving, so that time isn't counted. Returns the time
 // between frames.
-fn animate(edit game: Game) -> Duration {
+fn animate(edit game: Game, backlog: Duration) -> Duration {
   now = ui.elapsed()
   var between_frames = frame_time
   ui.with_state(
@@ -82,7 +83,7 @@ fn animate(edit game: Game) -> Duration {
       if ui.every("frame", frame_time) {
         gap = now - replace(edit frames.0, now)
         game.pass_time(gap)
-        pace.note_frame(edit frames.1, now, gap, game.time_lapse)
+        pace.note_frame(edit frames.1, now, max(gap, backlog + frame_time), game.time_lapse)
       }
 
       between_frames = pace.between_frames(frames.1, game.time_lapse)

@@ -11,12 +11,15 @@ import ./speed { Speed }
 type Player {
   game: Game = Game.new(),
   is_unsaved: Bool = false,
+  backlog: Duration = 0s,
   session: ui.Session = ui.Session.new((80, 24)),
 }
 
 fn Player.frame(edit self) -> tui.Frame {
   edit game = @game
-  @session.render((edit provider) => with ui.View = edit provider { show(edit game, @is_unsaved) })
+  @session.render((edit provider) => with ui.View = edit provider {
+    show(edit game, @is_unsaved, @backlog)
+  })
 }
 
 fn Player.look(edit self) -> Text { @frame().text() }
@@ -715,5 +718,17 @@ test "nothing is seen turning backward, however the frames come" (gaps: List<Gap
     }
 
     (last_seen, blurred_for) = (seen, 0s)
+  }
+}
+
+// The hand takes 10/3 s for a turn. Only the last of these frames would reach the terminal.
+test "a hand vanishes once a stuck terminal would miss too much of its turn" {
+  var player = Player {}
+  expect player.press(" lll g+").contains("running ×3")
+  for _ in 0..50 {
+    player.session.advance(frame_time)
+    is_drawn = dots_in(player.frame()).any(dot => dot.ink.color == palette.good)
+    player.backlog += frame_time
+    expect is_drawn == (player.backlog < 1340ms)
   }
 }
