@@ -3,6 +3,7 @@
 import sockets { FakeSignals }
 import system { FakeDisk, FakeEnv, FakeLog, FakeStdin, FakeStdout, OpenFile }
 import unix { FakeTerminal, InputMode }
+import ./game { Action, Game }
 import ./main
 
 with Env = FakeEnv { vars: Map.of_pairs([("HOME", "/here")]) },
@@ -88,4 +89,56 @@ test "a win just before Ctrl-Z is saved before the game is suspended, and play g
   [some(save)] = saves else panic("it wasn't suspended once, with a save")
   expect save.puzzles[0].best?.size == 2
   expect code == 0 and saved_workshop()?.open == 1
+}
+
+table Move | key: Text | action: Action? {
+  set_down | " "       | :set_down
+  right    | "l"       | :move(1, 0)
+  undo     | "u"       | :undo
+  drive    | "g"       | :toggle_drive
+  next     | "n"       | :next_puzzle
+  suspend  | "\x1a"    | none
+}
+
+// A pause is in milliseconds. Without one, a key comes together with the one before it.
+test "whenever the game is suspended, the save has every change" (
+  moves: List<(Move, u8?)>,
+  sync_ms: u8,
+  ends_in_help: Bool,
+) {
+  run_as_written()
+  var game = Game.new(), expected = List<Workshop>(), time = 1s
+  for (move, pause) in moves.first_items(12) {
+    time += 1ms * (pause else 0)
+    Stdin.after(time, move.key)
+    if move.action is some(action) { game.apply(action) } else { expected.push(game.workshop()) }
+  }
+
+  Stdin.after(time, if ends_in_help { "?\x1a" } else { "\x1a" })
+  expected.push(game.workshop())
+  Stdin.after(1m, "\x03")
+  (_, saves) = play_on_disk(1ms * sync_ms)
+  expect saves.map(save => save else Game.new().workshop()) == expected
+}
+
+test "if saving fails, the game is still suspended, and comes back with a warning" {
+  run_as_written()
+  Fs.free_bytes = 0
+  Stdin.after(1s, " \x1a")
+  Stdin.after(2s, "q")
+  expect play_on_disk(100ms) == (1, [none])
+
+  // A screen begins with this.
+  screens = Stdout.out.utf8_lossy().split_text("\x1b[?1049h").map(screen => copy screen)
+  expect screens.size == 3 and screens[2].contains("not saved")
+}
+
+test "Ctrl-Z tries a failed save again" {
+  run_as_written()
+  Disk.publish.answer_next(:failed(:full))
+  Stdin.after(1s, "n")
+  Stdin.after(2s, "\x1a")
+  Stdin.after(3s, "q")
+  (code, saves) = play_on_disk(100ms)
+  expect code == 0 and saves.map(save => save?.open) == [some(1)]
 }
