@@ -40,10 +40,11 @@ None.
 - A solved board becomes the best when the drive runs it, if there's none yet or it has fewer gears. Idle gears count, a stack is two, and a tie keeps the earlier train.
 - For `b`, the board is already the best train if it has the same gears in the same places, in whatever order they were set down.
 - Only a change to the gears, a best train or the open puzzle is saved. A game in which none of those changes doesn't write the save, unless it had one and that was removed.
-- A failed save is tried again only at the next change or on quitting, so a kill loses whatever is shown as "not saved".
+- A failed save is tried again only at the next change, at Ctrl-Z or on quitting, so a kill loses whatever is shown as "not saved".
 - If there's no home folder, or the save's lock can't be made, "not saved" shows from the start, and quitting exits 1 unless it can save by then. A missing folder isn't created.
 - A save counts as changed by something else only if its bytes differ. Saving works again if they're put back, or the file is removed.
 - If something else changes the save and the game changes nothing after that, quitting leaves it alone and exits 0, even if the game had saved work there.
+- Ctrl-Z waits for the disk however long it takes, and the screen stands still meanwhile. It writes a removed save again, as quitting does.
 - Ctrl-C and signals save as `q` does. If that fails, they say so, and Ctrl-C exits 1.
 - The time for a hand's turn is at the right of the message line. It gives way to a key's refusal, a jam or a win, but is shown beside "That looks right" and beside a warning that the held gear wouldn't fit.
 - A hand that would cross the edge of the picture is drawn shorter, at one length all the way round. Puzzle 11's second hand has about half its length at 80 by 24.

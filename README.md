@@ -35,6 +35,8 @@ If the save is damaged, or another game is using it, the program says so, leaves
 
 If something else changes the save during play, the game leaves it alone and plays on. It shows "not saved" from your next change, and quitting then gives the reason and exits with 1. A save that's removed is written again at the next change, or on quitting. The game looks just before it replaces the file, so a change in the instant between the two can't be noticed, and is lost.
 
+Ctrl-Z saves every change before it gives you your shell back. If that fails, the game is still suspended, and shows "not saved" when you come back. A stop that's sent from outside the game, as by `kill -STOP` or `kill -TSTP`, doesn't wait, so the save can be behind until the game goes on.
+
 ## What's proved
 The proofs are about the game's rules and state. None is about which key does what, or about anything that's shown on the screen. They also take on trust the geometry that says when gears mesh, overlap, graze or touch a post or the edge, which is only tested.
 

@@ -111,12 +111,17 @@ test "whenever the game is suspended, the save has every change" (
   for (move, pause) in moves.first_items(12) {
     time += 1ms * (pause else 0)
     Stdin.after(time, move.key)
-    if move.action is some(action) { game.apply(action) } else { expected.push(game.workshop()) }
+    if move.action is some(action) {
+      game.apply(action)
+    } else {
+      expected.push(game.workshop())
+      time += 5s  // What's typed before the game is back isn't meant for it.
+    }
   }
 
   Stdin.after(time, if ends_in_help { "?\x1a" } else { "\x1a" })
   expected.push(game.workshop())
-  Stdin.after(1m, "\x03")
+  Stdin.after(time + 5s, "\x03")
   (_, saves) = play_on_disk(1ms * sync_ms)
   expect saves.map(save => save else Game.new().workshop()) == expected
 }

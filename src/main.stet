@@ -29,10 +29,19 @@ Options is cli.Cli { save as "--save PATH" }
 // How long the program has to finish after a signal such as SIGTERM.
 const time_to_stop = 5s
 
+// Ctrl-Z stops the saving task too, so the key is held up until that's done, and then passed on.
+fn save_before_suspending() {
+  ui.intercept_keys(event => {
+    if event is :key(:char('z'), :ctrl) { autosave.catch_up() }
+    false
+  })
+}
+
 fn play(take game: Game, screen: terminal.Screen) -> ui.Ending {
   options = ui.Options { uses_mouse: false, uses_alt: false, redraw_on: autosave.news }
   ending = with Backlog = Sending(), ScreenIo = screen.io(), ScreenIo = WatchedScreen {} {
     ui.run(edit game, options, (edit draft, edit provider) => with ui.View = edit provider {
+      save_before_suspending()
       view.show(
         edit draft,
         is_unsaved: Autosave.has_failed(),
