@@ -48,7 +48,7 @@ None.
 - Ctrl-C and signals save as `q` does. If that fails, they say so, and Ctrl-C exits 1.
 - The time for a hand's turn is at the right of the message line. It gives way to a key's refusal, a jam or a win, but is shown beside "That looks right" and beside a warning that the held gear wouldn't fit.
 - A hand that would cross the edge of the picture is drawn shorter, at one length all the way round. Puzzle 11's second hand has about half its length at 80 by 24.
-- The held gear's outline never hides a hand. Where they cross, the hand is drawn over it.
+- The held gear's outline is gray where it would fit without meshing, and never hides a hand. Where they cross, the hand is drawn over it.
 - The outline passes behind each mesh, for about a tooth all round it. If that would hide most of the outline, it gives its color to the teeth that it crosses instead, but never to a glint. A green `+` may cover a glint on the other layer.
 - A hand passes behind a glint. The other teeth that it crosses within half a tooth of a mesh stay, and take its color.
 - A bare peg is hidden if it's within reach of the teeth of a gear on the working layer.

@@ -21,7 +21,7 @@ It needs a terminal of at least 80 by 24 whose font has braille characters, and 
 | `n`, `p` | Next puzzle, previous puzzle |
 | `?`, `q` | Help, quit |
 
-`D` is the drive, and `S`, `M` and `H` are the hands. Brass gears are at the back and blue ones in front, and the layer that you're not working on is dim. Gears mesh only on their own layer, and their teeth glint white where they do, unless both are red in a jam. A hand is pink until it gets what it needs, and then green. `◉` is a stack of two on one axle, and a gray block is a post that no gear may touch. A green `+`, on a peg or beside its letter or hub, marks each one where the gear that you hold would mesh. Teeth that are too fast to see blur into a band, and spokes and hands that are too fast vanish. With the cursor on a hand, the line below the board gives the time that its turn should take.
+`D` is the drive, and `S`, `M` and `H` are the hands. Brass gears are at the back and blue ones in front, and the layer that you're not working on is dim. Gears mesh only on their own layer, and their teeth glint white where they do, unless both are red in a jam. A hand is pink until it gets what it needs, and then green. `◉` is a stack of two on one axle, and a gray block is a post that no gear may touch. A green `+`, on a peg or beside its letter or hub, marks each one where the gear that you hold would mesh. Teeth that are too fast for your terminal's frames blur into a band, and spokes and hands that are too fast vanish. With the cursor on a hand, the line below the board gives the time that its turn should take.
 
 ## Your workshop
 Each puzzle's gears, ✓ and best train are saved as they change, and so is which puzzle is open. The best train is the one with the fewest gears that has won. `b` puts it back on the board, and `u` takes that back.
@@ -71,13 +71,17 @@ That your work comes back isn't proved from end to end. It's only tested that th
   - Meshed gears that aren't red have at most one blank dot between them, a tooth faces a gap, and they glint. Other gears on the layer have at least two blank dots between them, and don't glint.
   - A gear on the other layer never touches the teeth of one on this layer.
   - A tooth faces a gap at each mesh of each solution. In a ring on one layer, that isn't always possible (NOTES.md).
-- That the picture turns as the train does. Teeth and hands are measured against the exact speeds in each solution, and spokes and hub arrows on samples. A hand is also timed on the whole screen, against the speed and the time-lapse that the panel shows, with frames up to a second apart. At the full 25 frames a second, whatever would seem to turn backward is blurred. Moving a gear makes no hand jump.
+- That the outline and the hands leave each mesh its teeth and its glint, and can still be seen. Pictures of random trains are compared with and without them. Neither has the color of a glint, even with 16 colors.
+- That the picture turns as the train does. Teeth and hands are measured against the exact speeds in each solution, and spokes and hub arrows on samples. A hand is also timed on the whole screen, against the speed and the time-lapse that the panel shows, with frames up to a second apart. Moving a gear makes no hand jump.
+- That whatever would seem to turn backward is blurred. Teeth, spokes and hands are followed on the whole screen, with random gaps of 40 ms to a second between frames, and a script leaves the built program's terminal stuck for longer. The game can't know of frames that a terminal takes and doesn't show. And if a key stops the train or moves a gear just as a late frame is drawn, that one frame can be sharp where it would have been blurred.
 - Which gears are to blame for a jam. That's compared with a walk around every loop of random trains, and the red in the picture is compared with it, on both layers and under other gears.
 - That each green `+`, letter and label can be read in the picture, while each solution is being built.
 - That the panel and the message below the board give the true speeds and state, for random trains.
 - That every puzzle can be solved with its tray. The tests play a solution to each, key by key.
 - That a save which came from play is accepted, and that a damaged one is refused with its name and its trouble.
 - That changes reach the disk. The real `main` runs on a simulated machine with kills, power cuts, signals, a full, failing or slow disk, and a second game. A script also kills the built program. A disk that takes over half a second for one save can leave it more than a second behind.
+- That a save which something else has changed is left alone, and a removed one is written again, in random mixes of those with play and a failing disk, and with a change at each step of a save.
+- That the save has every change when Ctrl-Z suspends the game, for random keys on a fake terminal and a slow disk.
 - The time shown for a hand's turn, that every hand fits all the way round, that the held gear's outline hides none of a hand, and which pegs a gear hides.
 - The keys, as a terminal sends them, and how they move the cursor and choose the held gear, the layer and the time-lapse, apart from what's proved of a flip.
 
@@ -90,6 +94,7 @@ That your work comes back isn't proved from end to end. It's only tested that th
 | game, time_lapse | The state of play, and each action |
 | workshop, save_file, saver, autosave | What's saved, its file and lock, loading and saving it, and the task that saves during play |
 | pose, dots, canvas, palette, picture | The drawing of the board |
+| pace, backlog | How fast the terminal takes frames, which decides what's blurred |
 | panel, help, view, main | The rest of the screen, the keys and the terminal |
 
 The tests share a few helpers: fixtures and solutions have gears, playing sets up games, sight reads a frame back as cells and dots, and snapshot measures the gears in those.
