@@ -106,6 +106,7 @@ test "whenever the game is suspended, the save has every change" (
   sync_ms: u8,
   ends_in_help: Bool,
 ) {
+  set_time_limit(120s)
   run_as_written()
   var game = Game.new(), expected = List<Workshop>(), time = 1s
   for (move, pause) in moves.first_items(12) {
