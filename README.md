@@ -21,7 +21,7 @@ It needs a terminal of at least 80 by 24 whose font has braille characters, and 
 | `n`, `p` | Next puzzle, previous puzzle |
 | `?`, `q` | Help, quit |
 
-`D` is the drive, and `S`, `M` and `H` are the hands. Brass gears are at the back and blue ones in front, and the layer that you're not working on is dim. Gears mesh only on their own layer, and their teeth glint white where they do, unless both are red in a jam. A hand is pink until it gets what it needs, and then green. `◉` is a stack of two on one axle, and a gray block is a post that no gear may touch. A green `+`, on a peg or beside its letter or hub, marks each one where the gear that you hold would mesh. Teeth that are too fast for your terminal's frames blur into a band, and spokes and hands that are too fast vanish. With the cursor on a hand, the line below the board gives the time that its turn should take.
+`D` is the drive, and `S`, `M` and `H` are the hands. Brass gears are at the back and blue ones in front, and the layer that you're not working on is dim. Gears mesh only on their own layer, and their teeth glint white where they do, unless both are red in a jam. A hand is pink until it gets what it needs, and then green. `◉` is a stack of two on one axle, and a gray block is a post that no gear may touch. A green `+`, on a peg or beside its letter or hub, marks each one where the gear that you hold would mesh. Teeth that are too fast for your terminal's frames blur into a band, and spokes and hands that are too fast vanish, but the arrow on a hub still gives the direction. A letter, a hub or the cursor may cover a glint, a `+` or a `◉`, and a `+` may cover a glint on the other layer. With the cursor on a hand, the line below the board gives the time that its turn should take.
 
 ## Your workshop
 Each puzzle's gears, ✓ and best train are saved as they change, and so is which puzzle is open. The best train is the one with the fewest gears that has won. `b` puts it back on the board, and `u` takes that back.
@@ -31,9 +31,9 @@ Each puzzle's gears, ✓ and best train are saved as they change, and so is whic
 | `--save PATH` | Keep the workshop there, and not in `.pegboard-clockwork` in your home folder |
 | `--no-save` | Start a new game, and read and write nothing |
 
-If the save is damaged, or another game is using it, the program says so, leaves it alone and exits with 1. If saving fails, play goes on, and the screen shows "not saved" until a later change is saved. Quitting tries once more, and exits with 1 if that fails too. An empty file whose name ends in `.lock` stays beside the save, and blocks nothing once its game has ended.
+If the save is damaged, or another game is using it, the program says so, leaves it alone and exits with 1. If saving fails, play goes on, and the screen shows "not saved" until a later change is saved. A kill loses what's shown as "not saved". Ctrl-Z and quitting try once more, and quitting exits with 1 if that fails too. An empty file whose name ends in `.lock` stays beside the save, and blocks nothing once its game has ended.
 
-If something else changes the save during play, the game leaves it alone and plays on. It shows "not saved" from your next change, and quitting then gives the reason and exits with 1. A save that's removed is written again at the next change, or on quitting. The game looks just before it replaces the file, so a change in the instant between the two can't be noticed, and is lost.
+If something else changes the save during play, the game leaves it alone and plays on. It shows "not saved" from your next change, and quitting then gives the reason and exits with 1. With no further change, quitting exits with 0, even if the game had saved work there. A save that's removed is written again at the next change, at Ctrl-Z or on quitting. The game looks just before it replaces the file, so a change in the instant between the two can't be noticed, and is lost.
 
 Ctrl-Z saves every change before it gives you your shell back. If that fails, the game is still suspended, and shows "not saved" when you come back. A stop that's sent from outside the game, as by `kill -STOP` or `kill -TSTP`, doesn't wait, so the save can be behind until the game goes on.
 
@@ -70,7 +70,7 @@ That your work comes back isn't proved from end to end. It's only tested that th
 - That gears look as they behave. This is measured from the dots of the finished picture, for each way that two gears can lie close together with no hand over them, at several scales, and at random sizes up to 400 by 120.
   - Meshed gears that aren't red have at most one blank dot between them, a tooth faces a gap, and they glint. Other gears on the layer have at least two blank dots between them, and don't glint.
   - A gear on the other layer never touches the teeth of one on this layer.
-  - A tooth faces a gap at each mesh of each solution. In a ring on one layer, that isn't always possible (NOTES.md).
+  - A tooth faces a gap at each mesh of each solution. In a ring on one layer, that isn't always possible, and the ring still turns.
 - That the outline and the hands leave each mesh its teeth and its glint, and can still be seen. Pictures of random trains are compared with and without them. Neither has the color of a glint, even with 16 colors.
 - That the picture turns as the train does. Teeth and hands are measured against the exact speeds in each solution, and spokes and hub arrows on samples. A hand is also timed on the whole screen, against the speed and the time-lapse that the panel shows, with frames up to a second apart. Moving a gear makes no hand jump.
 - That whatever would seem to turn backward is blurred. Teeth, spokes and hands are followed on the whole screen, with random gaps of 40 ms to a second between frames, and a script leaves the built program's terminal stuck for longer. The game can't know of frames that a terminal takes and doesn't show. And if a key stops the train or moves a gear just as a late frame is drawn, that one frame can be sharp where it would have been blurred.
