@@ -1,5 +1,6 @@
 // These run the real main on a fake terminal, which notes what the save holds whenever the game is
 // suspended. It resumes at once.
+import io
 import sockets { FakeSignals }
 import system { FakeDisk, FakeEnv, FakeLog, FakeStdin, FakeStdout, OpenFile }
 import unix { FakeTerminal, InputMode }
@@ -147,4 +148,23 @@ test "Ctrl-Z tries a failed save again" {
   Stdin.after(3s, "q")
   (code, saves) = play_on_disk(100ms)
   expect code == 0 and saves.map(save => save?.open) == [some(1)]
+}
+
+test "Ctrl-Z writes a removed save again, so that a kill then loses nothing" {
+  run_as_written()
+  Stdin.after(1s, " lll g")
+  Stdin.after(2050ms, "\x1a")
+  Stdin.after(3s, "q")
+  (_, (_, saves)) = tasks.all(
+    () => {
+      _ = tasks.sleep(2s)
+      expect Fs.files.has(".pegboard-clockwork")
+      io.remove(".pegboard-clockwork")
+    },
+    () => play_on_disk(0s),
+  )
+
+  [some(save)] = saves else panic("it wasn't suspended once, with a save")
+  next = Game.resume(save)
+  expect next.progress()[0] and next.best_size() == 2
 }

@@ -1,4 +1,5 @@
 // These run the real main on a simulated machine, with a terminal of 80 by 24.
+import file_details
 import sim
 import extra/tui
 import server/scenarios {
@@ -411,5 +412,43 @@ test "a save that failed after its rename isn't taken for something else's" with
     set_disk_fault(:ok)
     quit_after(app, "n")
     expect saved_puzzle() == 3
+  })
+}
+
+test "saving works again once a changed save has its bytes put back" with scenarios {
+  on_machine(() => {
+    app = start()
+    _ = press(app, "n", "Go-Between")
+    scenarios.wait(1s)
+    backup = read_file("my.save") else panic("there's no save")
+    write_file("my.save", "hello")
+    _ = press(app, "n", "not saved")
+    expect read_file("my.save") == "hello"
+
+    write_file("my.save", backup)
+    app.type_text("n")
+    expect becomes_true(1s, () => not screen(app).contains("not saved"))
+    quit_after(app, "")
+    next = start()
+    _ = press(next, "", "4. Over the Fence")
+    quit_after(next, "")
+  })
+}
+
+test "a game saves through a symbolic link, which stays a link" with scenarios {
+  on_machine(() => {
+    quit_after(start(), "n")
+    main_host().edit_disk(disk => with Fs, Disk, FileInfo, FileControl = edit disk {
+      file_details.make_symlink("my.save", "link")
+    })
+
+    quit_after(start("--save link"), "n")
+    main_host().edit_disk(disk => with Fs, Disk, FileInfo, FileControl = edit disk {
+      expect file_details.link_target("link") == "my.save".bytes
+    })
+
+    next = start()
+    _ = press(next, "", "3. Slow Down")
+    quit_after(next, "")
   })
 }

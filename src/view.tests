@@ -732,3 +732,32 @@ test "a hand vanishes once a stuck terminal would miss too much of its turn" {
     expect is_drawn == (player.backlog < 1340ms)
   }
 }
+
+test "Esc closes the help, and the game goes on" {
+  var player = Player {}
+  expect player.press("?").contains("to go back")
+  expect not player.press("\x1b").contains("to go back") and not player.session.has_quit()
+  expect player.press(" ").contains("18 teeth × 1")
+}
+
+test "the time-lapse stops at ×3000, and starts afresh when a puzzle is opened" {
+  var player = Player {}
+  shown = ["g++++++++", "-", "npg"].filter_map(keys => shown_time_lapse(player.press(keys)))
+  expect shown == [3000, 1000, 1]
+}
+
+test "each puzzle has its own changes to undo" {
+  var player = Player {}
+  screen = player.press(" nu")
+  expect screen.contains("2. Go-Between") and screen.contains("There's nothing to undo.")
+  expect player.press("p").contains("18 teeth × 1")
+  expect player.press("u").contains("18 teeth × 2")
+}
+
+test "a gear that's lifted from the other layer is held, ready to go back there" {
+  var player = Player {}
+  expect player.press("nnnn5 \t1").contains("front layer")
+  expect player.press("x").contains("back layer")
+  expect ui.highlighted_text(player.frame()).contains("30 teeth × 1")
+  expect player.press(" ").lines()[22].trim_end() == "30 teeth at the back: ↻ cw 15 rpm"
+}
