@@ -1,4 +1,4 @@
-// Helpers that the tests share.
+// Pegs, gears and random trains for the tests.
 import random
 import ./geometry { Column, Gear, Layer, Peg, Row, Wheel, all_pegs, fit }
 
@@ -28,4 +28,9 @@ pub fn random_train(seed: u64) -> List<Gear> {
   }
 
   gears
+}
+
+// A random train without the gears that a board would refuse for hanging over its edge.
+pub fn playable_train(seed: u64) -> List<Gear> {
+  random_train(seed).filter(gear => gear.is_within_edge())
 }

@@ -1,5 +1,5 @@
 import ./catalog { puzzles }
-import ./fixtures { at, back, front, random_train }
+import ./fixtures { at, back, front, playable_train }
 import ./playing { after, bare_game_with, game_with, running, with_cursor_on, working_on }
 import ./solutions { solutions }
 
@@ -146,7 +146,7 @@ test "a flip gives the board that could be built with that peg's layers traded" 
   choice: u8,
   layer: Layer,
 ) {
-  gears = random_train(seed).filter(gear => gear.is_within_edge())
+  gears = playable_train(seed)
   peg = gears[choice % gears.size].peg
   traded = gears.map(gear => {
     is_in_front = (gear.layer is :front) != (gear.peg == peg)

@@ -3,7 +3,7 @@ import math
 import extra/tui { Color }
 import ./catalog
 import ./dots { Projection, min_columns, min_rows }
-import ./fixtures { at, back, front, random_train }
+import ./fixtures { at, back, front, playable_train }
 import ./game { Action }
 import ./geometry { Layer, Wheel, fit }
 import ./playing { after, bare_game_with, game_with, later, running, with_cursor_on, working_on }
@@ -288,7 +288,7 @@ fn hand_angle(game: Game, peg: Peg) -> F64 {
 type Turn = wait | lift(u8) | flip(u8) | undo | clear | toggle_drive | faster
 
 test "only time turns a hand, and by just its speed then" (seed: u64, turns: List<Turn>) {
-  gears = random_train(seed).filter(gear => gear.is_within_edge())
+  gears = playable_train(seed)
   peg = gears[gears.size / 2].peg
   var game = bare_game_with(gears, [Hand { kind: :minute, peg, needs: Speed(6) }]), angle = 0.0
   game.apply(:toggle_drive)
@@ -520,7 +520,7 @@ test "a jamming gear is bright red on either layer, and the others keep their la
 }
 
 test "the red in the picture is on the gears that are to blame" (seed: u64, working: Layer) {
-  gears = random_train(seed).filter(gear => gear.is_within_edge())
+  gears = playable_train(seed)
   snapshot = Snapshot(working_on(running(gears), working), sizes[2])
   blamed = snapshot.game.board().offending_gears()
   for mark in snapshot.marks {
@@ -536,7 +536,7 @@ test "the red in the picture is on the gears that are to blame" (seed: u64, work
 
 // A random train, with idle gears of one size strewn over it on one layer.
 fn covered_train(seed: u64, wheel: Wheel, layer: Layer) -> List<Gear> {
-  var gears = random_train(seed).filter(gear => gear.is_within_edge())
+  var gears = playable_train(seed)
   for peg in gears.map(gear => gear.peg) {
     cover = Gear { peg, layer, wheel }
     if cover.is_within_edge() and gears.all(other => fit(cover, other) is :apart) {
@@ -817,7 +817,7 @@ test "the outline is seen, and leaves every mesh its teeth and its glint" (
   place: u8,
   ms: u16?,
 ) {
-  gears = random_train(seed).filter(gear => gear.is_within_edge())
+  gears = playable_train(seed)
   near = all_pegs().filter(peg => {
     gears.any(gear => center(gear.peg).distance_to(center(peg)) < F64(held.radius) + 2.5)
   })
@@ -857,7 +857,7 @@ test "a hand is seen, and leaves every mesh its teeth and its glint" (
   place: u8,
   ms: u16,
 ) {
-  gears = random_train(seed).filter(gear => gear.is_within_edge())
+  gears = playable_train(seed)
   pegs = gears.map(gear => gear.peg).filter(peg => 1 <= peg.column <= 10 and 1 <= peg.row <= 8)
   hand = Hand { kind, peg: pegs[place % pegs.size], needs: Speed(-6) }
   size = each(sizes[..3])
@@ -922,7 +922,7 @@ test "only a mesh has the color of a glint, with any hand or outline, on any ter
   cursor: Peg,
   is_running: Bool,
 ) {
-  gears = random_train(seed).filter(gear => gear.is_within_edge())
+  gears = playable_train(seed)
   built = bare_game_with(gears, [Hand { kind: hand, peg: hub, needs: Speed(-6) }], [held])
   game = with_cursor_on(after(built, [:pick(held)]), cursor)
   snapshot = Snapshot(if is_running { after(game, [:toggle_drive]) } else { game }, sizes[0])

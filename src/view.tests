@@ -1,6 +1,6 @@
 // A Session runs the view with no terminal.
 import ./catalog { puzzles }
-import ./fixtures { at, back, front, random_train }
+import ./fixtures { at, back, front, playable_train }
 import ./playing { actions_to_build, bare_game_with }
 import ./puzzle { Hand, HandKind }
 import ./sight { Cell, Dot, angle_between, bearing, cells_in, dots_in }
@@ -164,7 +164,7 @@ test "the panel and the message tell the truth about any train" (
   stray: geometry.Gear?,
   is_running: Bool,
 ) {
-  var gears = random_train(seed).filter(gear => gear.is_within_edge())
+  var gears = playable_train(seed)
   if stray is some(gear)
       and gear.is_within_edge()
       and gears.all(other => geometry.fit(gear, other) is :apart) {
