@@ -6,17 +6,20 @@ import ./dots { Projection, min_columns, min_rows }
 import ./fixtures { at, back, front, playable_train }
 import ./game { Action }
 import ./geometry { Layer, Wheel, fit }
+import ./pace { frame_time }
 import ./playing { after, bare_game_with, game_with, later, running, with_cursor_on, working_on }
 import ./puzzle { HandKind }
 import ./sight { angle_between }
-import ./snapshot { Mark, Snapshot, has_pattern, phase, sizes, steps_between }
+import ./snapshot {
+  Mark, Snapshot, TerminalSize, has_pattern, phase, small_terminals, steps_between, terminals,
+}
 import ./solutions { solutions }
 import ./speed { Speed }
 import ./time_lapse { TimeLapse }
 
 fn picture_of(game: Game) -> Frame {
   var frame = Frame.new((min_columns, min_rows))
-  draw(edit frame, game, 40ms)
+  draw(edit frame, game, frame_time)
   frame
 }
 
@@ -121,7 +124,7 @@ fn turns_a_second(game: Game, peg: Peg) -> F64 {
 
 // A quarter of a tooth shows the direction, and a thousand more would show a slight error in speed.
 test "each gear's teeth are drawn turning at its axle's speed" {
-  (gears, size) = (each(solutions), each(sizes[0], sizes[2]))
+  (gears, size) = (each(solutions), each((80, 24), (120, 40)))
   for gear in gears {
     game = working_on(running(gears), gear.layer)
     rate = turns_a_second(game, gear.peg) * F64(gear.wheel.teeth)
@@ -153,11 +156,11 @@ test "teeth, spokes and hands are seen to move as their axle does, or are too fa
       .first_where(other => { other.is_within_edge() and fit(gear, other) is :meshed })
     else panic("any two sizes can mesh")
 
-  seconds = 0.04 * F64(lapse.factor)
+  seconds = frame_time.float_seconds() * F64(lapse.factor)
   turns = -0.1 * seconds * F64(driver.teeth) / F64(driven.teeth)  // The drive does 6 rpm.
   start = List.filled(Int(lapse), Action.faster) + [Action.toggle_drive]
   game = after(bare_game_with([drive, gear]), start)
-  frames = [0.0, seconds].map(time => Snapshot(later(game, time), sizes[3]))
+  frames = [0.0, seconds].map(time => Snapshot(later(game, time), (160, 50)))
   expect_no_false_motion(frames.map(frame => frame.teeth_of(gear)), gear.peg, driven.teeth, turns)
   if driven is not :t6 {
     spokes = frames.map(frame => frame.marks.filter(mark => mark.height_over(gear) < -0.7))
@@ -167,7 +170,7 @@ test "teeth, spokes and hands are seen to move as their axle does, or are too fa
   hands = [Hand { kind: :second, peg: gear.peg, needs: Speed(1, 7) }]
   clock = after(bare_game_with([drive, gear], hands), start)
   needles =
-    [0.0, seconds].map(time => wrong_needle(Snapshot(later(clock, time), sizes[3]), gear.peg))
+    [0.0, seconds].map(time => wrong_needle(Snapshot(later(clock, time), (160, 50)), gear.peg))
   expect_no_false_motion(needles, gear.peg, 1, turns)
 }
 
@@ -177,7 +180,7 @@ test "nothing is blurred while the drive is stopped" {
 }
 
 test "blurred gears still look meshed only if they are" {
-  size = each(sizes[..2])
+  size = each((80, 24), (100, 30))
   for (a, b) in pairs_on_one_layer {
     snapshot = Snapshot(after(running([a, b]), List.filled(7, Action.faster)), size)
     between = snapshot.marks.filter(mark => [a, b].all(gear => -0.5 < mark.height_over(gear) < 2.0))
@@ -195,8 +198,9 @@ test "a fast gear doesn't seem to turn backward, in puzzle 5 built the wrong way
   large = front(:t30, 4, 4)
   game = game_with(5, [back(:t18, 2, 4), back(:t6, 4, 4), large, front(:t6, 7, 4)])
   running_game = after(game, [:toggle_drive])
-  teeth =
-    [0.0, 0.04].map(seconds => Snapshot(later(running_game, seconds), sizes[2]).teeth_of(large))
+  teeth = [0.0, frame_time.float_seconds()].map(
+    seconds => Snapshot(later(running_game, seconds), (120, 40)).teeth_of(large)
+  )
 
   // It turns counterclockwise.
   moved = phase(teeth[1], large.peg, 30) - phase(teeth[0], large.peg, 30)
@@ -205,7 +209,10 @@ test "a fast gear doesn't seem to turn backward, in puzzle 5 built the wrong way
 
 // The eye follows the spokes, since the teeth all look alike.
 test "a gear's spokes turn with it" {
-  (gear, size) = (back(each(Wheel.t12, :t18, :t24, :t30), 5, 4), each(sizes[1..]))
+  (gear, size) = (
+    back(each(Wheel.t12, :t18, :t24, :t30), 5, 4),
+    each((100, 30), (120, 40), (160, 50), (240, 70)),
+  )
   phases = [0.0, 0.5].map(seconds => {
     marks = Snapshot(later(running([gear]), seconds), size).marks
     phase(marks.filter(mark => mark.height_over(gear) < -0.7), gear.peg, 3)
@@ -218,7 +225,7 @@ test "a gear's spokes turn with it" {
 // Teeth that a hand crosses at a mesh take its color, so its angle is measured with the gears
 // cleared away. With them there, it has the same dots, but for those behind a glint or a label.
 test "each hand is drawn turning at the speed that it needs, from twelve o'clock" {
-  (index, size) = (each(0..solutions.size), each(sizes[0], sizes[2]))
+  (index, size) = (each(0..solutions.size), each((80, 24), (120, 40)))
   game = after(game_with(index + 1, solutions[index]), [:toggle_drive])
   for hand in game.board().puzzle.hands {
     seconds_a_turn = 60.0 * F64(hand.needs.minutes) / F64(hand.needs.turns.abs())
@@ -252,7 +259,7 @@ test "a wrong hand is pink, and is drawn turning at the speed that it gets" {
   gears = [back(:t6, 3, 4), back(:t18, 5, 4)]  // The hand gets 2 rpm, counterclockwise.
   needs = each(Speed(2), Speed(-3))
   game = bare_game_with(gears, [Hand { kind: each(HandKind.all), peg: at(5, 4), needs }])
-  snapshot = Snapshot(later(after(game, [:toggle_drive]), 6.0), sizes[2])
+  snapshot = Snapshot(later(after(game, [:toggle_drive]), 6.0), (120, 40))
   expect not snapshot.marks.any(mark => mark.ink.color == palette.good)
   expect angle_between(phase(wrong_needle(snapshot, at(5, 4)), at(5, 4), 1), -0.2) < 0.03
 }
@@ -266,14 +273,14 @@ test "a hand that the drive doesn't reach stands still, and so does all of a jam
 
   game = after(bare_game_with(gears, hands), [:toggle_drive])
   marks = [0.0, 1.3].map(seconds => {
-    Snapshot(later(game, seconds), sizes[0]).marks.filter(mark => mark.place.x > 4.0)
+    Snapshot(later(game, seconds), (80, 24)).marks.filter(mark => mark.place.x > 4.0)
   })
 
   expect not marks[0].is_empty() and marks[0] == marks[1]
 }
 
 // The cursor is put in a corner, so that the outline of a lifted gear covers nothing.
-fn pose_of(game: Game) -> Snapshot { Snapshot(with_cursor_on(game, at(0, 0)), sizes[2]) }
+fn pose_of(game: Game) -> Snapshot { Snapshot(with_cursor_on(game, at(0, 0)), (120, 40)) }
 
 // The drive is stopped for the measurement, since the hand may be too fast to see.
 fn hand_angle(game: Game, peg: Peg) -> F64 {
@@ -327,7 +334,7 @@ test "a gear shifts by less than a tooth when another is lifted" (ms: u16) {
 
 test "a hand stays where it is when the drive is stopped and its gear is lifted" {
   run = later(after(game_with(1, solutions[0]), [:toggle_drive]), 2.5)
-  snapshot = Snapshot(after(run, [:toggle_drive, :lift]), sizes[2])
+  snapshot = Snapshot(after(run, [:toggle_drive, :lift]), (120, 40))
   expect angle_between(phase(wrong_needle(snapshot, at(7, 4)), at(7, 4), 1), -0.25) < 0.03
 }
 
@@ -335,7 +342,7 @@ test "the arrow on a hub points the way that its axle turns" {
   // The drive turns clockwise. The last gear is idle.
   train = [back(:t6, 1, 4), back(:t18, 3, 4), front(:t12, 3, 4), front(:t12, 5, 4), back(:t6, 9, 4)]
   hubs = [at(3, 4), at(5, 4), at(9, 4)]
-  size = each(sizes)
+  size = each(terminals)
   expect hubs.filter_map(peg => Snapshot(running(train), size).symbol_at(center(peg)))
     == ['↺', '↻', '●']
   expect hubs.filter_map(peg => Snapshot(bare_game_with(train), size).symbol_at(center(peg)))
@@ -380,7 +387,7 @@ fn is_interlocked(snapshot: Snapshot, a: Gear, b: Gear) -> Bool {
 }
 
 // Whether they're meshed is judged by what they do, which is whether the first turns the second.
-fn expect_to_look_as_they_behave(a: Gear, b: Gear, seconds: F64, size: (Size, Size)) {
+fn expect_to_look_as_they_behave(a: Gear, b: Gear, seconds: F64, size: TerminalSize) {
   snapshot = Snapshot(later(running([a, b]), seconds), size)
   between = snapshot.marks.filter(mark => [a, b].all(gear => -0.5 < mark.height_over(gear) < 2.0))
   steps = steps_between(
@@ -401,15 +408,14 @@ fn expect_to_look_as_they_behave(a: Gear, b: Gear, seconds: F64, size: (Size, Si
 
 test "two gears meet, interlock and glint in the picture exactly if one turns the other" {
   set_time_limit(120s)
-  size = each(sizes)
+  size = each(terminals)
   for index, (a, b) in pairs_on_one_layer {
     expect_to_look_as_they_behave(a, b, 0.1 * F64(index), size)
   }
 }
 
-// These reach a terminal of 400 by 120.
-type Columns = Int where min_columns <= it <= 378
-type Rows = Int where min_rows <= it <= 117
+type Columns = Int where 80 <= it <= 400
+type Rows = Int where 24 <= it <= 120
 
 test "and so they do at any size and any moment" (
   pair: u16,
@@ -422,15 +428,15 @@ test "and so they do at any size and any moment" (
 }
 
 test "teeth glint on a large screen even when the point of contact falls between them" {
-  expect_to_look_as_they_behave(back(:t6, 9, 7), back(:t12, 11, 8), 2647.128, (210, 74))
+  expect_to_look_as_they_behave(back(:t6, 9, 7), back(:t12, 11, 8), 2647.128, (232, 77))
 }
 
 test "the loosest mesh still looks meshed at its loosest moment" {
-  expect_to_look_as_they_behave(back(:t12, 10, 7), back(:t6, 10, 9), 0.054, (73, 27))
+  expect_to_look_as_they_behave(back(:t12, 10, 7), back(:t6, 10, 9), 0.054, (95, 30))
 }
 
 test "a tooth faces a gap at each mesh in the picture of each solution" {
-  (gears, size, seconds) = (each(solutions), each(sizes[0], sizes[2]), each(0.0, 12.3))
+  (gears, size, seconds) = (each(solutions), each((80, 24), (120, 40)), each(0.0, 12.3))
   for layer in Layer.all {
     snapshot = Snapshot(later(working_on(running(gears), layer), seconds), size)
     for mesh in train.find_meshes(gears.filter(gear => gear.layer == layer)) {
@@ -442,7 +448,7 @@ test "a tooth faces a gap at each mesh in the picture of each solution" {
 // No angles give these four a gap for each tooth, so some teeth are drawn overlapping.
 test "a ring whose teeth can't all interlock still turns, and glints at each mesh" {
   ring = [back(:t6, 5, 4), back(:t12, 5, 2), back(:t6, 6, 3), back(:t24, 7, 6)]
-  snapshot = Snapshot(running(ring), each(sizes))
+  snapshot = Snapshot(running(ring), each(terminals))
   expect snapshot.game.is_moving()
   for index, gear in ring {
     next = ring[(index + 1) % ring.size]
@@ -453,7 +459,7 @@ test "a ring whose teeth can't all interlock still turns, and glints at each mes
 
 // `top` is on the layer that's being worked on. A cell has only one color, so the dots of `under`
 // are told by their absence from a picture of `top` alone.
-fn expect_to_look_apart(top: Gear, under: Gear, seconds: F64, size: (Size, Size)) {
+fn expect_to_look_apart(top: Gear, under: Gear, seconds: F64, size: TerminalSize) {
   alone = Snapshot(later(running([top]), seconds), size)
   game = with_cursor_on(working_on(running([top, under]), top.layer), top.peg)
   both = Snapshot(later(game, seconds), size)
@@ -471,7 +477,7 @@ const pairs_on_two_layers = close_pairs(:back, :front).filter(((a, b)) => gap_be
 
 test "a gear on the other layer never touches the teeth of one on this layer, or glints" {
   set_time_limit(120s)
-  size = each(sizes[..3])
+  size = each(small_terminals)
   for index, (a, b) in pairs_on_two_layers {
     (top, under) = if index % 2 == 0 { (a, b) } else { (b, a) }
     expect_to_look_apart(top, under, 0.1 * F64(index), size)
@@ -504,7 +510,7 @@ fn tooth_inks(snapshot: Snapshot, gear: Gear) -> List<(Color, Bool)> {
 test "a jamming gear is bright red on either layer, and the others keep their layer's color" {
   // The two routes between the first two pegs have different ratios.
   jamming = [back(:t6, 3, 4), back(:t30, 6, 4), front(:t24, 3, 4), front(:t12, 6, 4)]
-  (working, size) = (each(Layer.all), each(sizes[2..]))
+  (working, size) = (each(Layer.all), each((120, 40), (160, 50), (240, 70)))
   idle = [back(:t6, 11, 0), front(:t6, 11, 9)]
   snapshot = Snapshot(working_on(running(jamming[..] + idle), working), size)
   for gear in [jamming[1], jamming[2]] {
@@ -521,7 +527,7 @@ test "a jamming gear is bright red on either layer, and the others keep their la
 
 test "the red in the picture is on the gears that are to blame" (seed: u64, working: Layer) {
   gears = playable_train(seed)
-  snapshot = Snapshot(working_on(running(gears), working), sizes[2])
+  snapshot = Snapshot(working_on(running(gears), working), (120, 40))
   blamed = snapshot.game.board().offending_gears()
   for mark in snapshot.marks {
     // These are the gears that may have a dot in this cell.
@@ -550,7 +556,7 @@ fn covered_train(seed: u64, wheel: Wheel, layer: Layer) -> List<Gear> {
 // This asks for red in each quarter of the rim, since a gear that's hidden has no wrong color. On a
 // small screen, the glint of one of the gear's own meshes can fill a quarter, and the margin of a
 // red gear on the layer being worked on can clear one.
-fn expect_red_all_round(gears: [Gear], working: Layer, size: (Size, Size)) {
+fn expect_red_all_round(gears: [Gear], working: Layer, size: TerminalSize) {
   snapshot = Snapshot(working_on(running(gears), working), size)
   blamed = snapshot.game.board().offending_gears()
   for gear in blamed {
@@ -576,26 +582,26 @@ test "each gear that's to blame is red all the way round" (
   cover: Wheel,
   working: Layer,
 ) {
-  expect_red_all_round(covered_train(seed, cover, working), working, each(sizes[0], sizes[2]))
+  expect_red_all_round(covered_train(seed, cover, working), working, each((80, 24), (120, 40)))
 }
 
 test "and so is a small one, but for its glints and the red gears over it" {
   gears = each(covered_train(8399104, :t6, :front), covered_train(109, :t30, :front))
-  expect_red_all_round(gears, :front, sizes[0])
+  expect_red_all_round(gears, :front, (80, 24))
 }
 
 test "the label of a blameless gear isn't written on a red one" {
   ring = [back(:t6, 5, 4), back(:t6, 6, 4), back(:t6, 5, 5)]
-  snapshot = Snapshot(running(ring[..] + [front(:t12, 5, 5)]), sizes[0])
+  snapshot = Snapshot(running(ring[..] + [front(:t12, 5, 5)]), (80, 24))
   expect not snapshot.cells.any(cell => cell.symbol.is_digit())
-  expect_red_all_round(covered_train(32806, :t12, :front), :front, sizes[0])
+  expect_red_all_round(covered_train(32806, :t12, :front), :front, (80, 24))
 }
 
 test "a red gear on the other layer never touches the teeth of one on this layer" (over: Gear) {
   ring = [back(:t18, 3, 3), back(:t18, 6, 3), back(:t18, 5, 6)]
   if not over.is_within_edge() { return }
   gear = Gear { ..over, layer: :front }
-  marks = Snapshot(running(ring[..] + [gear]), each(sizes[0], sizes[2])).marks
+  marks = Snapshot(running(ring[..] + [gear]), each((80, 24), (120, 40))).marks
   red_teeth = marks.filter(mark => {
     mark.ink.color == palette.jam and ring.any(red => mark.height_over(red).abs() < 0.3)
   })
@@ -609,7 +615,7 @@ test "a red gear on the other layer never touches the teeth of one on this layer
 test "a jamming gear is red under a blameless one of its own size" {
   ring = [back(:t18, 3, 3), back(:t18, 6, 3), back(:t18, 5, 6)]
   game = after(game_with(6, ring[..] + [front(:t18, 5, 6)]), [:toggle_drive])
-  lower_teeth = Snapshot(game, each(sizes))
+  lower_teeth = Snapshot(game, each(terminals))
     .teeth_of(ring[2])
     .filter(mark => { mark.place.y > center(at(5, 6)).y })
 
@@ -618,7 +624,7 @@ test "a jamming gear is red under a blameless one of its own size" {
 
 test "neighbors that turn opposite ways have different shades" {
   (drive, driven) = (back(:t18, 3, 4), back(:t18, 6, 4))
-  snapshot = Snapshot(running([drive, driven]), sizes[2])
+  snapshot = Snapshot(running([drive, driven]), (120, 40))
   expect tooth_inks(snapshot, drive) == [(palette.metal(:back, true), false)]
   expect tooth_inks(snapshot, driven) == [(palette.metal(:back, false), false)]
 }
@@ -631,12 +637,12 @@ test "each layer, each direction and a jam has a color of its own" {
 
 test "a mesh on the other layer glints too, but dimly" {
   game = working_on(running([back(:t18, 3, 4), back(:t18, 6, 4)]), :front)
-  glints = glints_in(Snapshot(game, each(sizes)))
+  glints = glints_in(Snapshot(game, each(terminals)))
   expect not glints.is_empty() and glints.all(mark => mark.ink.dim)
 }
 
 test "a gear has as many teeth as its label says" {
-  (gear, size) = (back(each(Wheel.t12, :t18, :t24, :t30), 5, 4), each(sizes))
+  (gear, size) = (back(each(Wheel.t12, :t18, :t24, :t30), 5, 4), each(terminals))
   snapshot = Snapshot(bare_game_with([gear]), size)
   digits = snapshot.cells.filter(cell => cell.symbol.is_digit()).map(cell => "{cell.symbol}")
   label = digits.join("").to_int() else panic("it has no label")
@@ -651,7 +657,7 @@ test "a gear has as many teeth as its label says" {
 }
 
 test "the drive, each hand and each post is shown on its own peg" {
-  snapshot = Snapshot(game_with(1 + each(0..solutions.size), []), each(sizes))
+  snapshot = Snapshot(game_with(1 + each(0..solutions.size), []), each(terminals))
   puzzle = snapshot.game.board().puzzle
   expect snapshot.symbol_at(center(puzzle.drive)) == 'D'
   expect puzzle.posts.all(post => snapshot.symbol_at(center(post)) == '█')
@@ -661,7 +667,7 @@ test "the drive, each hand and each post is shown on its own peg" {
 }
 
 test "the held gear's outline is where its rim would be" {
-  (wheel, size) = (each(Wheel.t6, :t12, :t18, :t30), each(sizes))
+  (wheel, size) = (each(Wheel.t6, :t12, :t18, :t30), each(terminals))
   snapshot = Snapshot(after(game_with(3, []), [:pick(wheel)]), size)
   outline = snapshot.marks.filter(mark => mark.ink.color == palette.outline)
   expect not outline.is_empty()
@@ -687,7 +693,7 @@ test "every +, letter and label can be read, wherever the cursor is" (
   gears = solutions[index].first_items(count % solutions[index].size)
   game =
     with_cursor_on(working_on(after(game_with(index + 1, gears), [:pick(held)]), layer), cursor)
-  snapshot = Snapshot(game, each(sizes[..3]))
+  snapshot = Snapshot(game, each(small_terminals))
 
   // The cursor's brackets may cover a + that's beside a hub. The outline is green there instead.
   marked = all_pegs().filter(peg => peg != cursor and written_at(snapshot, peg).has('+'))
@@ -705,7 +711,7 @@ test "every +, letter and label can be read, wherever the cursor is" (
 }
 
 test "the peg that solves the first puzzle has a green +" {
-  snapshot = Snapshot(game_with(1, [back(:t18, 4, 4)]), each(sizes))
+  snapshot = Snapshot(game_with(1, [back(:t18, 4, 4)]), each(terminals))
   expect written_at(snapshot, at(7, 4)).has('+')
 }
 
@@ -717,7 +723,7 @@ test "the cursor doesn't turn a label of 30 into 0" {
 // A hand that's cut off is shorter in some directions than in others. Each is on the drive here, so
 // that it turns, and the cursor is out of its way.
 test "every hand of every puzzle has its whole length all the way round" {
-  size = each(sizes[0], sizes[1], (min_columns, 60), (200, min_rows))
+  size = each((80, 24), (100, 30), (80, 63), (222, 24))
   for hand in each(catalog.puzzles).hands {
     clock = bare_game_with([Gear { peg: hand.peg, layer: :back, wheel: :t6 }], [hand])
     game = after(with_cursor_on(clock, at(11, 9)), [:toggle_drive])
@@ -736,7 +742,7 @@ fn pegs_shown(snapshot: Snapshot) -> List<Peg> {
 
 test "a gear on the working layer hides the pegs under it, and not those around it" (ms: u16) {
   gear = Gear { peg: at(5, 4), layer: each(Layer.all), wheel: each(Wheel.all) }
-  shown = pegs_shown(Snapshot(later(running([gear]), F64(ms) / 1000.0), each(sizes[0], sizes[2])))
+  shown = pegs_shown(Snapshot(later(running([gear]), F64(ms) / 1000.0), each((80, 24), (120, 40))))
   for peg in all_pegs() {
     height = center(gear.peg).distance_to(center(peg)) - F64(gear.wheel.radius)
     if height < 0.3 { expect not shown.has(peg) }
@@ -746,13 +752,13 @@ test "a gear on the working layer hides the pegs under it, and not those around 
 
 test "pegs still show through a gear on the other layer" {
   game = working_on(bare_game_with([back(:t30, 5, 4)]), :front)
-  expect pegs_shown(Snapshot(game, each(sizes))).has(at(5, 6))
+  expect pegs_shown(Snapshot(game, each(terminals))).has(at(5, 6))
 }
 
 test "a hub, a letter and the cursor still show under a gear" {
   hands = [Hand { kind: :hour, peg: at(6, 4), needs: Speed(1) }]
   game = with_cursor_on(bare_game_with([back(:t30, 5, 4), front(:t6, 4, 4)], hands), at(5, 6))
-  snapshot = Snapshot(working_on(game, :back), each(sizes))
+  snapshot = Snapshot(working_on(game, :back), each(terminals))
   expect [4, 5, 6].filter_map(column => snapshot.symbol_at(center(at(column, 4))))
     == ['●', 'D', 'H']
   expect written_at(snapshot, at(5, 6)) == ['[', ']']
@@ -766,7 +772,7 @@ test "the held gear's outline hides no dot of a hand" {
     (HandKind.hour, 6.0, at(3, 8)),
   )
 
-  (gear, size) = (back(each(Wheel.all), 5, 4), each(sizes[0], sizes[2]))
+  (gear, size) = (back(each(Wheel.all), 5, 4), each((80, 24), (120, 40)))
   clock = bare_game_with([gear], [Hand { kind, peg: gear.peg, needs: Speed(1) }])
   turned = later(after(clock, [:toggle_drive, :switch_layer]), seconds)
   plain = with_cursor_on(turned, cursor)
@@ -798,7 +804,7 @@ fn expect_same_meshes(plain: Snapshot, covered: Snapshot, reach: F64) {
 }
 
 // `plain` is the same game with nothing left to hold.
-fn expect_outline_to_spare_meshes(plain: Game, holding: Game, size: (Size, Size)) {
+fn expect_outline_to_spare_meshes(plain: Game, holding: Game, size: TerminalSize) {
   snapshot = Snapshot(holding, size)
   expect_same_meshes(Snapshot(plain, size), snapshot, reach: 0.8)
 
@@ -829,7 +835,7 @@ test "the outline is seen, and leaves every mesh its teeth and its glint" (
     if ms is some(time) { later(after(game, [:toggle_drive]), F64(time) / 1000.0) } else { game }
   })
 
-  expect_outline_to_spare_meshes(games[0], games[1], each(sizes[..3]))
+  expect_outline_to_spare_meshes(games[0], games[1], each(small_terminals))
 }
 
 test "and so it does in the thickest crowd of meshes" {
@@ -837,7 +843,7 @@ test "and so it does in the thickest crowd of meshes" {
     .filter(peg => center(peg).distance_to(center(at(5, 4))) < 3.5)
     .map(peg => Gear { peg, layer: :back, wheel: :t6 })
 
-  (held, size) = (each(Wheel.t12, :t18), each(sizes[..3]))
+  (held, size) = (each(Wheel.t12, :t18), each(small_terminals))
   games = [bare_game_with(crowd), bare_game_with(crowd, spares: [held])].map(
     game => with_cursor_on(after(game, [:pick(held)]), at(5, 4))
   )
@@ -860,7 +866,7 @@ test "a hand is seen, and leaves every mesh its teeth and its glint" (
   gears = playable_train(seed)
   pegs = gears.map(gear => gear.peg).filter(peg => 1 <= peg.column <= 10 and 1 <= peg.row <= 8)
   hand = Hand { kind, peg: pegs[place % pegs.size], needs: Speed(-6) }
-  size = each(sizes[..3])
+  size = each(small_terminals)
   snapshots = [bare_game_with(gears), bare_game_with(gears, [hand])].map(built => {
     game = after(with_cursor_on(working_on(built, layer), at(11, 0)), [:toggle_drive])
     Snapshot(after(later(game, F64(ms) / 1000.0), [:toggle_drive]), size)
@@ -874,7 +880,7 @@ test "a hand is seen, and leaves every mesh its teeth and its glint" (
 // count.
 test "meshed gears still meet where a hand crosses between them" {
   set_time_limit(120s)
-  (kind, size) = (each(HandKind.second, :hour), each(sizes[..3]))
+  (kind, size) = (each(HandKind.second, :hour), each(small_terminals))
   for index, (a, b) in pairs_on_one_layer.filter(((a, b)) => fit(a, b) is :meshed) {
     turns = 1.0 + center(a.peg).angle_to(center(b.peg)) + 0.01 * F64(index % 9 - 4)
     clock = bare_game_with([a, b], [Hand { kind, peg: a.peg, needs: Speed(1) }])
@@ -894,7 +900,7 @@ test "meshed gears still meet where a hand crosses between them" {
 
 // The hand is turned first, since so many gears would jam.
 test "every hand of every puzzle is seen all the way round, with meshes on every side" {
-  size = each(sizes[..2])
+  size = each((80, 24), (100, 30))
   for hand in each(catalog.puzzles).hands {
     axle = Gear { peg: hand.peg, layer: :back, wheel: :t6 }
     ring = all_pegs().map(peg => Gear { ..axle, peg }).filter(gear => fit(axle, gear) is :meshed)
@@ -925,7 +931,7 @@ test "only a mesh has the color of a glint, with any hand or outline, on any ter
   gears = playable_train(seed)
   built = bare_game_with(gears, [Hand { kind: hand, peg: hub, needs: Speed(-6) }], [held])
   game = with_cursor_on(after(built, [:pick(held)]), cursor)
-  snapshot = Snapshot(if is_running { after(game, [:toggle_drive]) } else { game }, sizes[0])
+  snapshot = Snapshot(if is_running { after(game, [:toggle_drive]) } else { game }, (80, 24))
   meshes = game.board().meshes()
   far_from_meshes = snapshot.marks.filter(mark => {
     meshes.all(mesh => max(mark.height_over(mesh.from), mark.height_over(mesh.to)) > 1.3)

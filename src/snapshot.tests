@@ -2,30 +2,36 @@
 // of the shapes and angles that were drawn.
 import math { tau }
 import extra/tui { Frame, Style }
-import ./dots { Projection, min_columns, min_rows }
+import ./dots { Projection }
 import ./game { Game }
 import ./geometry { Gear, Peg }
+import ./pace { frame_time }
+import ./panel
 import ./picture
 import ./pose { Point, center }
 import ./sight { Cell, bearing, cells_in, dots_in }
 
-// The board's share of terminals from 80 by 24 up to 240 by 70, one for each of several scales.
-pub const sizes: List<(Size, Size)> = [
-  (min_columns, min_rows),
-  (78, 27),
-  (98, 37),
-  (138, 47),
-  (218, 67),
-]
+// A terminal's columns and rows.
+pub type TerminalSize = (Int, Int)
+
+// Each of these draws the board at a different scale.
+pub const terminals: List<TerminalSize> = [(80, 24), (100, 30), (120, 40), (160, 50), (240, 70)]
+pub const small_terminals: List<TerminalSize> = [(80, 24), (100, 30), (120, 40)]
+
+// The board is to the right of the panel, between the brief and the two rows of the footer.
+pub fn blank_board(terminal: TerminalSize) -> Frame {
+  (columns, rows) = terminal
+  Frame.new((columns - panel.width, rows - 3))
+}
 
 // A dot, and its place on the board.
 pub data Mark { x: Int, y: Int, place: Point, ink: Style }
 
 pub data Snapshot { game: Game, projection: Projection, cells: List<Cell>, marks: List<Mark> }
 
-pub fn Snapshot.new(take game: Game, size: (Size, Size)) -> Snapshot {
-  var frame = Frame.new(size)
-  picture.draw(edit frame, game, 40ms)
+pub fn Snapshot.new(take game: Game, terminal: TerminalSize) -> Snapshot {
+  var frame = blank_board(terminal)
+  picture.draw(edit frame, game, frame_time)
   Snapshot.of(game, frame)
 }
 

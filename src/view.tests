@@ -4,7 +4,7 @@ import ./fixtures { at, back, front, playable_train }
 import ./playing { actions_to_build, bare_game_with }
 import ./puzzle { Hand, HandKind }
 import ./sight { Cell, Dot, angle_between, bearing, cells_in, dots_in }
-import ./snapshot { Snapshot, has_pattern, phase }
+import ./snapshot { Snapshot, blank_board, has_pattern, phase }
 import ./solutions { solutions }
 import ./speed { Speed }
 
@@ -626,10 +626,9 @@ test "a mesh still glints where a hand crosses it" {
   expect glints.all(dot => (dot.x / 2 - hub.column).abs() <= 1 and 1 <= hub.row - dot.y / 4 <= 2)
 }
 
-// The board is to the right of the panel, between the brief and the footer.
 fn Player.snapshot(edit self) -> Snapshot {
   screen = @frame()
-  var board = tui.Frame.new((screen.columns - panel.width, screen.rows - 1 - footer_rows))
+  var board = blank_board((screen.columns, screen.rows))
   for cell in cells_in(screen).filter(cell => cell.column >= panel.width) {
     board.put(cell.column - panel.width, cell.row - 1, "{cell.symbol}", cell.style)
   }
