@@ -11,24 +11,12 @@ import ./playing { after, bare_game_with, game_with, later, running, with_cursor
 import ./puzzle { HandKind }
 import ./sight { angle_between }
 import ./snapshot {
-  Mark, Snapshot, TerminalSize, has_pattern, phase, small_terminals, steps_between, terminals,
+  Mark, Snapshot, TerminalSize, colors_of, has_pattern, phase, small_terminals, steps_across,
+  steps_between, terminals,
 }
 import ./solutions { solutions }
 import ./speed { Speed }
 import ./time_lapse { TimeLapse }
-
-fn picture_of(game: Game) -> Frame {
-  var frame = Frame.new((min_columns, min_rows))
-  draw(edit frame, game, frame_time)
-  frame
-}
-
-fn text_in(frame: Frame, color: Color) -> Text {
-  frame.runs()
-    .flat_map(row => row.filter(run => run.style.color == color))
-    .map(run => run.text)
-    .join("")
-}
 
 // Every dot that the gear's teeth pass through as it turns, on the smallest screen.
 fn swept_dots(gear: Gear) -> List<(Int, Int)> {
@@ -77,40 +65,40 @@ fn comes_within(steps: Int, first: Set<(Int, Int)>, second: [(Int, Int)]) -> Boo
   false
 }
 
-test "teeth glint only where gears mesh" {
+test "with the drive stopped, a mesh has one glint, and the same gears on two layers have none" {
   glints = [back(:t30, 5, 4), front(:t30, 5, 4)].map(second => {
-    frame = picture_of(game_with(3, [back(:t6, 2, 4), second]))
-    glint = Style { color: palette.highlight }
-    frame.runs()
-      .sum(row => row.count(run => Style { ..run.style, background: :usual, dim: false } == glint))
+    snapshot = Snapshot(game_with(3, [back(:t6, 2, 4), second]), (80, 24))
+    snapshot.cells.count(cell => {
+      Style { ..cell.style, background: :usual, dim: false } == Style { color: palette.highlight }
+    })
   })
 
   expect glints == [1, 0]
 }
 
 test "the drive, the hands, the posts, the stacks and the cursor are all shown" {
-  text = picture_of(game_with(12, solutions[11])).text()
+  text = Snapshot(game_with(12, solutions[11]), (80, 24)).text
   expect ["D", "S", "M", "[H]", "◉", "24"].all(mark => text.contains(mark))
   expect text.count("▐█▌") == 10
 }
 
 test "gears are red only while they jam the running drive" {
   var game = game_with(4, [back(:t6, 2, 6), back(:t6, 3, 6), back(:t6, 4, 6), back(:t6, 3, 7)])
-  expect text_in(picture_of(game), palette.jam).is_empty()
+  expect not Snapshot(game, (80, 24)).has_color(palette.jam)
 
   game.apply(:toggle_drive)
-  frame = picture_of(game)
-  expect not text_in(frame, palette.jam).is_empty() and frame.text().count("✗") == 3
-  expect not text_in(frame, palette.metal(:back, false)).is_empty()
+  jammed = Snapshot(game, (80, 24))
+  expect jammed.has_color(palette.jam) and jammed.text.count("✗") == 3
+  expect jammed.has_color(palette.metal(:back, false))
 }
 
 test "the held gear's outline says whether it would mesh or be refused" {
   var game = game_with(1, [back(:t18, 4, 4)])
   var colors = List<(Bool, Bool)>()
   for _ in 0..5 {
-    frame = picture_of(game)
-    is_green = text_in(frame, palette.good).chars.any(symbol => symbol != '+')
-    colors.push((is_green, not text_in(frame, palette.refused).is_empty()))
+    snapshot = Snapshot(game, (80, 24))
+    is_green = snapshot.cells.any(cell => cell.style.color == palette.good and cell.symbol != '+')
+    colors.push((is_green, snapshot.has_color(palette.refused)))
     game.apply(:move(1, 0))
   }
 
@@ -163,34 +151,30 @@ test "teeth, spokes and hands are seen to move as their axle does, or are too fa
   frames = [0.0, seconds].map(time => Snapshot(later(game, time), (160, 50)))
   expect_no_false_motion(frames.map(frame => frame.teeth_of(gear)), gear.peg, driven.teeth, turns)
   if driven is not :t6 {
-    spokes = frames.map(frame => frame.marks.filter(mark => mark.height_over(gear) < -0.7))
+    spokes = frames.map(frame => frame.spokes_of(gear))
     expect_no_false_motion(spokes, gear.peg, 3, turns)
   }
 
   hands = [Hand { kind: :second, peg: gear.peg, needs: Speed(1, 7) }]
   clock = after(bare_game_with([drive, gear], hands), start)
-  needles =
-    [0.0, seconds].map(time => wrong_needle(Snapshot(later(clock, time), (160, 50)), gear.peg))
+  needles = [0.0, seconds].map(time => Snapshot(later(clock, time), (160, 50)).needle(gear.peg))
+  expect needles.all(needle => needle.all(mark => mark.ink.color == palette.wrong_hand))
   expect_no_false_motion(needles, gear.peg, 1, turns)
 }
 
 test "nothing is blurred while the drive is stopped" {
   game = game_with(1, solutions[0])
-  expect picture_of(after(game, List.filled(7, Action.faster))).text() == picture_of(game).text()
+  fastest = after(game, List.filled(7, Action.faster))
+  expect Snapshot(fastest, (80, 24)).text == Snapshot(game, (80, 24)).text
 }
 
 test "blurred gears still look meshed only if they are" {
   size = each((80, 24), (100, 30))
   for (a, b) in pairs_on_one_layer {
     snapshot = Snapshot(after(running([a, b]), List.filled(7, Action.faster)), size)
-    between = snapshot.marks.filter(mark => [a, b].all(gear => -0.5 < mark.height_over(gear) < 2.0))
-    steps = steps_between(
-      between.filter(mark => mark.height_over(a) < mark.height_over(b)),
-      between.filter(mark => mark.height_over(a) >= mark.height_over(b)),
-    )
-
+    steps = snapshot.steps_between_teeth(a, b)
     is_meshed = fit(a, b) is :meshed
-    expect (steps <= 2) == is_meshed and glints_in(snapshot).is_empty() != is_meshed
+    expect (steps <= 2) == is_meshed and snapshot.glints().is_empty() != is_meshed
   }
 }
 
@@ -214,8 +198,7 @@ test "a gear's spokes turn with it" {
     each((100, 30), (120, 40), (160, 50), (240, 70)),
   )
   phases = [0.0, 0.5].map(seconds => {
-    marks = Snapshot(later(running([gear]), seconds), size).marks
-    phase(marks.filter(mark => mark.height_over(gear) < -0.7), gear.peg, 3)
+    phase(Snapshot(later(running([gear]), seconds), size).spokes_of(gear), gear.peg, 3)
   })
 
   // At 6 rpm, that's a twentieth of a turn.
@@ -231,28 +214,22 @@ test "each hand is drawn turning at the speed that it needs, from twelve o'clock
     seconds_a_turn = 60.0 * F64(hand.needs.minutes) / F64(hand.needs.turns.abs())
     for turns in [0.0, 0.3, 100.1] {
       turned = later(game, turns * seconds_a_turn)
-      needle = wrong_needle(Snapshot(after(turned, [:clear]), size), hand.peg)
-        .filter(mark => center(hand.peg).distance_to(mark.place) < 1.5)
+      needle = Snapshot(after(turned, [:clear]), size)
+        .needle(hand.peg)
+        .filter(mark => mark.distance_from(hand.peg) < 1.5)
+      expect colors_of(needle) == [palette.wrong_hand]
       expect angle_between(phase(needle, hand.peg, 1), turns * F64(hand.needs.turns.sign())) < 0.03
 
       solved = Snapshot(turned, size)
-      green = solved.marks.filter(mark => mark.ink.color == palette.good)
-      expect green.any(mark => center(hand.peg).distance_to(mark.place) < 3.0)
+      green = solved.marks_in(palette.good)
+      expect green.any(mark => mark.distance_from(hand.peg) < 3.0)
       for mark in needle {
         expect green.any(dot => dot.place == mark.place)
-          or glints_in(solved).any(dot => (dot.x / 2, dot.y / 4) == (mark.x / 2, mark.y / 4))
+          or solved.glints().any(dot => dot.cell() == mark.cell())
           or (solved.symbol_at(mark.place) is some(symbol) and symbol.is_digit())
       }
     }
   }
-}
-
-fn wrong_needle(snapshot: Snapshot, peg: Peg) -> List<Mark> {
-  snapshot.marks.filter(mark => {
-    mark.ink.color == palette.wrong_hand
-      and mark.ink.bold
-      and center(peg).distance_to(mark.place) > 0.5
-  })
 }
 
 test "a wrong hand is pink, and is drawn turning at the speed that it gets" {
@@ -260,8 +237,9 @@ test "a wrong hand is pink, and is drawn turning at the speed that it gets" {
   needs = each(Speed(2), Speed(-3))
   game = bare_game_with(gears, [Hand { kind: each(HandKind.all), peg: at(5, 4), needs }])
   snapshot = Snapshot(later(after(game, [:toggle_drive]), 6.0), (120, 40))
-  expect not snapshot.marks.any(mark => mark.ink.color == palette.good)
-  expect angle_between(phase(wrong_needle(snapshot, at(5, 4)), at(5, 4), 1), -0.2) < 0.03
+  expect snapshot.marks_in(palette.good).is_empty()
+  expect colors_of(snapshot.hands()) == [palette.wrong_hand]
+  expect angle_between(snapshot.hand_angle(at(5, 4)), -0.2) < 0.03
 }
 
 test "a hand that the drive doesn't reach stands still, and so does all of a jammed train" {
@@ -281,16 +259,6 @@ test "a hand that the drive doesn't reach stands still, and so does all of a jam
 
 // The cursor is put in a corner, so that the outline of a lifted gear covers nothing.
 fn pose_of(game: Game) -> Snapshot { Snapshot(with_cursor_on(game, at(0, 0)), (120, 40)) }
-
-// The drive is stopped for the measurement, since the hand may be too fast to see.
-fn hand_angle(game: Game, peg: Peg) -> F64 {
-  stopped = if game.is_running { after(game, [:toggle_drive]) } else { game }
-  needle = pose_of(stopped).marks.filter(mark => {
-    mark.ink.bold and mark.ink.color != palette.jam and center(peg).distance_to(mark.place) > 0.5
-  })
-
-  phase(needle, peg, 1)
-}
 
 type Turn = wait | lift(u8) | flip(u8) | undo | clear | toggle_drive | faster
 
@@ -316,7 +284,9 @@ test "only time turns a hand, and by just its speed then" (seed: u64, turns: Lis
       :faster => after(game, [:faster])
     }
 
-    expect angle_between(hand_angle(game, peg), angle) < 0.03
+    // The drive is stopped for the measurement, since the hand may be too fast to see.
+    stopped = if game.is_running { after(game, [:toggle_drive]) } else { game }
+    expect angle_between(pose_of(stopped).hand_angle(peg), angle) < 0.03
   }
 }
 
@@ -325,17 +295,15 @@ test "a gear shifts by less than a tooth when another is lifted" (ms: u16) {
   gears = [back(:t6, 4, 4), back(:t6, 5, 4), back(:t30, 8, 4)]
   game = later(running(gears), F64(ms) / 1000.0)
   lifted = after(with_cursor_on(game, each(at(4, 4), at(5, 4))), [:lift])
-  phases = [game, lifted].map(moment => {
-    phase(pose_of(moment).marks.filter(mark => mark.height_over(gears[2]) < -0.7), at(8, 4), 3)
-  })
-
+  phases = [game, lifted].map(moment => phase(pose_of(moment).spokes_of(gears[2]), at(8, 4), 3))
   expect angle_between(phases[0], phases[1]) < 3.0 / 30.0 + 0.02
 }
 
 test "a hand stays where it is when the drive is stopped and its gear is lifted" {
   run = later(after(game_with(1, solutions[0]), [:toggle_drive]), 2.5)
   snapshot = Snapshot(after(run, [:toggle_drive, :lift]), (120, 40))
-  expect angle_between(phase(wrong_needle(snapshot, at(7, 4)), at(7, 4), 1), -0.25) < 0.03
+  expect colors_of(snapshot.hands()) == [palette.wrong_hand]
+  expect angle_between(snapshot.hand_angle(at(7, 4)), -0.25) < 0.03
 }
 
 test "the arrow on a hub points the way that its axle turns" {
@@ -372,10 +340,6 @@ fn close_pairs(first_layer: Layer, second_layer: Layer) -> List<(Gear, Gear)> {
 
 const pairs_on_one_layer = close_pairs(:back, :back).filter(((a, b)) => fit(a, b) is not :grazing)
 
-fn glints_in(snapshot: Snapshot) -> List<Mark> {
-  snapshot.marks.filter(mark => mark.ink.color == palette.highlight)
-}
-
 // Where one gear has the middle of a tooth toward the other, that has the middle of a gap.
 fn is_interlocked(snapshot: Snapshot, a: Gear, b: Gear) -> Bool {
   teeth_past_contact = [(a, b), (b, a)].sum(((gear, other)) => {
@@ -389,13 +353,8 @@ fn is_interlocked(snapshot: Snapshot, a: Gear, b: Gear) -> Bool {
 // Whether they're meshed is judged by what they do, which is whether the first turns the second.
 fn expect_to_look_as_they_behave(a: Gear, b: Gear, seconds: F64, size: TerminalSize) {
   snapshot = Snapshot(later(running([a, b]), seconds), size)
-  between = snapshot.marks.filter(mark => [a, b].all(gear => -0.5 < mark.height_over(gear) < 2.0))
-  steps = steps_between(
-    between.filter(mark => mark.height_over(a) < mark.height_over(b)),
-    between.filter(mark => mark.height_over(a) >= mark.height_over(b)),
-  )
-
-  glints = glints_in(snapshot)
+  steps = snapshot.steps_between_teeth(a, b)
+  glints = snapshot.glints()
   if snapshot.game.board().speeds() is some(speeds) and speeds.has(b.peg) {
     // In the loosest mesh, a tooth can sit in a gap with a blank dot on each side.
     expect steps <= 2 and is_interlocked(snapshot, a, b)
@@ -452,8 +411,7 @@ test "a ring whose teeth can't all interlock still turns, and glints at each mes
   expect snapshot.game.is_moving()
   for index, gear in ring {
     next = ring[(index + 1) % ring.size]
-    expect glints_in(snapshot)
-      .any(mark => max(mark.height_over(gear), mark.height_over(next)) < 0.7)
+    expect snapshot.glints().any(mark => max(mark.height_over(gear), mark.height_over(next)) < 0.7)
   }
 }
 
@@ -466,7 +424,7 @@ fn expect_to_look_apart(top: Gear, under: Gear, seconds: F64, size: TerminalSize
   own_dots = alone.dots()
   added = both.marks.filter(mark => not own_dots.has((mark.x, mark.y)))
   expect steps_between(alone.teeth_of(top), added.filter(mark => mark.height_over(top) < 1.5)) > 1
-  expect glints_in(both).is_empty()
+  expect both.glints().is_empty()
 
   // Neither gear is simply left out.
   expect angle_between(both.tooth_phase(top), alone.tooth_phase(top)) < 0.08
@@ -637,7 +595,7 @@ test "each layer, each direction and a jam has a color of its own" {
 
 test "a mesh on the other layer glints too, but dimly" {
   game = working_on(running([back(:t18, 3, 4), back(:t18, 6, 4)]), :front)
-  glints = glints_in(Snapshot(game, each(terminals)))
+  glints = Snapshot(game, each(terminals)).glints()
   expect not glints.is_empty() and glints.all(mark => mark.ink.dim)
 }
 
@@ -669,7 +627,7 @@ test "the drive, each hand and each post is shown on its own peg" {
 test "the held gear's outline is where its rim would be" {
   (wheel, size) = (each(Wheel.t6, :t12, :t18, :t30), each(terminals))
   snapshot = Snapshot(after(game_with(3, []), [:pick(wheel)]), size)
-  outline = snapshot.marks.filter(mark => mark.ink.color == palette.outline)
+  outline = snapshot.marks_in(palette.outline)
   expect not outline.is_empty()
   expect outline.all(mark => mark.height_over(back(wheel, 2, 4)).abs() < 0.15)
 }
@@ -695,7 +653,7 @@ test "every +, letter and label can be read, wherever the cursor is" (
     with_cursor_on(working_on(after(game_with(index + 1, gears), [:pick(held)]), layer), cursor)
   snapshot = Snapshot(game, each(small_terminals))
 
-  // The cursor's brackets may cover a + that's beside a hub. The outline is green there instead.
+  // The cursor's peg is left out, since its bracket covers a + that's beside a hub or a letter.
   marked = all_pegs().filter(peg => peg != cursor and written_at(snapshot, peg).has('+'))
   expect marked == game.meshing_pegs().filter(peg => peg != cursor)
 
@@ -717,7 +675,7 @@ test "the peg that solves the first puzzle has a green +" {
 
 test "the cursor doesn't turn a label of 30 into 0" {
   game = with_cursor_on(game_with(5, [back(:t30, 2, 4)]), at(2, 6))
-  expect picture_of(game).text().contains("30")
+  expect Snapshot(game, (80, 24)).text.contains("30")
 }
 
 // A hand that's cut off is shorter in some directions than in others. Each is on the drive here, so
@@ -728,8 +686,8 @@ test "every hand of every puzzle has its whole length all the way round" {
     clock = bare_game_with([Gear { peg: hand.peg, layer: :back, wheel: :t6 }], [hand])
     game = after(with_cursor_on(clock, at(11, 9)), [:toggle_drive])
     lengths = List.filled_by(8, eighth => {
-      needle = Snapshot(later(game, 1.25 * F64(eighth)), size).marks.filter(mark => mark.ink.bold)
-      needle.map(mark => center(hand.peg).distance_to(mark.place)).max() else panic("it's hidden")
+      needle = Snapshot(later(game, 1.25 * F64(eighth)), size).hands()
+      needle.map(mark => mark.distance_from(hand.peg)).max() else panic("it's hidden")
     })
 
     expect lengths.all(length => length > 1.1 and (length - lengths[0]).abs() < 0.3)
@@ -780,7 +738,7 @@ test "the held gear's outline hides no dot of a hand" {
   expect plain.preview() is none and outlined.preview() is not none
 
   needles = [plain, outlined].map(game => {
-    needle = Snapshot(game, size).marks.filter(mark => mark.ink.bold)
+    needle = Snapshot(game, size).hands()
     needle.map(mark => (mark.x, mark.y, mark.ink.color))
   })
 
@@ -795,12 +753,11 @@ fn expect_same_meshes(plain: Snapshot, covered: Snapshot, reach: F64) {
   dots = covered.dots()
   for mesh in plain.game.board().meshes() {
     for mark in plain.dots_between(mesh.from, mesh.to, reach) {
-      expect dots.has((mark.x, mark.y)) or hidden.has((mark.x / 2, mark.y / 4))
+      expect dots.has((mark.x, mark.y)) or hidden.has(mark.cell())
     }
   }
 
-  expect glints_in(covered)
-    == glints_in(plain).filter(mark => not hidden.has((mark.x / 2, mark.y / 4)))
+  expect covered.glints() == plain.glints().filter(mark => not hidden.has(mark.cell()))
 }
 
 // `plain` is the same game with nothing left to hold.
@@ -850,10 +807,6 @@ test "and so it does in the thickest crowd of meshes" {
   expect_outline_to_spare_meshes(games[0], games[1], size)
 }
 
-fn needle_in(snapshot: Snapshot) -> List<Mark> {
-  snapshot.marks.filter(mark => mark.ink.bold and mark.ink.color != palette.jam)
-}
-
 // A hand can reach the meshes of its own gear, and others on either layer. It's stopped for the
 // picture, since it may be too fast to see.
 test "a hand is seen, and leaves every mesh its teeth and its glint" (
@@ -873,7 +826,7 @@ test "a hand is seen, and leaves every mesh its teeth and its glint" (
   })
 
   expect_same_meshes(snapshots[0], snapshots[1], reach: 0.35)
-  expect not needle_in(snapshots[1]).is_empty()
+  expect not snapshots[1].hands().is_empty()
 }
 
 // The hand is on the first gear, and points at the second or just past it. Its own dots don't
@@ -890,11 +843,8 @@ test "meshed gears still meet where a hand crosses between them" {
 
     dots = snapshots[1].dots()
     teeth = snapshots[0].dots_between(a, b, 1.5).filter(mark => dots.has((mark.x, mark.y)))
-    expect steps_between(
-      teeth.filter(mark => mark.height_over(a) < mark.height_over(b)),
-      teeth.filter(mark => mark.height_over(a) >= mark.height_over(b)),
-    ) <= 2
-    expect not glints_in(snapshots[1]).is_empty()
+    expect steps_across(teeth, a, b) <= 2
+    expect not snapshots[1].glints().is_empty()
   }
 }
 
@@ -908,7 +858,7 @@ test "every hand of every puzzle is seen all the way round, with meshes on every
     for step in 0..36 {
       turned = after(later(after(clock, [:toggle_drive]), F64(step) / 3.6), [:toggle_drive])
       game = with_cursor_on(after(turned, playing.actions_to_build(turned, ring)), at(11, 9))
-      needle = needle_in(Snapshot(game, size))
+      needle = Snapshot(game, size).hands()
       expect not needle.is_empty()
       expect angle_between(phase(needle, hand.peg, 1), F64(step) / 36.0) < 0.125
     }
@@ -937,7 +887,7 @@ test "only a mesh has the color of a glint, with any hand or outline, on any ter
     meshes.all(mesh => max(mark.height_over(mesh.from), mark.height_over(mesh.to)) > 1.3)
   })
 
-  for color in Set.of(far_from_meshes.map(mark => mark.ink.color)) {
+  for color in colors_of(far_from_meshes) {
     for terminal in [ColorSupport.ansi16, :ansi256, :true_color] {
       expect as_shown(color, terminal) != as_shown(palette.highlight, terminal)
     }

@@ -1,11 +1,12 @@
 // Measures the gears in a finished picture. It knows where each peg is on the screen, but nothing
 // of the shapes and angles that were drawn.
 import math { tau }
-import extra/tui { Frame, Style }
+import extra/tui { Color, Frame, Style }
 import ./dots { Projection }
 import ./game { Game }
 import ./geometry { Gear, Peg }
 import ./pace { frame_time }
+import ./palette
 import ./panel
 import ./picture
 import ./pose { Point, center }
@@ -27,7 +28,13 @@ pub fn blank_board(terminal: TerminalSize) -> Frame {
 // A dot, and its place on the board.
 pub data Mark { x: Int, y: Int, place: Point, ink: Style }
 
-pub data Snapshot { game: Game, projection: Projection, cells: List<Cell>, marks: List<Mark> }
+pub data Snapshot {
+  game: Game,
+  text: Text,
+  projection: Projection,
+  cells: List<Cell>,
+  marks: List<Mark>,
+}
 
 pub fn Snapshot.new(take game: Game, terminal: TerminalSize) -> Snapshot {
   var frame = blank_board(terminal)
@@ -42,7 +49,7 @@ pub fn Snapshot.of(take game: Game, frame: Frame) -> Snapshot {
     Mark { x: dot.x, y: dot.y, place: projection.middle_of_dot(dot.x, dot.y), ink: dot.ink }
   })
 
-  Snapshot { game, projection, cells: cells_in(frame), marks }
+  Snapshot { game, text: frame.text(), projection, cells: cells_in(frame), marks }
 }
 
 pub fn Snapshot.dots(self) -> Set<(Int, Int)> { Set.of(@marks.map(mark => (mark.x, mark.y))) }
@@ -52,9 +59,40 @@ pub fn Snapshot.symbol_at(self, place: Point) -> Char? {
   @cells.first_where(cell => cell.column == column and cell.row == row)?.symbol
 }
 
+// Whether any dot or symbol has this color.
+pub fn Snapshot.has_color(self, color: Color) -> Bool {
+  @cells.any(cell => cell.style.color == color)
+}
+
+pub fn Snapshot.marks_in(self, color: Color) -> List<Mark> {
+  @marks.filter(mark => mark.ink.color == color)
+}
+
+pub fn Snapshot.glints(self) -> List<Mark> { @marks_in(palette.highlight) }
+
+// The dots of every hand. No others are bold, but for those of a gear that jams.
+pub fn Snapshot.hands(self) -> List<Mark> {
+  @marks.filter(mark => mark.ink.bold and mark.ink.color != palette.jam)
+}
+
+// The dots of the hands that are far enough from this peg to have a clear direction from it.
+pub fn Snapshot.needle(self, peg: Peg) -> List<Mark> {
+  @hands().filter(mark => mark.distance_from(peg) > 0.5)
+}
+
+// The way that the only hand points, in turns clockwise from twelve o'clock.
+pub fn Snapshot.hand_angle(self, peg: Peg) -> F64 { phase(@needle(peg), peg, 1) }
+
+pub fn colors_of(marks: [Mark]) -> List<Color> { Set.of(marks.map(mark => mark.ink.color)).keys() }
+
+// The column and row of the character that has this dot.
+pub fn Mark.cell(self) -> (Int, Int) { (@x / 2, @y / 4) }
+
+pub fn Mark.distance_from(self, peg: Peg) -> F64 { center(peg).distance_to(@place) }
+
 // How far outside the gear's rim this is. That's negative inside it.
 pub fn Mark.height_over(self, gear: Gear) -> F64 {
-  center(gear.peg).distance_to(@place) - F64(gear.wheel.radius)
+  @distance_from(gear.peg) - F64(gear.wheel.radius)
 }
 
 pub fn Mark.bearing_from(self, peg: Peg) -> F64 {
@@ -68,6 +106,11 @@ pub fn Snapshot.teeth_of(self, gear: Gear) -> List<Mark> {
   @marks.filter(mark => {
     mark.height_over(gear).abs() < 0.3 and others.all(other => mark.height_over(other) > 0.35)
   })
+}
+
+// The dots that are well inside a gear's rim.
+pub fn Snapshot.spokes_of(self, gear: Gear) -> List<Mark> {
+  @marks.filter(mark => mark.height_over(gear) < -0.7)
 }
 
 // The dots within `reach` of the place where two gears' rims come closest.
@@ -108,4 +151,16 @@ pub fn steps_between(first: [Mark], second: [Mark]) -> Int {
   }
 
   least
+}
+
+// The steps across the gap between two gears, if each dot belongs to the one whose rim is nearer.
+pub fn steps_across(marks: [Mark], a: Gear, b: Gear) -> Int {
+  steps_between(
+    marks.filter(mark => mark.height_over(a) < mark.height_over(b)),
+    marks.filter(mark => mark.height_over(a) >= mark.height_over(b)),
+  )
+}
+
+pub fn Snapshot.steps_between_teeth(self, a: Gear, b: Gear) -> Int {
+  steps_across(@marks.filter(mark => [a, b].all(gear => -0.5 < mark.height_over(gear) < 2.0)), a, b)
 }
