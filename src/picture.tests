@@ -9,7 +9,7 @@ import ./geometry { Layer, Wheel, fit }
 import ./pace { frame_time }
 import ./playing { after, bare_game_with, game_with, later, running, with_cursor_on, working_on }
 import ./puzzle { HandKind }
-import ./sight { angle_between }
+import ./sight { angle_between, seeming_step }
 import ./snapshot {
   Mark, Snapshot, TerminalSize, colors_of, has_pattern, phase, small_terminals, steps_across,
   steps_between, terminals,
@@ -129,8 +129,8 @@ test "each gear's teeth are drawn turning at its axle's speed" {
 fn expect_no_false_motion(frames: [List<Mark>], peg: Peg, count: Int, turns: F64) {
   repeats = turns * F64(count)
   if has_pattern(frames[0], peg, count) {
-    moved = phase(frames[1], peg, count) - phase(frames[0], peg, count)
-    expect (moved - moved.round() - repeats).abs() < 0.09
+    moved = seeming_step(phase(frames[0], peg, count), phase(frames[1], peg, count))
+    expect (moved - repeats).abs() < 0.09
   } else {
     expect repeats.abs() > 0.3
   }

@@ -44,5 +44,8 @@ pub fn bearing(right: F64, down: F64) -> F64 { right.atan2(-down) / tau }
 
 expect bearing(1.0, 0.0) == 0.25 and bearing(0.0, -1.0) == 0.0
 
+// How far clockwise a pattern seems to have gone. The eye takes the shortest way.
+pub fn seeming_step(from: F64, to: F64) -> F64 { to - from - (to - from).round() }
+
 // How far apart two angles are, the short way round, from 0 up to half a turn.
 pub fn angle_between(a: F64, b: F64) -> F64 { (a - b - (a - b).round()).abs() }

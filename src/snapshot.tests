@@ -59,6 +59,13 @@ pub fn Snapshot.symbol_at(self, place: Point) -> Char? {
   @cells.first_where(cell => cell.column == column and cell.row == row)?.symbol
 }
 
+// Finds a letter, or a bracket of the cursor.
+pub fn Snapshot.find(self, symbol: Char) -> Cell {
+  found = @cells.filter(cell => cell.symbol == symbol and cell.style.bold)
+  expect found.size == 1
+  found[0]
+}
+
 // Whether any dot or symbol has this color.
 pub fn Snapshot.has_color(self, color: Color) -> Bool {
   @cells.any(cell => cell.style.color == color)
@@ -87,6 +94,11 @@ pub fn colors_of(marks: [Mark]) -> List<Color> { Set.of(marks.map(mark => mark.i
 
 // The column and row of the character that has this dot.
 pub fn Mark.cell(self) -> (Int, Int) { (@x / 2, @y / 4) }
+
+// How many columns to the right of a cell this is, and how many rows below it.
+pub fn Mark.offset_from(self, cell: Cell) -> (Int, Int) {
+  (@x / 2 - cell.column, @y / 4 - cell.row)
+}
 
 pub fn Mark.distance_from(self, peg: Peg) -> F64 { center(peg).distance_to(@place) }
 

@@ -1,49 +1,13 @@
-// A Session runs the view with no terminal.
 import ./catalog { puzzles }
 import ./fixtures { at, back, front, playable_train }
+import ./player { Player, screen_after, shown_time_lapse }
 import ./playing { actions_to_build, bare_game_with }
+import ./pose { center }
 import ./puzzle { Hand, HandKind }
-import ./sight { Cell, Dot, angle_between, bearing, cells_in, dots_in }
-import ./snapshot { Snapshot, blank_board, has_pattern, phase }
+import ./sight { Cell, angle_between, cells_in, seeming_step }
+import ./snapshot { Mark, Snapshot, colors_of, has_pattern, phase }
 import ./solutions { solutions }
 import ./speed { Speed }
-
-type Player {
-  game: Game = Game.new(),
-  is_unsaved: Bool = false,
-  backlog: Duration = 0s,
-  session: ui.Session = ui.Session.new((80, 24)),
-}
-
-fn Player.frame(edit self) -> tui.Frame {
-  edit game = @game
-  @session.render((edit provider) => with ui.View = edit provider {
-    show(edit game, @is_unsaved, @backlog)
-  })
-}
-
-fn Player.look(edit self) -> Text { @frame().text() }
-
-// Finds a mark on the board, and not in the text around it.
-fn Player.find(edit self, symbol: Char) -> Cell {
-  found = cells_in(@frame()).filter(cell => {
-    cell.symbol == symbol and cell.column >= panel.width and cell.style.bold
-  })
-
-  expect found.size == 1
-  found[0]
-}
-
-fn Player.press(edit self, keys: Str) -> Text {
-  _ = @look()
-  @session.send_keys(keys)
-  @look()
-}
-
-fn screen_after(keys: Str) -> Text {
-  var player = Player {}
-  player.press(keys)
-}
 
 fn key_for(action: Action) -> Key {
   if action is :pick(wheel) { return :char(panel.wheel_key(wheel)) }
@@ -54,9 +18,9 @@ fn key_for(action: Action) -> Key {
 // Once wouldn't go straight up or down, since the rows are staggered.
 fn cursor_heading(key: Str) -> (Int, Int) {
   var player = Player {}
-  before = player.find('[')
+  before = player.snapshot().find('[')
   _ = player.press(key.repeat(2))
-  after = player.find('[')
+  after = player.snapshot().find('[')
   ((after.column - before.column).sign(), (after.row - before.row).sign())
 }
 
@@ -106,12 +70,6 @@ test "n and p wrap around" {
   expect screen_after("pn").contains("1. About Face")
 }
 
-fn shown_time_lapse(screen: Str) -> Int? {
-  (_, rest) = screen.cut_text("running ×")
-  line = (try rest).lines()[0]
-  (try line.words().first()).to_int()
-}
-
 test "+ and - change the time-lapse that the panel shows" {
   shown = ["g", "g+", "g==", "g++-", "g-"].filter_map(keys => shown_time_lapse(screen_after(keys)))
   expect shown == [1, 3, 10, 3, 1]
@@ -127,14 +85,6 @@ test "each hand shows what it needs beside what it gets" {
   expect not too_fast.contains("✓")
   expect screen_after(" lll ").contains("gets  ↺ ccw 6 rpm")
     and screen_after(" lll ").contains("Second hand ✓")
-}
-
-fn Player.panel_lines(edit self) -> List<Text> {
-  @look().lines().map(line => {
-    var text = ""
-    for symbol in line.char_list().first_items(panel.width) { text.push_char(symbol) }
-    copy text.trim_end()
-  })
 }
 
 fn in_words(speed: Speed) -> Text {
@@ -303,26 +253,11 @@ test "the picture moves while the drive turns, and rests when it's stopped or ja
   expect (player.session.next_timeout() is not none) == should_move
 }
 
-// Lets time pass as the terminal would, with a frame for each of the view's timers.
-fn Player.wait(edit self, time: Duration) {
-  var left = time
-  while left > 0s {
-    step = min(@session.next_timeout() else left, left)
-    @session.advance(step)
-    _ = @frame()
-    left -= step
-  }
-}
-
-// The way that a green hand points from its letter, if nothing else is drawn in green.
-fn Player.hand_angle(edit self, letter: Char) -> F64 {
-  hub = @find(letter)
-  needle = dots_in(@frame()).filter(dot => dot.ink.color == palette.good)
-  expect not needle.is_empty()
-  bearing(
-    needle.sum(dot => F64(dot.x - 2 * hub.column) - 0.5),
-    needle.sum(dot => F64(dot.y - 4 * hub.row) - 1.5),
-  )
+// The way that the only hand points from its letter. It has to be green.
+fn Player.green_hand_angle(edit self) -> F64 {
+  (snapshot, peg) = (@snapshot(), @game.board().puzzle.hands[0].peg)
+  expect snapshot.symbol_at(center(peg)) == 'S' and colors_of(snapshot.hands()) == [palette.good]
+  snapshot.hand_angle(peg)
 }
 
 test "a hand turns as the panel says, by the clock on the wall" {
@@ -335,7 +270,7 @@ test "a hand turns as the panel says, by the clock on the wall" {
   time_lapse = shown_time_lapse(screen) else panic("the panel shows no time-lapse")
   for seconds in [0.0, 1.0, 2.0] {
     turns = rpm * F64(time_lapse) * seconds / 60.0
-    expect angle_between(player.hand_angle('S'), turns) < 0.02
+    expect angle_between(player.green_hand_angle(), turns) < 0.02
     player.wait(1s)
   }
 }
@@ -349,7 +284,7 @@ test "a hand keeps time on a terminal that shows only ten frames a second" {
   }
 
   // At 6 rpm counterclockwise, that's a quarter of a turn.
-  expect angle_between(player.hand_angle('S'), -0.25) < 0.02
+  expect angle_between(player.green_hand_angle(), -0.25) < 0.02
 }
 
 type Delay = Int where 40 <= it <= 1000  // in milliseconds
@@ -371,7 +306,7 @@ test "a hand shows the time that the drive has run, however late the frames are"
       :real_time => player.press("--")
     }
 
-    expect angle_between(player.hand_angle('S'), turns) < 0.02
+    expect angle_between(player.green_hand_angle(), turns) < 0.02
   }
 }
 
@@ -380,7 +315,7 @@ test "a hand that would seem to go backward on a slow terminal isn't drawn until
   expect player.press(" lll g+++").contains("running ×30")
   is_drawn = ([40ms, 200ms][..] + List.filled(13, 40ms)).map(delay => {
     player.session.advance(delay)
-    dots_in(player.frame()).any(dot => dot.ink.color == palette.good)
+    colors_of(player.snapshot().hands()).has(palette.good)
   })
 
   // It's back half a second after the late frame.
@@ -549,95 +484,82 @@ test "a flip that's refused says why" {
   expect screen_after("nn1 ll\t2 f").contains("Its teeth would graze another gear's")
 }
 
+const corners = [(-1, -1), (1, -1), (-1, 1), (1, 1)]
+
 test "puzzle 11's second hand shows at twelve, with the cursor and the outline around it" {
   var player = Player {}
   expect player.press("ppjjjjhh").contains("[S]")
-  (hub, dots) = (player.find('S'), dots_in(player.frame()))
-  near = dots.filter(dot => (dot.x / 2 - hub.column).abs() <= 3)
-  needle = near.filter(dot => dot.ink.bold)
-  expect needle.size >= 3
-  expect needle.all(dot => dot.x / 2 == hub.column and dot.y / 4 < hub.row)
+  snapshot = player.snapshot()
+  hub = snapshot.find('S')
+  needle = snapshot.hand_near(hub)
+  expect needle.size >= 3 and needle.all(((right, down)) => right == 0 and down < 0)
 
-  outline = near.filter(dot => dot.ink.color == palette.outline)
-  expect [(-1, -1), (1, -1), (-1, 1), (1, 1)].all(corner => {
-    outline.any(dot => (dot.x / 2 - hub.column, dot.y / 4 - hub.row) == corner)
-  })
+  outline = snapshot.marks_in(palette.outline).map(mark => mark.offset_from(hub))
+  expect corners.all(corner => outline.has(corner))
 }
 
-fn Player.glints(edit self) -> List<Dot> {
-  dots_in(@frame()).filter(dot => dot.ink.color == palette.highlight)
-}
-
-// The dots within a column of the drive's letter, in the two rows above it.
-fn Player.dots_above_drive(edit self) -> List<Dot> {
-  hub = @find('D')
-  dots_in(@frame())
-    .filter(dot => (dot.x / 2 - hub.column).abs() <= 1 and 1 <= hub.row - dot.y / 4 <= 2)
+// Whether a dot is within a column of a letter, in the two rows above it.
+fn is_just_above(mark: Mark, letter: Cell) -> Bool {
+  (right, down) = mark.offset_from(letter)
+  right.abs() <= 1 and -2 <= down <= -1
 }
 
 test "two gears still meet and glint where the outline of a third crosses their mesh" {
   var player = Player {}
   _ = player.press("nnn \x1b[A\x1b[A2 ")
-  (teeth, glints) = (player.dots_above_drive(), player.glints())
+  plain = player.snapshot()
   _ = player.press("3")
-  expect player.dots_above_drive() == teeth
-  expect not glints.is_empty() and player.glints() == glints
+  crossed = player.snapshot()
+  teeth =
+    [plain, crossed].map(seen => seen.marks.filter(mark => is_just_above(mark, seen.find('D'))))
+  expect teeth[1] == teeth[0]
+  expect not plain.glints().is_empty() and crossed.glints() == plain.glints()
 
-  cursor = player.find('[')
-  outline = dots_in(player.frame()).filter(dot => dot.ink.color == palette.outline)
-  expect [(-1, -1), (1, -1), (-1, 1), (1, 1)].all(corner => {
-    outline.any(
-      dot => ((dot.x / 2 - cursor.column).sign(), (dot.y / 4 - cursor.row).sign()) == corner
-    )
-  })
+  cursor = crossed.find('[')
+  outline = crossed.marks_in(palette.outline).map(mark => mark.offset_from(cursor))
+  expect corners.all(
+    corner => outline.any(((right, down)) => (right.sign(), down.sign()) == corner)
+  )
 
   expect player.press("g").lines()[22].ends_with("↺ ccw 3/2 rpm")
   for _ in 0..25 {
     player.wait(frame_time)
-    expect not player.glints().is_empty()
+    expect not player.snapshot().glints().is_empty()
   }
 }
 
-// Whether the hand with this letter can be seen straight above it, in the color of its letter.
-fn Player.has_hand_at_twelve(edit self, letter: Char) -> Bool {
-  hub = @find(letter)
-  needle = dots_in(@frame())
-    .filter(dot => dot.ink.color == hub.style.color and (dot.x / 2 - hub.column).abs() <= 3)
-  needle.any(dot => dot.y / 4 < hub.row - 1)
-    and needle.all(dot => (dot.x / 2 - hub.column).abs() <= 1 and dot.y / 4 <= hub.row)
+// The offset from a hand's letter of each of its dots. Other hands are more than three columns
+// away.
+fn Snapshot.hand_near(self, letter: Cell) -> List<(Int, Int)> {
+  near = @hands().filter(mark => mark.offset_from(letter).0.abs() <= 3)
+  expect colors_of(near) == [letter.style.color]
+  near.map(mark => mark.offset_from(letter))
+}
+
+fn Snapshot.has_hand_at_twelve(self, letter: Char) -> Bool {
+  needle = @hand_near(@find(letter))
+  needle.any(((_, down)) => down < -1)
+    and needle.all(((right, down)) => right.abs() <= 1 and down <= 0)
 }
 
 test "a hand that joins two gears that are apart doesn't have the color of a glint" {
   var player = Player {}
   _ = player.press("ppjjjlllll1 kk ")
   expect player.game.board().gears == [back(:t6, 7, 7), back(:t6, 7, 5)]
-  expect player.has_hand_at_twelve('H')
-  expect not dots_in(player.frame()).any(dot => dot.ink.color == palette.highlight)
+  expect player.snapshot().has_hand_at_twelve('H')
+  expect player.snapshot().glints().is_empty()
 }
 
 test "a mesh still glints where a hand crosses it" {
   var player = Player {}
   _ = player.press("pppkkkllllllll1 kk2 ")
   expect player.game.board().gears == [back(:t6, 8, 5), back(:t12, 8, 3)]
-  expect player.has_hand_at_twelve('M')
+  expect player.snapshot().has_hand_at_twelve('M')
 
-  (hub, glints) = (player.find('M'), player.glints())
+  (hub, glints) = (player.snapshot().find('M'), player.snapshot().glints())
   expect not glints.is_empty()
-  expect glints.all(dot => (dot.x / 2 - hub.column).abs() <= 1 and 1 <= hub.row - dot.y / 4 <= 2)
+  expect glints.all(mark => is_just_above(mark, hub))
 }
-
-fn Player.snapshot(edit self) -> Snapshot {
-  screen = @frame()
-  var board = blank_board((screen.columns, screen.rows))
-  for cell in cells_in(screen).filter(cell => cell.column >= panel.width) {
-    board.put(cell.column - panel.width, cell.row - 1, "{cell.symbol}", cell.style)
-  }
-
-  Snapshot.of(@game, board)
-}
-
-// How far clockwise a pattern seems to have gone. The eye takes the shortest way.
-fn seeming_step(from: F64, to: F64) -> F64 { to - from - (to - from).round() }
 
 // Where the teeth of puzzle 3's drive are in each frame, or none where they're blurred.
 fn teeth_in_frames(gaps: [Duration]) -> List<F64?> {
@@ -666,12 +588,11 @@ table Pattern | count: Int | wheel: Wheel {
   hand        | 1          | :t6
 }
 
-// The hand is the only thing that's bold.
 fn Pattern.phase_in(self, snapshot: Snapshot, gear: geometry.Gear) -> F64? {
   marks = match self {
     :few_teeth | :many_teeth => snapshot.teeth_of(gear)
-    :spokes => snapshot.marks.filter(mark => mark.height_over(gear) < -0.7)
-    :hand => snapshot.marks.filter(mark => mark.ink.bold)
+    :spokes => snapshot.spokes_of(gear)
+    :hand => snapshot.hands()
   }
 
   if has_pattern(marks, gear.peg, @count) { phase(marks, gear.peg, @count) } else { none }
@@ -726,7 +647,7 @@ test "a hand vanishes once a stuck terminal would miss too much of its turn" {
   expect player.press(" lll g+").contains("running ×3")
   for _ in 0..50 {
     player.session.advance(frame_time)
-    is_drawn = dots_in(player.frame()).any(dot => dot.ink.color == palette.good)
+    is_drawn = colors_of(player.snapshot().hands()).has(palette.good)
     player.backlog += frame_time
     expect is_drawn == (player.backlog < 1340ms)
   }
