@@ -49,3 +49,6 @@ pub fn seeming_step(from: F64, to: F64) -> F64 { to - from - (to - from).round()
 
 // How far apart two angles are, the short way round, from 0 up to half a turn.
 pub fn angle_between(a: F64, b: F64) -> F64 { (a - b - (a - b).round()).abs() }
+
+// The four diagonal steps, to the right and down.
+pub const corners = [(-1, -1), (1, -1), (-1, 1), (1, 1)]

@@ -90,6 +90,14 @@ pub fn Snapshot.needle(self, peg: Peg) -> List<Mark> {
 // The way that the only hand points, in turns clockwise from twelve o'clock.
 pub fn Snapshot.hand_angle(self, peg: Peg) -> F64 { phase(@needle(peg), peg, 1) }
 
+// The offset from a hand's letter of each of its dots. Other hands are more than three columns
+// away.
+pub fn Snapshot.hand_near(self, letter: Cell) -> List<(Int, Int)> {
+  near = @hands().filter(mark => mark.offset_from(letter).0.abs() <= 3)
+  expect colors_of(near) == [letter.style.color]
+  near.map(mark => mark.offset_from(letter))
+}
+
 pub fn colors_of(marks: [Mark]) -> List<Color> { Set.of(marks.map(mark => mark.ink.color)).keys() }
 
 // The column and row of the character that has this dot.

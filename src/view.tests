@@ -1,11 +1,12 @@
 import ./catalog { puzzles }
 import ./fixtures { at, back, front, playable_train }
+import ./geometry { Gear, Peg, fit }
 import ./player { Player, screen_after, shown_time_lapse }
-import ./playing { actions_to_build, bare_game_with }
+import ./playing { actions_to_build, after, bare_game_with, game_with, with_cursor_on }
 import ./pose { center }
 import ./puzzle { Hand, HandKind }
-import ./sight { Cell, angle_between, cells_in, seeming_step }
-import ./snapshot { Mark, Snapshot, colors_of, has_pattern, phase }
+import ./sight { angle_between, cells_in, seeming_step, corners }
+import ./snapshot { Snapshot, colors_of, has_pattern, phase }
 import ./solutions { solutions }
 import ./speed { Speed }
 
@@ -43,7 +44,7 @@ fn game_after(keys: Str) -> Game {
 }
 
 // The keys are written out as README.md gives them, and aren't looked up in `bindings`.
-fn gears_after(keys: Str) -> List<geometry.Gear> { game_after(keys).board().gears }
+fn gears_after(keys: Str) -> List<Gear> { game_after(keys).board().gears }
 
 test gears_after {
   " "            => [back(:t18, 4, 4)]
@@ -94,11 +95,11 @@ fn in_words(speed: Speed) -> Text {
 }
 
 // The pegs that a chain of meshes joins to the drive.
-fn joined_to_drive(gears: [geometry.Gear], drive: geometry.Peg) -> Set<geometry.Peg> {
+fn joined_to_drive(gears: [Gear], drive: Peg) -> Set<Peg> {
   var joined = Set.of([drive])
   for _ in gears {
     for gear in gears {
-      if gears.any(other => joined.has(other.peg) and geometry.fit(gear, other) is :meshed) {
+      if gears.any(other => joined.has(other.peg) and fit(gear, other) is :meshed) {
         joined.add(gear.peg)
       }
     }
@@ -111,13 +112,13 @@ fn joined_to_drive(gears: [geometry.Gear], drive: geometry.Peg) -> Set<geometry.
 // Many of the gears turn at 6 rpm, one way or the other.
 test "the panel and the message tell the truth about any train" (
   seed: u64,
-  stray: geometry.Gear?,
+  stray: Gear?,
   is_running: Bool,
 ) {
   var gears = playable_train(seed)
   if stray is some(gear)
       and gear.is_within_edge()
-      and gears.all(other => geometry.fit(gear, other) is :apart) {
+      and gears.all(other => fit(gear, other) is :apart) {
     gears.push(gear)
   }
 
@@ -232,7 +233,7 @@ test "a terminal that's too small says so, and takes no moves" {
 
 test "a screen of any size can be drawn" (columns: u8, rows: u8) {
   var player = Player {
-    game: playing.game_with(12, solutions[11]),
+    game: game_with(12, solutions[11]),
     session: ui.Session.new((Int(columns), Int(rows))),
   }
 
@@ -325,7 +326,7 @@ test "a hand that would seem to go backward on a slow terminal isn't drawn until
 // A gear is blurred if it moves more than 0.4 of a tooth in a frame.
 test "no gear of a solution turns too fast for the frames, at the puzzle's own time-lapse" {
   index = each(0..solutions.size)
-  game = playing.game_with(index + 1, solutions[index])
+  game = game_with(index + 1, solutions[index])
   speeds = game.board().speeds() else panic("a solution jammed")
   for gear in solutions[index] {
     speed = speeds[gear.peg]
@@ -357,7 +358,7 @@ test "the help fits on the screen, and keeps keys from the board until it's clos
 
 test "no keys can make the screen fail, or lose a gear" (choices: List<u8>) {
   set_time_limit(120s)
-  var player = Player { game: playing.game_with(11, solutions[10]) }
+  var player = Player { game: game_with(11, solutions[10]) }
   for choice in choices.first_items(20) {
     _ = player.look()
     events = player.session.active_events()
@@ -376,7 +377,7 @@ test "a key that does nothing says why, and so does an idle gear" {
 }
 
 test "the panel shows the best train, which counts idle gears and never grows" {
-  var player = Player { game: playing.game_with(10, solutions[9] + [back(:t6, 11, 0)]) }
+  var player = Player { game: game_with(10, solutions[9] + [back(:t6, 11, 0)]) }
   expect not player.look().contains("best")
   expect player.press("g").contains("best 12 gears")
   expect player.press("x").contains("best 11 gears")
@@ -390,8 +391,8 @@ test "a failed save is shown whatever else is on the screen" {
   expect screen.contains("not saved") and not screen.contains("…")
 }
 
-fn message_at(game: Game, peg: geometry.Peg) -> Text {
-  var player = Player { game: playing.with_cursor_on(game, peg) }
+fn message_at(game: Game, peg: Peg) -> Text {
+  var player = Player { game: with_cursor_on(game, peg) }
   copy player.look().lines()[22]
 }
 
@@ -404,7 +405,7 @@ test "the cursor on a hand also shows the time for the turn that it needs" {
     (8, at(8, 4), "M needs a turn in 15 s"),
   )
 
-  line = message_at(playing.game_with(number, []), peg)
+  line = message_at(game_with(number, []), peg)
   expect line.starts_with("Here, 6 teeth at the back would mesh with nothing.")
   expect line.ends_with(needs)
 }
@@ -417,10 +418,10 @@ test "that time gives way to a refusal, a jam or a win" {
 
 test "that time fits beside a stack's speed" {
   train = [back(:t12, 5, 7), back(:t6, 7, 6), back(:t18, 8, 4), front(:t12, 8, 4)]
-  expect message_at(playing.game_with(8, train), at(8, 4))
+  expect message_at(game_with(8, train), at(8, 4))
     == "18 teeth at the back, 12 teeth at the front: ↻ cw 4 rpm   M needs a turn in 15 s"
 
-  stacked = playing.game_with(8, solutions[7].first_items(4) + [front(:t12, 2, 2)])
+  stacked = game_with(8, solutions[7].first_items(4) + [front(:t12, 2, 2)])
   expect message_at(stacked, at(2, 2))
     == "12 teeth at the back, 12 teeth at the front: ↺ ccw 9 rpm     S: a turn in 20/3 s"
 }
@@ -484,8 +485,6 @@ test "a flip that's refused says why" {
   expect screen_after("nn1 ll\t2 f").contains("Its teeth would graze another gear's")
 }
 
-const corners = [(-1, -1), (1, -1), (-1, 1), (1, 1)]
-
 test "puzzle 11's second hand shows at twelve, with the cursor and the outline around it" {
   var player = Player {}
   expect player.press("ppjjjjhh").contains("[S]")
@@ -496,69 +495,6 @@ test "puzzle 11's second hand shows at twelve, with the cursor and the outline a
 
   outline = snapshot.marks_in(palette.outline).map(mark => mark.offset_from(hub))
   expect corners.all(corner => outline.has(corner))
-}
-
-// Whether a dot is within a column of a letter, in the two rows above it.
-fn is_just_above(mark: Mark, letter: Cell) -> Bool {
-  (right, down) = mark.offset_from(letter)
-  right.abs() <= 1 and -2 <= down <= -1
-}
-
-test "two gears still meet and glint where the outline of a third crosses their mesh" {
-  var player = Player {}
-  _ = player.press("nnn \x1b[A\x1b[A2 ")
-  plain = player.snapshot()
-  _ = player.press("3")
-  crossed = player.snapshot()
-  teeth =
-    [plain, crossed].map(seen => seen.marks.filter(mark => is_just_above(mark, seen.find('D'))))
-  expect teeth[1] == teeth[0]
-  expect not plain.glints().is_empty() and crossed.glints() == plain.glints()
-
-  cursor = crossed.find('[')
-  outline = crossed.marks_in(palette.outline).map(mark => mark.offset_from(cursor))
-  expect corners.all(
-    corner => outline.any(((right, down)) => (right.sign(), down.sign()) == corner)
-  )
-
-  expect player.press("g").lines()[22].ends_with("↺ ccw 3/2 rpm")
-  for _ in 0..25 {
-    player.wait(frame_time)
-    expect not player.snapshot().glints().is_empty()
-  }
-}
-
-// The offset from a hand's letter of each of its dots. Other hands are more than three columns
-// away.
-fn Snapshot.hand_near(self, letter: Cell) -> List<(Int, Int)> {
-  near = @hands().filter(mark => mark.offset_from(letter).0.abs() <= 3)
-  expect colors_of(near) == [letter.style.color]
-  near.map(mark => mark.offset_from(letter))
-}
-
-fn Snapshot.has_hand_at_twelve(self, letter: Char) -> Bool {
-  needle = @hand_near(@find(letter))
-  needle.any(((_, down)) => down < -1)
-    and needle.all(((right, down)) => right.abs() <= 1 and down <= 0)
-}
-
-test "a hand that joins two gears that are apart doesn't have the color of a glint" {
-  var player = Player {}
-  _ = player.press("ppjjjlllll1 kk ")
-  expect player.game.board().gears == [back(:t6, 7, 7), back(:t6, 7, 5)]
-  expect player.snapshot().has_hand_at_twelve('H')
-  expect player.snapshot().glints().is_empty()
-}
-
-test "a mesh still glints where a hand crosses it" {
-  var player = Player {}
-  _ = player.press("pppkkkllllllll1 kk2 ")
-  expect player.game.board().gears == [back(:t6, 8, 5), back(:t12, 8, 3)]
-  expect player.snapshot().has_hand_at_twelve('M')
-
-  (hub, glints) = (player.snapshot().find('M'), player.snapshot().glints())
-  expect not glints.is_empty()
-  expect glints.all(mark => is_just_above(mark, hub))
 }
 
 // Where the teeth of puzzle 3's drive are in each frame, or none where they're blurred.
@@ -588,7 +524,7 @@ table Pattern | count: Int | wheel: Wheel {
   hand        | 1          | :t6
 }
 
-fn Pattern.phase_in(self, snapshot: Snapshot, gear: geometry.Gear) -> F64? {
+fn Pattern.phase_in(self, snapshot: Snapshot, gear: Gear) -> F64? {
   marks = match self {
     :few_teeth | :many_teeth => snapshot.teeth_of(gear)
     :spokes => snapshot.spokes_of(gear)
