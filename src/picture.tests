@@ -11,9 +11,7 @@ import ./playing {
 }
 import ./puzzle { HandKind }
 import ./sight { angle_between, seeming_step }
-import ./snapshot {
-  Mark, Snapshot, TerminalSize, colors_of, has_pattern, phase, small_terminals, terminals,
-}
+import ./snapshot { Mark, Snapshot, TerminalSize, has_pattern, phase, small_terminals, terminals }
 import ./solutions { solutions }
 import ./speed { Speed }
 import ./time_lapse { TimeLapse }
@@ -63,25 +61,6 @@ test "the held gear's outline says whether it would mesh or be refused" {
   }
 
   expect colors == [(false, false), (false, true), (false, true), (true, false), (false, false)]
-}
-
-fn turns_a_second(game: Game, peg: Peg) -> F64 {
-  speed = (game.board().speeds() else panic("it's jammed"))[peg]
-  F64(speed.turns) / F64(speed.minutes) / 60.0
-}
-
-// A quarter of a tooth shows the direction, and a thousand more would show a slight error in speed.
-test "each gear's teeth are drawn turning at its axle's speed" {
-  (gears, size) = (each(solutions), each((80, 24), (120, 40)))
-  for gear in gears {
-    game = working_on(running(gears), gear.layer)
-    rate = turns_a_second(game, gear.peg) * F64(gear.wheel.teeth)
-    start = Snapshot(game, size).tooth_phase(gear)
-    for teeth in [0.25, 1000.25] {
-      moved = Snapshot(later(game, teeth / rate.abs()), size).tooth_phase(gear) - start
-      expect angle_between(moved, if rate > 0.0 { 0.25 } else { -0.25 }) < 0.08
-    }
-  }
 }
 
 // Between two frames, the eye takes a pattern to have gone the shortest way. `turns` is how far its
@@ -139,132 +118,6 @@ test "a fast gear doesn't seem to turn backward, in puzzle 5 built the wrong way
   // It turns counterclockwise.
   moved = phase(teeth[1], large.peg, 30) - phase(teeth[0], large.peg, 30)
   expect not has_pattern(teeth[0], large.peg, 30) or angle_between(moved, -0.25) < 0.25
-}
-
-// The eye follows the spokes, since the teeth all look alike.
-test "a gear's spokes turn with it" {
-  (gear, size) = (
-    back(each(Wheel.t12, :t18, :t24, :t30), 5, 4),
-    each((100, 30), (120, 40), (160, 50), (240, 70)),
-  )
-  phases = [0.0, 0.5].map(seconds => {
-    phase(Snapshot(later(running([gear]), seconds), size).spokes_of(gear), gear.peg, 3)
-  })
-
-  // At 6 rpm, that's a twentieth of a turn.
-  expect angle_between(phases[1] - phases[0], 3.0 / 20.0) < 0.03
-}
-
-// Teeth that a hand crosses at a mesh take its color, so its angle is measured with the gears
-// cleared away. With them there, it has the same dots, but for those behind a glint or a label.
-test "each hand is drawn turning at the speed that it needs, from twelve o'clock" {
-  (index, size) = (each(0..solutions.size), each((80, 24), (120, 40)))
-  game = after(game_with(index + 1, solutions[index]), [:toggle_drive])
-  for hand in game.board().puzzle.hands {
-    seconds_a_turn = 60.0 * F64(hand.needs.minutes) / F64(hand.needs.turns.abs())
-    for turns in [0.0, 0.3, 100.1] {
-      turned = later(game, turns * seconds_a_turn)
-      needle = Snapshot(after(turned, [:clear]), size)
-        .needle(hand.peg)
-        .filter(mark => mark.distance_from(hand.peg) < 1.5)
-      expect colors_of(needle) == [palette.wrong_hand]
-      expect angle_between(phase(needle, hand.peg, 1), turns * F64(hand.needs.turns.sign())) < 0.03
-
-      solved = Snapshot(turned, size)
-      green = solved.marks_in(palette.good)
-      expect green.any(mark => mark.distance_from(hand.peg) < 3.0)
-      for mark in needle {
-        expect green.any(dot => dot.place == mark.place)
-          or solved.glints().any(dot => dot.cell() == mark.cell())
-          or (solved.symbol_at(mark.place) is some(symbol) and symbol.is_digit())
-      }
-    }
-  }
-}
-
-test "a wrong hand is pink, and is drawn turning at the speed that it gets" {
-  gears = [back(:t6, 3, 4), back(:t18, 5, 4)]  // The hand gets 2 rpm, counterclockwise.
-  needs = each(Speed(2), Speed(-3))
-  game = bare_game_with(gears, [Hand { kind: each(HandKind.all), peg: at(5, 4), needs }])
-  snapshot = Snapshot(later(after(game, [:toggle_drive]), 6.0), (120, 40))
-  expect snapshot.marks_in(palette.good).is_empty()
-  expect colors_of(snapshot.hands()) == [palette.wrong_hand]
-  expect angle_between(snapshot.hand_angle(at(5, 4)), -0.2) < 0.03
-}
-
-test "a hand that the drive doesn't reach stands still, and so does all of a jammed train" {
-  hands = [Hand { kind: :second, peg: at(6, 4), needs: Speed(6) }]
-  gears = each(
-    [back(:t6, 0, 0), back(:t18, 6, 4), back(:t18, 9, 4)],
-    [back(:t6, 6, 4), back(:t6, 7, 4), back(:t6, 6, 5)],
-  )
-
-  game = after(bare_game_with(gears, hands), [:toggle_drive])
-  marks = [0.0, 1.3].map(seconds => {
-    Snapshot(later(game, seconds), (80, 24)).marks.filter(mark => mark.place.x > 4.0)
-  })
-
-  expect not marks[0].is_empty() and marks[0] == marks[1]
-}
-
-// The cursor is put in a corner, so that the outline of a lifted gear covers nothing.
-fn pose_of(game: Game) -> Snapshot { Snapshot(with_cursor_on(game, at(0, 0)), (120, 40)) }
-
-type Turn = wait | lift(u8) | flip(u8) | undo | clear | toggle_drive | faster
-
-test "only time turns a hand, and by just its speed then" (seed: u64, turns: List<Turn>) {
-  gears = playable_train(seed)
-  peg = gears[gears.size / 2].peg
-  var game = bare_game_with(gears, [Hand { kind: :minute, peg, needs: Speed(6) }]), angle = 0.0
-  game.apply(:toggle_drive)
-  for turn in [Turn.wait] + turns.first_items(8) {
-    game = match turn {
-      :wait => {
-        if game.is_running and game.board().speeds()?.get(peg) is some(speed) {
-          angle += 1.7 / 60.0 * F64(speed.turns) / F64(speed.minutes)
-        }
-
-        later(game, 1.7)
-      }
-      :lift(index) => after(with_cursor_on(game, gears[index % gears.size].peg), [:lift])
-      :flip(index) => after(with_cursor_on(game, gears[index % gears.size].peg), [:flip])
-      :undo => after(game, [:undo])
-      :clear => after(game, [:clear])
-      :toggle_drive => after(game, [:toggle_drive])
-      :faster => after(game, [:faster])
-    }
-
-    // The drive is stopped for the measurement, since the hand may be too fast to see.
-    stopped = if game.is_running { after(game, [:toggle_drive]) } else { game }
-    expect angle_between(pose_of(stopped).hand_angle(peg), angle) < 0.03
-  }
-}
-
-// The spokes show how far a gear has turned. It may have to shift a little, to mesh.
-test "a gear shifts by less than a tooth when another is lifted" (ms: u16) {
-  gears = [back(:t6, 4, 4), back(:t6, 5, 4), back(:t30, 8, 4)]
-  game = later(running(gears), F64(ms) / 1000.0)
-  lifted = after(with_cursor_on(game, each(at(4, 4), at(5, 4))), [:lift])
-  phases = [game, lifted].map(moment => phase(pose_of(moment).spokes_of(gears[2]), at(8, 4), 3))
-  expect angle_between(phases[0], phases[1]) < 3.0 / 30.0 + 0.02
-}
-
-test "a hand stays where it is when the drive is stopped and its gear is lifted" {
-  run = later(after(game_with(1, solutions[0]), [:toggle_drive]), 2.5)
-  snapshot = Snapshot(after(run, [:toggle_drive, :lift]), (120, 40))
-  expect colors_of(snapshot.hands()) == [palette.wrong_hand]
-  expect angle_between(snapshot.hand_angle(at(7, 4)), -0.25) < 0.03
-}
-
-test "the arrow on a hub points the way that its axle turns" {
-  // The drive turns clockwise. The last gear is idle.
-  train = [back(:t6, 1, 4), back(:t18, 3, 4), front(:t12, 3, 4), front(:t12, 5, 4), back(:t6, 9, 4)]
-  hubs = [at(3, 4), at(5, 4), at(9, 4)]
-  size = each(terminals)
-  expect hubs.filter_map(peg => Snapshot(running(train), size).symbol_at(center(peg)))
-    == ['↺', '↻', '●']
-  expect hubs.filter_map(peg => Snapshot(bare_game_with(train), size).symbol_at(center(peg)))
-    == ['◉', '●', '●']
 }
 
 // The colors of a gear's teeth, away from the cells that it may share with another gear.

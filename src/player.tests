@@ -29,6 +29,9 @@ pub fn Player.press(edit self, keys: Str) -> Text {
   @look()
 }
 
+// The time from one frame to the next, in milliseconds.
+pub type Delay = Int where 40 <= it <= 1000
+
 // Lets time pass as the terminal would, with a frame for each of the view's timers.
 pub fn Player.wait(edit self, time: Duration) {
   var left = time

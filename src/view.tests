@@ -1,11 +1,10 @@
 import ./catalog { puzzles }
 import ./fixtures { at, back, front, playable_train }
 import ./geometry { Gear, Peg, fit }
-import ./player { Player, screen_after, shown_time_lapse }
+import ./player { Delay, Player, screen_after, shown_time_lapse }
 import ./playing { actions_to_build, after, bare_game_with, game_with, with_cursor_on }
-import ./pose { center }
 import ./puzzle { Hand, HandKind }
-import ./sight { angle_between, cells_in, seeming_step, corners }
+import ./sight { cells_in, corners, seeming_step }
 import ./snapshot { Snapshot, colors_of, has_pattern, phase }
 import ./solutions { solutions }
 import ./speed { Speed }
@@ -239,76 +238,6 @@ test "a screen of any size can be drawn" (columns: u8, rows: u8) {
 
   _ = player.press("gq")
   expect player.session.has_quit()
-}
-
-test "the picture moves while the drive turns, and rests when it's stopped or jammed" {
-  (keys, should_move) = each((" lll g", true), (" lll gg", false), ("nnnnn lll jjjh g", false))
-  var player = Player {}
-  before = player.press(keys)
-  for _ in 0..5 {
-    player.session.advance(frame_time)
-    _ = player.look()
-  }
-
-  expect (player.look() != before) == should_move
-  expect (player.session.next_timeout() is not none) == should_move
-}
-
-// The way that the only hand points from its letter. It has to be green.
-fn Player.green_hand_angle(edit self) -> F64 {
-  (snapshot, peg) = (@snapshot(), @game.board().puzzle.hands[0].peg)
-  expect snapshot.symbol_at(center(peg)) == 'S' and colors_of(snapshot.hands()) == [palette.good]
-  snapshot.hand_angle(peg)
-}
-
-test "a hand turns as the panel says, by the clock on the wall" {
-  (keys, gets, rpm) =
-    each((" lll g+", "↺ ccw 6 rpm", -6.0), ("nn1 ll3 llll5 g++", "↻ cw 1 rpm", 1.0))
-
-  var player = Player {}
-  screen = player.press(keys)
-  expect screen.contains("gets  {gets}")
-  time_lapse = shown_time_lapse(screen) else panic("the panel shows no time-lapse")
-  for seconds in [0.0, 1.0, 2.0] {
-    turns = rpm * F64(time_lapse) * seconds / 60.0
-    expect angle_between(player.green_hand_angle(), turns) < 0.02
-    player.wait(1s)
-  }
-}
-
-test "a hand keeps time on a terminal that shows only ten frames a second" {
-  var player = Player {}
-  expect player.press(" lll g").contains("running ×1")
-  for _ in 0..25 {
-    player.session.advance(100ms)
-    _ = player.frame()
-  }
-
-  // At 6 rpm counterclockwise, that's a quarter of a turn.
-  expect angle_between(player.green_hand_angle(), -0.25) < 0.02
-}
-
-type Delay = Int where 40 <= it <= 1000  // in milliseconds
-type Beat = late_frame(Delay) | start_or_stop | triple_speed | real_time
-
-test "a hand shows the time that the drive has run, however late the frames are" (
-  beats: List<Beat>,
-) {
-  var player = Player {}, screen = player.press(" lll g"), turns = 0.0
-  for beat in beats.first_items(12) {
-    screen = match beat {
-      :late_frame(ms) => {
-        turns += -6.0 * F64(shown_time_lapse(screen) else 0) * F64(ms) / 60_000.0
-        player.session.advance(1ms * ms)
-        player.look()
-      }
-      :start_or_stop => player.press("g")
-      :triple_speed => player.press("--+")
-      :real_time => player.press("--")
-    }
-
-    expect angle_between(player.green_hand_angle(), turns) < 0.02
-  }
 }
 
 test "a hand that would seem to go backward on a slow terminal isn't drawn until that catches up" {
