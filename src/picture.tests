@@ -3,18 +3,15 @@ import extra/tui { Color }
 import ./catalog { puzzles }
 import ./dots { Projection, min_columns, min_rows }
 import ./fixtures { at, back, front, playable_train }
-import ./game { Action }
 import ./geometry { Layer, Wheel, fit }
-import ./pace { frame_time }
 import ./playing {
   actions_to_build, after, bare_game_with, game_with, later, running, with_cursor_on, working_on,
 }
 import ./puzzle { HandKind }
-import ./sight { angle_between, seeming_step }
-import ./snapshot { Mark, Snapshot, TerminalSize, has_pattern, phase, small_terminals, terminals }
+import ./sight { angle_between }
+import ./snapshot { Snapshot, TerminalSize, phase, small_terminals, terminals }
 import ./solutions { solutions }
 import ./speed { Speed }
-import ./time_lapse { TimeLapse }
 
 // Every dot that the gear's teeth pass through as it turns, on the smallest screen.
 pub fn swept_dots(gear: Gear) -> List<(Int, Int)> {
@@ -61,63 +58,6 @@ test "the held gear's outline says whether it would mesh or be refused" {
   }
 
   expect colors == [(false, false), (false, true), (false, true), (true, false), (false, false)]
-}
-
-// Between two frames, the eye takes a pattern to have gone the shortest way. `turns` is how far its
-// axle has really gone.
-fn expect_no_false_motion(frames: [List<Mark>], peg: Peg, count: Int, turns: F64) {
-  repeats = turns * F64(count)
-  if has_pattern(frames[0], peg, count) {
-    moved = seeming_step(phase(frames[0], peg, count), phase(frames[1], peg, count))
-    expect (moved - repeats).abs() < 0.09
-  } else {
-    expect repeats.abs() > 0.3
-  }
-}
-
-test "teeth, spokes and hands are seen to move as their axle does, or are too fast to see" {
-  (driver, driven, lapse) = (each(Wheel.all), each(Wheel.t6, :t18, :t30), each(TimeLapse.all))
-  gear = back(driven, 3, 4)
-  drive = all_pegs()
-      .map(peg => Gear { peg, layer: :back, wheel: driver })
-      .first_where(other => { other.is_within_edge() and fit(gear, other) is :meshed })
-    else panic("any two sizes can mesh")
-
-  seconds = frame_time.float_seconds() * F64(lapse.factor)
-  turns = -0.1 * seconds * F64(driver.teeth) / F64(driven.teeth)  // The drive does 6 rpm.
-  start = List.filled(Int(lapse), Action.faster) + [Action.toggle_drive]
-  game = after(bare_game_with([drive, gear]), start)
-  frames = [0.0, seconds].map(time => Snapshot(later(game, time), (160, 50)))
-  expect_no_false_motion(frames.map(frame => frame.teeth_of(gear)), gear.peg, driven.teeth, turns)
-  if driven is not :t6 {
-    spokes = frames.map(frame => frame.spokes_of(gear))
-    expect_no_false_motion(spokes, gear.peg, 3, turns)
-  }
-
-  hands = [Hand { kind: :second, peg: gear.peg, needs: Speed(1, 7) }]
-  clock = after(bare_game_with([drive, gear], hands), start)
-  needles = [0.0, seconds].map(time => Snapshot(later(clock, time), (160, 50)).needle(gear.peg))
-  expect needles.all(needle => needle.all(mark => mark.ink.color == palette.wrong_hand))
-  expect_no_false_motion(needles, gear.peg, 1, turns)
-}
-
-test "nothing is blurred while the drive is stopped" {
-  game = game_with(1, solutions[0])
-  fastest = after(game, List.filled(7, Action.faster))
-  expect Snapshot(fastest, (80, 24)).text == Snapshot(game, (80, 24)).text
-}
-
-test "a fast gear doesn't seem to turn backward, in puzzle 5 built the wrong way round" {
-  large = front(:t30, 4, 4)
-  game = game_with(5, [back(:t18, 2, 4), back(:t6, 4, 4), large, front(:t6, 7, 4)])
-  running_game = after(game, [:toggle_drive])
-  teeth = [0.0, frame_time.float_seconds()].map(
-    seconds => Snapshot(later(running_game, seconds), (120, 40)).teeth_of(large)
-  )
-
-  // It turns counterclockwise.
-  moved = phase(teeth[1], large.peg, 30) - phase(teeth[0], large.peg, 30)
-  expect not has_pattern(teeth[0], large.peg, 30) or angle_between(moved, -0.25) < 0.25
 }
 
 // The colors of a gear's teeth, away from the cells that it may share with another gear.

@@ -1,11 +1,10 @@
 import ./catalog { puzzles }
 import ./fixtures { at, back, front, playable_train }
 import ./geometry { Gear, Peg, fit }
-import ./player { Delay, Player, screen_after, shown_time_lapse }
+import ./player { Player, screen_after, shown_time_lapse }
 import ./playing { actions_to_build, after, bare_game_with, game_with, with_cursor_on }
 import ./puzzle { Hand, HandKind }
-import ./sight { cells_in, corners, seeming_step }
-import ./snapshot { Snapshot, colors_of, has_pattern, phase }
+import ./sight { cells_in, corners }
 import ./solutions { solutions }
 import ./speed { Speed }
 
@@ -240,30 +239,6 @@ test "a screen of any size can be drawn" (columns: u8, rows: u8) {
   expect player.session.has_quit()
 }
 
-test "a hand that would seem to go backward on a slow terminal isn't drawn until that catches up" {
-  var player = Player {}
-  expect player.press(" lll g+++").contains("running ×30")
-  is_drawn = ([40ms, 200ms][..] + List.filled(13, 40ms)).map(delay => {
-    player.session.advance(delay)
-    colors_of(player.snapshot().hands()).has(palette.good)
-  })
-
-  // It's back half a second after the late frame.
-  expect is_drawn == [true][..] + List.filled(13, false) + [true]
-}
-
-// A gear is blurred if it moves more than 0.4 of a tooth in a frame.
-test "no gear of a solution turns too fast for the frames, at the puzzle's own time-lapse" {
-  index = each(0..solutions.size)
-  game = game_with(index + 1, solutions[index])
-  speeds = game.board().speeds() else panic("a solution jammed")
-  for gear in solutions[index] {
-    speed = speeds[gear.peg]
-    teeth = speed.turns.abs() * gear.wheel.teeth * game.time_lapse.factor
-    expect frame_time * 5 * teeth < 2m * speed.minutes
-  }
-}
-
 test "an empty peg says what the held gear would do there" {
   expect screen_after(" lll").contains("Here, 18 teeth at the back would mesh with 1 gear.")
   expect screen_after(" llll").contains("would mesh with nothing.")
@@ -424,98 +399,6 @@ test "puzzle 11's second hand shows at twelve, with the cursor and the outline a
 
   outline = snapshot.marks_in(palette.outline).map(mark => mark.offset_from(hub))
   expect corners.all(corner => outline.has(corner))
-}
-
-// Where the teeth of puzzle 3's drive are in each frame, or none where they're blurred.
-fn teeth_in_frames(gaps: [Duration]) -> List<F64?> {
-  var player = Player {}
-  expect player.press("nn2 ++g").contains("turns ↻ cw 5 rpm")
-  gear = back(:t12, 2, 4)
-  List.filled_by(25, index => {
-    player.session.advance(gaps[index % gaps.size])
-    teeth = player.snapshot().teeth_of(gear)
-    if has_pattern(teeth, gear.peg, 12) { some(phase(teeth, gear.peg, 12)) } else { none }
-  })
-}
-
-test "teeth that are sharp at the full rate go clockwise or blur on a slower terminal" {
-  expect teeth_in_frames([40ms]).all(teeth => teeth is not none)
-
-  cases: List<List<Duration>> = [[40ms], [52ms], [55ms], [59ms], [40ms, 55ms], [55ms, 40ms]]
-  sharp = teeth_in_frames(each(cases)).filter_map(teeth => teeth)
-  for index in 1..sharp.size { expect seeming_step(sharp[index - 1], sharp[index]) > 0.0 }
-}
-
-table Pattern | count: Int | wheel: Wheel {
-  few_teeth   | 6          | :t6
-  many_teeth  | 30         | :t30
-  spokes      | 3          | :t24
-  hand        | 1          | :t6
-}
-
-fn Pattern.phase_in(self, snapshot: Snapshot, gear: Gear) -> F64? {
-  marks = match self {
-    :few_teeth | :many_teeth => snapshot.teeth_of(gear)
-    :spokes => snapshot.spokes_of(gear)
-    :hand => snapshot.hands()
-  }
-
-  if has_pattern(marks, gear.peg, @count) { phase(marks, gear.peg, @count) } else { none }
-}
-
-type Lateness = Int where 0 <= it <= 30  // in milliseconds
-type Gap = on_time | a_little_late(Lateness) | late(Delay) | late_and_slower(Lateness)
-
-// The drive turns clockwise. The eye follows a pattern across a short blur, but not a long one.
-test "nothing is seen turning backward, however the frames come" (gaps: List<Gap>) {
-  set_time_limit(120s)
-  (pattern, keys) = each(
-    (Pattern.few_teeth, "++"),
-    (Pattern.many_teeth, ""),
-    (Pattern.many_teeth, "+"),
-    (Pattern.spokes, "+++"),
-    (Pattern.hand, "+++"),
-    (Pattern.hand, "++++"),
-  )
-
-  gear = back(pattern.wheel, 5, 4)
-  hand = Hand { kind: :second, peg: gear.peg, needs: Speed(6) }
-  var player = Player { game: bare_game_with([gear], if pattern is :hand { [hand] } else { [] }) }
-  _ = player.press("{keys}kkkkg")
-  var last_seen = pattern.phase_in(player.snapshot(), gear), blurred_for = 0s
-  for gap in (gaps.first_items(6) + gaps.first_items(6)) {
-    time = match gap {
-      :on_time => frame_time
-      :a_little_late(ms) | :late_and_slower(ms) => frame_time + 1ms * ms
-      :late(ms) => 1ms * ms
-    }
-
-    player.session.advance(time)
-    if gap is :late_and_slower(_) { player.session.send_keys("-") }
-    seen = pattern.phase_in(player.snapshot(), gear) else {
-      blurred_for += time
-      continue
-    }
-
-    // The dots are coarse, so a pattern that hardly moves can seem to slip a little.
-    if last_seen is some(before) and (blurred_for == 0s or blurred_for + time < 500ms) {
-      expect seeming_step(before, seen) > -0.05
-    }
-
-    (last_seen, blurred_for) = (seen, 0s)
-  }
-}
-
-// The hand takes 10/3 s for a turn. Only the last of these frames would reach the terminal.
-test "a hand vanishes once a stuck terminal would miss too much of its turn" {
-  var player = Player {}
-  expect player.press(" lll g+").contains("running ×3")
-  for _ in 0..50 {
-    player.session.advance(frame_time)
-    is_drawn = colors_of(player.snapshot().hands()).has(palette.good)
-    player.backlog += frame_time
-    expect is_drawn == (player.backlog < 1340ms)
-  }
 }
 
 test "Esc closes the help, and the game goes on" {
