@@ -128,6 +128,16 @@ pub fn Snapshot.teeth_of(self, gear: Gear) -> List<Mark> {
   })
 }
 
+// Each color of a gear's teeth, and whether it's dim, away from cells that another gear may share.
+pub fn Snapshot.tooth_inks(self, gear: Gear) -> List<(Color, Bool)> {
+  others = @game.board().gears.filter(other => other != gear)
+  teeth = @marks.filter(mark => {
+    mark.height_over(gear).abs() < 0.3 and others.all(other => mark.height_over(other) > 0.9)
+  })
+
+  Set.of(teeth.map(mark => (mark.ink.color, mark.ink.dim))).keys()
+}
+
 // The dots that are well inside a gear's rim.
 pub fn Snapshot.spokes_of(self, gear: Gear) -> List<Mark> {
   @marks.filter(mark => mark.height_over(gear) < -0.7)

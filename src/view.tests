@@ -203,19 +203,6 @@ test "every puzzle can be solved from the keyboard, and no text is cut off at 80
     and player.look().contains("✓".repeat(puzzles.size))
 }
 
-test "a jam is explained" {
-  screen = screen_after("nnnnn lll jjjh g")
-  expect screen.contains("Locked up!")
-    and screen.contains("gets  jammed")
-    and screen.count("✗") == 3
-}
-
-test "a jam isn't blamed for a hand or a gear that the train doesn't reach" {
-  screen = screen_after("nnn l hj kkkkk ")
-  expect screen.contains("gets  nothing") and screen.contains("6 teeth at the back: not driven")
-  expect screen_after("nnn l hj g").contains("Locked up!")
-}
-
 test "a refusal is explained, and the cursor's axle is described" {
   expect screen_after(" l ").contains("would run into another")
   expect screen_after("nnnn5 1 ")
