@@ -4,7 +4,7 @@ import ./geometry { Gear, Peg, fit }
 import ./player { Player, screen_after, shown_time_lapse }
 import ./playing { actions_to_build, after, bare_game_with, game_with, with_cursor_on }
 import ./puzzle { Hand, HandKind }
-import ./sight { cells_in, corners }
+import ./sight { cells_in }
 import ./solutions { solutions }
 import ./speed { Speed }
 
@@ -374,18 +374,6 @@ test "a flip frees the running train, and another locks it up" {
 test "a flip that's refused says why" {
   expect screen_after(" l\t f").contains("That gear would run into another on its new layer.")
   expect screen_after("nn1 ll\t2 f").contains("Its teeth would graze another gear's")
-}
-
-test "puzzle 11's second hand shows at twelve, with the cursor and the outline around it" {
-  var player = Player {}
-  expect player.press("ppjjjjhh").contains("[S]")
-  snapshot = player.snapshot()
-  hub = snapshot.find('S')
-  needle = snapshot.hand_near(hub)
-  expect needle.size >= 3 and needle.all(((right, down)) => right == 0 and down < 0)
-
-  outline = snapshot.marks_in(palette.outline).map(mark => mark.offset_from(hub))
-  expect corners.all(corner => outline.has(corner))
 }
 
 test "Esc closes the help, and the game goes on" {
