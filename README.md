@@ -94,7 +94,7 @@ That your work comes back isn't proved from end to end. It's only tested that th
 | game, time_lapse | The state of play, and each action |
 | workshop, save_file, saver, autosave | What's saved, its file and lock, loading and saving it, and the task that saves during play |
 | pose, dots, canvas, palette, picture | The drawing of the board |
-| pace, backlog | How fast the terminal takes frames, which decides what's blurred |
+| blur | How fast the terminal takes frames, which decides what's blurred |
 | panel, help, view, main | The rest of the screen, the keys and the terminal |
 
 The tests share a few helpers: fixtures and solutions have gears, playing sets up games, sight reads a frame back as cells and dots, and snapshot measures the gears in those.

@@ -2,7 +2,6 @@
 import ./fixtures { back, front }
 import ./game { Action }
 import ./geometry { Gear, Peg, Wheel, all_pegs, fit }
-import ./pace { frame_time }
 import ./palette
 import ./player { Delay, Player }
 import ./playing { after, bare_game_with, game_with, later }
@@ -10,8 +9,6 @@ import ./puzzle { Hand }
 import ./sight { angle_between, seeming_step }
 import ./snapshot { Mark, Snapshot, colors_of, has_pattern, phase }
 import ./solutions { solutions }
-import ./speed { Speed }
-import ./time_lapse { TimeLapse }
 
 // Frames that are on time.
 
@@ -86,6 +83,12 @@ test "no gear of a solution turns too fast for the frames, at the puzzle's own t
 
 // Frames that are late.
 
+test "a pace that the view keeps as bytes reads back the same" (pace: Pace) {
+  var encoded = List<u8>()
+  pace.encode_to(edit encoded)
+  expect Pace.decode(encoded) == pace
+}
+
 // Where the teeth of puzzle 3's drive are in each frame, or none where they're blurred.
 fn teeth_in_frames(gaps: [Duration]) -> List<F64?> {
   var player = Player {}
@@ -99,7 +102,7 @@ fn teeth_in_frames(gaps: [Duration]) -> List<F64?> {
 }
 
 test "teeth that are sharp at the full rate go clockwise or blur on a slower terminal" {
-  expect teeth_in_frames([40ms]).all(teeth => teeth is not none)
+  expect teeth_in_frames([frame_time]).all(teeth => teeth is not none)
 
   cases: List<List<Duration>> = [[40ms], [52ms], [55ms], [59ms], [40ms, 55ms], [55ms, 40ms]]
   sharp = teeth_in_frames(each(cases)).filter_map(teeth => teeth)
@@ -109,7 +112,7 @@ test "teeth that are sharp at the full rate go clockwise or blur on a slower ter
 test "a hand that would seem to go backward on a slow terminal isn't drawn until that catches up" {
   var player = Player {}
   expect player.press(" lll g+++").contains("running ×30")
-  is_drawn = ([40ms, 200ms][..] + List.filled(13, 40ms)).map(delay => {
+  is_drawn = ([frame_time, 200ms][..] + List.filled(13, frame_time)).map(delay => {
     player.session.advance(delay)
     colors_of(player.snapshot().hands()).has(palette.good)
   })

@@ -12,7 +12,7 @@ import tasks
 import terminal
 import extra/term_ui as ui
 import ./autosave { Autosave, Outbox }
-import ./backlog { Backlog, Sending, WatchedScreen }
+import ./blur { Backlog, Sending, WatchedScreen }
 import ./game { Game }
 import ./save_file
 import ./saver { Saver }

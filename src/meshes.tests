@@ -1,10 +1,10 @@
 // Gears that look meshed are meshed, and gears that look apart are apart.
 import colors { ColorSupport }
 import extra/tui { Color, Style }
+import ./blur { frame_time }
 import ./fixtures { at, back, front, playable_train }
 import ./game { Action, Game }
 import ./geometry { Gear, Layer, Peg, Wheel, all_pegs, fit }
-import ./pace { frame_time }
 import ./palette
 import ./picture { swept_dots }
 import ./player { Player }

@@ -1,9 +1,9 @@
 // Each gear and hand is drawn turning as its axle does, and nothing else turns it. blur.tests has
 // those that are too fast to see.
+import ./blur { frame_time }
 import ./fixtures { at, back, front, playable_train }
 import ./game { Game }
 import ./geometry { Peg, Wheel }
-import ./pace { frame_time }
 import ./palette
 import ./player { Delay, Player, shown_time_lapse }
 import ./playing { after, bare_game_with, game_with, later, running, with_cursor_on, working_on }

@@ -1,5 +1,6 @@
 // Draws the pegboard and everything on it.
 import extra/tui { Frame, Style }
+import ./blur { Exposure, Pace }
 import ./canvas { Canvas }
 import ./game { Game }
 import ./geometry { Gear, Peg, all_pegs }
@@ -17,27 +18,24 @@ const half_tooth = 0.23
 // The distance from one tooth to the next, near enough.
 const tooth_pitch = 1.0
 
-// Like a wagon wheel in a film, a pattern that moves half of its length between frames seems to go
-// backward. It's blurred from a little less than that, which leaves room for the jitter that
-// pace.stet doesn't count.
-const longest_stride = 0.4
+const spoke_count = 3
 
 // What one picture is drawn from.
 type Scene {
   game: read Game,
-  exposure: Duration,  // how long the train runs between frames, counting the time-lapse
+  exposure: Exposure,
   meshes: List<Mesh>,
   speeds: Speeds,
   angles: Map<Gear, F64>,
   offenders: Set<Gear>,
 }
 
-pub fn draw(edit frame: Frame, game: Game, between_frames: Duration) {
+pub fn draw(edit frame: Frame, game: Game, pace: Pace) {
   board = game.board()
   meshes = board.meshes()
   scene = Scene {
     game,
-    exposure: if game.is_moving() { between_frames * game.time_lapse.factor } else { 0s },
+    exposure: pace.exposure(game),
     meshes,
     speeds: board.speeds() else Speeds(),
     angles: pose.gear_angles(board.gears, meshes, peg => game.angle(peg)),
@@ -93,10 +91,9 @@ fn contact(mesh: Mesh) -> Point {
   from.toward(from.angle_to(to), share * from.distance_to(to))
 }
 
-// How far the axle on this peg turns between frames, whichever way.
-fn Scene.stride(self, peg: Peg) -> F64 {
-  speed = @speeds.get(peg) else return 0.0
-  speed.turns_in(@exposure).abs()
+// Whether a pattern that repeats so many times around the axle on this peg is too fast to see.
+fn Scene.is_blurred(self, peg: Peg, repeats: Int) -> Bool {
+  @speeds.get(peg) is some(speed) and @exposure.blurs(speed, repeats)
 }
 
 fn Scene.ink(self, gear: Gear) -> Style {
@@ -121,7 +118,14 @@ fn Scene.draw_gear(self, edit canvas: Canvas, gear: Gear) {
   face = if @offenders.has(gear) { palette.jam_face } else { palette.face(gear.layer) }
   canvas.tint(hub, radius - tooth_depth, face)
 
-  shape = GearShape(gear, @angles[gear], canvas.dot(), @stride(gear.peg))
+  shape = GearShape(
+    gear,
+    @angles[gear],
+    canvas.dot(),
+    has_blurred_teeth: @is_blurred(gear.peg, gear.wheel.teeth),
+    has_blurred_spokes: @is_blurred(gear.peg, spoke_count),
+  )
+
   canvas.paint(gear.layer, hub, radius + tooth_depth, @ink(gear), point => shape.covers(point))
 }
 
@@ -135,12 +139,19 @@ type GearShape {
   has_blurred_teeth: Bool,
 }
 
-// Teeth that are too fast to see become a solid band, and spokes that are too fast vanish.
-fn GearShape.new(gear: Gear, angle: F64, dot: F64, stride: F64 = 0.0) -> GearShape {
+// Blurred teeth become a solid band, and blurred spokes vanish.
+fn GearShape.new(
+  gear: Gear,
+  angle: F64,
+  dot: F64,
+  has_blurred_teeth: Bool = false,
+  has_blurred_spokes: Bool = false,
+) -> GearShape {
   hub = center(gear.peg)
-  var spokes = [0.0, 1.0, 2.0].map(third => Ray(hub, angle + third / 3.0, 1.1 * dot))
-  if stride * F64(spokes.size) > longest_stride { spokes.clear() }
-  has_blurred_teeth = stride * F64(gear.wheel.teeth) > longest_stride
+  spokes = List.filled_by(if has_blurred_spokes { 0 } else { spoke_count }, index => {
+    Ray(hub, angle + F64(index) / F64(spoke_count), 1.1 * dot)
+  })
+
   GearShape { gear, hub, angle, dot, spokes, has_blurred_teeth }
 }
 
@@ -162,7 +173,7 @@ fn Scene.hand_ink(self, hand: Hand) -> Style {
 }
 
 fn Scene.draw_hand(self, edit canvas: Canvas, hand: Hand) {
-  if @stride(hand.peg) > longest_stride { return }
+  if @is_blurred(hand.peg, repeats: 1) { return }
 
   (hub, angle) = (center(hand.peg), @game.angle(hand.peg))
   (full_length, dots_wide) = match hand.kind {

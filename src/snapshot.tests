@@ -2,10 +2,10 @@
 // of the shapes and angles that were drawn.
 import math { tau }
 import extra/tui { Color, Frame, Style }
+import ./blur { Pace }
 import ./dots { Projection }
 import ./game { Game }
 import ./geometry { Gear, Peg }
-import ./pace { frame_time }
 import ./palette
 import ./panel
 import ./picture
@@ -36,9 +36,10 @@ pub data Snapshot {
   marks: List<Mark>,
 }
 
+// The picture on a terminal that keeps up with the frames.
 pub fn Snapshot.new(take game: Game, terminal: TerminalSize) -> Snapshot {
   var frame = blank_board(terminal)
-  picture.draw(edit frame, game, frame_time)
+  picture.draw(edit frame, game, Pace())
   Snapshot.of(game, frame)
 }
 

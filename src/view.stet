@@ -1,12 +1,11 @@
 // The screen's layout, and what each key does.
-import bytes
 import extra/term_ui as ui
 import extra/tui { Key, Style }
+import ./blur { Pace, frame_time }
 import ./dots
 import ./game { Action, Game, Notice }
 import ./geometry { Wheel }
 import ./help
-import ./pace { LateFrames, frame_time }
 import ./palette
 import ./panel
 import ./picture
@@ -58,39 +57,33 @@ pub fn show(edit game: Game, is_unsaved: Bool = false, backlog: Duration = 0s) {
     }
 
     handle_keys(edit game)
-    between_frames = if game.is_moving() { animate(edit game, backlog) } else { frame_time }
-    workbench(game, columns, rows, between_frames, is_unsaved)
+    pace = if game.is_moving() { animate(edit game, backlog) } else { Pace() }
+    workbench(game, columns, rows, pace, is_unsaved)
     if game.is_help_open and help.show(is_unsaved) { game.apply(:toggle_help) }
   })
 }
 
-// When the last frame was drawn, and those that were late.
-type Frames = (Duration, LateFrames)
-
-// A frame can be late, so the train moves on by the time that has really passed. The view forgets
-// the last frame whenever the train isn't moving, so that time isn't counted. Returns the time
-// between frames.
-fn animate(edit game: Game, backlog: Duration) -> Duration {
+// A frame can be late, so the train moves on by the time that has really passed.
+fn animate(edit game: Game, backlog: Duration) -> Pace {
   now = ui.elapsed()
-  var between_frames = frame_time
-  ui.with_state(
-    "animation",
-    "train",
-    (now, LateFrames()),
-    bytes.try_decode<Frames>,
-    bytes.encode_to<Frames>,
-    (edit frames) => {
-      if ui.every("frame", frame_time) {
-        gap = now - replace(edit frames.0, now)
-        game.pass_time(gap)
-        pace.note_frame(edit frames.1, now, max(gap, backlog + frame_time), game.time_lapse)
-      }
+  update_pace(now, (edit pace) => {
+    if ui.every("frame", frame_time) {
+      game.pass_time(pace.since_last_frame(now))
+      pace.note_frame(now, backlog, game.time_lapse)
+    }
+  })
+}
 
-      between_frames = pace.between_frames(frames.1, game.time_lapse)
-    },
-  )
+// Keeps the pace from one frame to the next. A frame that doesn't call this forgets it, so the time
+// that the train stands still isn't counted.
+fn update_pace(now: Duration, update: fn(edit Pace)) -> Pace {
+  var latest = Pace(now)
+  ui.with_state("animation", "train", latest, Pace.decode, Pace.encode_to, (edit pace) => {
+    update(edit pace)
+    latest = pace
+  })
 
-  between_frames
+  latest
 }
 
 fn handle_keys(edit game: Game) {
@@ -103,7 +96,7 @@ fn handle_keys(edit game: Game) {
   }
 }
 
-fn workbench(game: Game, columns: Int, rows: Int, between_frames: Duration, is_unsaved: Bool) {
+fn workbench(game: Game, columns: Int, rows: Int, pace: Pace, is_unsaved: Bool) {
   ui.column(
     height: :fill,
     style: Style { color: palette.text, background: palette.backdrop },
@@ -112,7 +105,7 @@ fn workbench(game: Game, columns: Int, rows: Int, between_frames: Duration, is_u
         panel.show(game, rows - footer_rows, is_unsaved)
         ui.column(width: :fill, () => {
           ui.label(game.board().puzzle.brief, style: Style { italic: true }, align: :center)
-          ui.canvas((edit frame) => picture.draw(edit frame, game, between_frames))
+          ui.canvas((edit frame) => picture.draw(edit frame, game, pace))
         })
       })
 
