@@ -10,24 +10,28 @@ pub shared port Autosave = Outbox {
   post,
   close,
   workshop,
-  has_failed,
+  is_unsaved,
   has_news,
-  take_change,
-  report,
+  begin_save,
+  end_save,
   ask_for_save,
   is_idle,
 }
 
+// A change that's posted during a save makes another one due.
+type Progress = idle | due | saving | saving_and_due
+
+// The last three fields are independent. A save that's due is still made after the outbox is
+// closed, and `is_unsaved` stays as the last save left it until the next one has ended.
 pub type Outbox {
   latest: Workshop,
-  is_new: Bool = false,
-  is_saving: Bool = false,
+  progress: Progress = :idle,
   is_closed: Bool = false,
-  is_failing: Bool,
+  is_unsaved: Bool,
 }
 
-pub fn Outbox.new(take latest: Workshop, is_failing: Bool) -> Outbox {
-  Outbox { latest, is_failing }
+pub fn Outbox.new(take latest: Workshop, is_unsaved: Bool) -> Outbox {
+  Outbox { latest, is_unsaved }
 }
 
 // Posting the same workshop again does nothing.
@@ -38,7 +42,11 @@ pub fn Outbox.post(edit self, take workshop: Workshop) {
 }
 
 fn Outbox.ask_for_save(edit self) {
-  @is_new = true
+  @progress = match @progress {
+    :idle | :due => :due
+    :saving | :saving_and_due => :saving_and_due
+  }
+
   news.wake_all()
 }
 
@@ -49,19 +57,21 @@ pub fn Outbox.close(edit self) {
 
 pub fn Outbox.workshop(self) -> Workshop { @latest }
 
-pub fn Outbox.has_failed(self) -> Bool { @is_failing }
+pub fn Outbox.is_unsaved(self) -> Bool { @is_unsaved }
 
-fn Outbox.has_news(self) -> Bool { @is_new or @is_closed }
+fn Outbox.has_news(self) -> Bool { @progress is :due or @is_closed }
 
-fn Outbox.is_idle(self) -> Bool { not @is_new and not @is_saving }
+fn Outbox.is_idle(self) -> Bool { @progress is :idle }
 
-fn Outbox.take_change(edit self) -> Workshop? {
-  @is_saving = replace(edit @is_new, false)
-  if @is_saving { @latest } else { none }
+fn Outbox.begin_save(edit self) -> Workshop? {
+  if @progress is not :due { return none }
+  @progress = :saving
+  @latest
 }
 
-fn Outbox.report(edit self, is_failing: Bool) {
-  (@is_saving, @is_failing) = (false, is_failing)
+fn Outbox.end_save(edit self, is_unsaved: Bool) {
+  @progress = if @progress is :saving_and_due { :due } else { :idle }
+  @is_unsaved = is_unsaved
   news.wake_all()
 }
 
@@ -74,8 +84,8 @@ pub fn catch_up() {
 
 // Runs until the outbox is closed. Changes that come during a save are saved together after it.
 pub fn run(edit saver: Saver) {
-  while news.wait_until(() => Autosave.has_news()) and Autosave.take_change() is some(workshop) {
+  while news.wait_until(() => Autosave.has_news()) and Autosave.begin_save() is some(workshop) {
     saver.save(workshop) catch _ {}  // Quitting tries again, and gives the reason.
-    Autosave.report(saver.is_behind())
+    Autosave.end_save(saver.is_unsaved())
   }
 }

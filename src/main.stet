@@ -44,7 +44,7 @@ fn play(take game: Game, screen: terminal.Screen) -> ui.Ending {
       save_before_suspending()
       view.show(
         edit draft,
-        is_unsaved: Autosave.has_failed(),
+        is_unsaved: Autosave.is_unsaved(),
         backlog: Backlog.age(Clock.monotonic()),
       )
       Autosave.post(draft.workshop())
@@ -106,5 +106,5 @@ fn main() -> u8 {
 
   options = cli.read<Options>("clockwork") catch e { return cli.report(e) }
   var (game, keeper) = load(options) catch e { return io.report(1, "clockwork: {e}") }
-  with Autosave = Outbox(game.workshop(), keeper.is_behind()) { run(game, edit keeper) }
+  with Autosave = Outbox(game.workshop(), keeper.is_unsaved()) { run(game, edit keeper) }
 }

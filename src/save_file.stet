@@ -55,7 +55,7 @@ pub fn SaveFile.write(edit self, contents: [u8]) {
   if not (@lock is some(lock) and lock.is_in_place()) { @lock_late() }
   path = copy @path
   io.update(path, had => {
-    if had is some(found) { @recognize(found) }
+    if had is some(found) { @adopt_contents(found) }
     @attempted = copy contents
     copy contents
   })
@@ -63,15 +63,18 @@ pub fn SaveFile.write(edit self, contents: [u8]) {
   @contents = @attempted.take()
 }
 
-// Fails unless this game read or wrote what's been found in the save.
-fn SaveFile.recognize(edit self, found: [u8]) {
-  if @contents != found and @attempted != found { fail io.error(@path, :changed) }
+// Whether this game read or wrote what's been found in the save.
+fn SaveFile.is_own(self, found: [u8]) -> Bool { @contents == found or @attempted == found }
+
+// Notes what the save really holds, before another attempt is made. Fails unless it's this game's.
+fn SaveFile.adopt_contents(edit self, found: [u8]) {
+  if not @is_own(found) { fail io.error(@path, :changed) }
   @contents = copy found
 }
 
 // While this game had no lock, another may have saved. That save is left free for it to reopen.
 fn SaveFile.lock_late(edit self) {
   lock = Lock(@path)
-  if contents_of(@path) is some(found) { @recognize(found) }
+  if contents_of(@path) is some(found) { @adopt_contents(found) }
   @lock = lock
 }

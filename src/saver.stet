@@ -26,10 +26,11 @@ pub fn load(path: Path) -> (Game, Saver) {
   (game, Saver { place: :file(file), saved })
 }
 
-pub fn Saver.is_behind(self) -> Bool { @saved is none }
+// This is what the screen shows as "not saved".
+pub fn Saver.is_unsaved(self) -> Bool { @saved is none }
 
 pub fn Saver.save(edit self, workshop: Workshop) {
-  claim @is_behind() == fails
+  claim @is_unsaved() == fails
 
   is_unchanged = @saved.take() == workshop
   match edit @place {

@@ -308,12 +308,12 @@ test "whatever happens to the save, nobody's work is lost without a word" (
   on_machine(() => {
     if not is_new { quit_after(start(), " ") }
     app = start()
-    var theirs: Text? = none, open = 0, is_behind = false, is_disk_broken = false
+    var theirs: Text? = none, open = 0, is_unsaved = false, is_disk_broken = false
     for happening in happenings.first_items(10) {
       match happening {
         :play => {
           app.type_text("n")
-          (open, is_behind) = (open + 1, theirs is not none or is_disk_broken)
+          (open, is_unsaved) = (open + 1, theirs is not none or is_disk_broken)
         }
         :replace => theirs = "a backup"
         :empty => theirs = ""
@@ -337,14 +337,14 @@ test "whatever happens to the save, nobody's work is lost without a word" (
       }
 
       scenarios.wait(1s)
-      expect screen(app).contains("not saved") == is_behind
+      expect screen(app).contains("not saved") == is_unsaved
       if theirs is not none { expect read_file("my.save") == theirs }
-      if happening is :play and not is_behind { expect saved_puzzle() == open }
+      if happening is :play and not is_unsaved { expect saved_puzzle() == open }
     }
 
     set_disk_fault(:ok)
     app.type_text(if quits_by_key { "q" } else { "\x03" })
-    is_refused = is_behind and theirs is not none
+    is_refused = is_unsaved and theirs is not none
     expect app.wait_for_exit(5s) == if is_refused { 1 } else if quits_by_key { 0 } else { 130 }
     expect app.stderr().contains("changed") == is_refused
     if theirs is not none or (is_new and open == 0) {
