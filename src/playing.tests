@@ -3,6 +3,7 @@ import ./game { Action, Game }
 import ./geometry { Gear, Layer, Peg, Wheel }
 import ./puzzle { Hand, Puzzle }
 import ./speed { Speed }
+import ./workshop { Workshop }
 
 fn moves(from: Peg, to: Peg) -> List<Action> {
   (right, down) = (to.column - from.column, to.row - from.row)
@@ -73,3 +74,6 @@ pub fn later(take game: Game, seconds: F64) -> Game {
   game.pass_time(1us * micros)
   game
 }
+
+// The game that a save opens, or none if there's no save. This fails if the save is refused.
+pub fn reopened(save: [u8]?) -> Game? { Game.resume(Workshop.decode(try save)) }

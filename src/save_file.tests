@@ -43,7 +43,7 @@ test "a game that has no lock takes it when it can write again" {
   expect SaveFile.open("home/save") fails InUse {}
 }
 
-test "but it doesn't overwrite what another game has saved in the meantime" {
+test "a game that had no lock doesn't overwrite what another game has saved in the meantime" {
   var file = file_without_lock(), other = SaveFile.open("home/save")
   expect file.write("mine") fails io.Error { reason: :busy, .. }
   other.write("theirs")

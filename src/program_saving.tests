@@ -1,13 +1,16 @@
-// These run the real main on a simulated machine, with a terminal of 80 by 24.
+// Saving and loading in the whole program. These run the real main on a simulated machine, with a
+// terminal of 80 by 24.
 import file_details
 import sim
 import extra/tui
 import server/scenarios {
-  HostProcess, becomes_true, main_host, read_file, set_disk_fault, start_command, write_file,
+  HostProcess, becomes_true, main_host, read_file, read_file_bytes, set_disk_fault, start_command,
+  write_file,
 }
 import ./fixtures
-import ./geometry
+import ./game { Game }
 import ./main
+import ./playing { reopened }
 
 fn on_machine(scene: fn()) {
   scenarios.run(main.main, autostart: false, settings: ["HOME=/here"], scene: scene)
@@ -36,6 +39,8 @@ fn quit_after(app: HostProcess, keys: Str) {
   app.type_text("{keys}q")
   expect app.wait_for_exit(5s) == 0
 }
+
+fn saved_game() -> Game? { reopened(read_file_bytes("my.save")) }
 
 // Returns what the program said, which must be without taking the screen.
 fn refusal() -> Text {
@@ -99,7 +104,7 @@ test "a flip can win, and is saved like any other change" with scenarios {
     expect press(next, "lll", "18 teeth at the front: not driven").contains("✓···········")
     _ = press(next, "b", "That looks right.")
     quit_after(next, "")
-    expect saved_gears() == [fixtures.back(:t18, 4, 4), fixtures.back(:t18, 7, 4)]
+    expect saved_game()?.board().gears == [fixtures.back(:t18, 4, 4), fixtures.back(:t18, 7, 4)]
   })
 }
 
@@ -175,13 +180,8 @@ test "play goes on after a failed save, and a later change saves everything" wit
     app.type_text(" ")
     expect becomes_true(1s, () => not screen(app).contains("not saved"))
     quit_after(app, "")
-    expect saved_gears().size == 2
+    expect saved_game()?.board().gears.size == 2
   })
-}
-
-fn saved_gears() -> List<geometry.Gear> {
-  saved = read_file("my.save") else return []
-  Game.resume(Workshop.decode(saved)).board().gears
 }
 
 test "quitting in any way tries a failed save once more" with scenarios {
@@ -198,7 +198,7 @@ test "quitting in any way tries a failed save once more" with scenarios {
       else => app.signal(:term)
     }
 
-    expect app.wait_for_exit(5s) == code and saved_gears().size == 1
+    expect app.wait_for_exit(5s) == code and saved_game()?.board().gears.size == 1
   })
 }
 
@@ -232,7 +232,8 @@ test "a kill or a power cut in busy play leaves a whole save, at most a second b
 
     row = List.filled_by(11, column => fixtures.back(:t6, column, 5))
     due = row.count(gear => (10 - gear.peg.column) * 150 + pause >= 1000)
-    expect saved_gears().size >= due and saved_gears() == row.first_items(saved_gears().size)
+    saved = (saved_game() else Game.new()).board().gears
+    expect saved.size >= due and saved == row.first_items(saved.size)
   })
 }
 
@@ -281,7 +282,7 @@ test "a save that's removed during play is written again on quitting" with scena
 
     next = start()
     shown = press(next, "", "best 2 gears")
-    expect shown.contains("✓···········") and saved_gears().size == 2
+    expect shown.contains("✓···········") and saved_game()?.board().gears.size == 2
     quit_after(next, "")
   })
 }
@@ -291,10 +292,6 @@ test "a new game that's quit with no change writes no save" with scenarios {
     quit_after(start(), "lg")
     expect read_file("my.save") is none
   })
-}
-
-fn saved_puzzle() -> Int {
-  Workshop.decode(read_file("my.save") else panic("there's no save")).open
 }
 
 // `edit_one_byte` keeps the size, and `break_disk` lets a save get partway.
@@ -339,7 +336,7 @@ test "whatever happens to the save, nobody's work is lost without a word" (
       scenarios.wait(1s)
       expect screen(app).contains("not saved") == is_unsaved
       if theirs is not none { expect read_file("my.save") == theirs }
-      if happening is :play and not is_unsaved { expect saved_puzzle() == open }
+      if happening is :play and not is_unsaved { expect saved_game()?.puzzle_index == open }
     }
 
     set_disk_fault(:ok)
@@ -350,7 +347,7 @@ test "whatever happens to the save, nobody's work is lost without a word" (
     if theirs is not none or (is_new and open == 0) {
       expect read_file("my.save") == theirs
     } else {
-      expect saved_puzzle() == open
+      expect saved_game()?.puzzle_index == open
     }
   })
 }
@@ -383,7 +380,7 @@ test "a change in the middle of a save is kept, unless it's just before the rena
   })
 }
 
-test "and so is one that comes while a slow disk is syncing" with scenarios {
+test "a change to the save that comes while a slow disk is syncing is kept" with scenarios {
   on_machine(() => {
     if each(true, false) { quit_after(start(), " ") }
     app = start()
@@ -402,16 +399,16 @@ test "a save that failed after its rename isn't taken for something else's" with
     app = start()
     set_disk_fault(:error_after(1), checks_next_run: false)
     _ = press(app, "n", "not saved")
-    expect saved_puzzle() == 1
+    expect saved_game()?.puzzle_index == 1
 
     // This one fails before its rename.
     _ = press(app, "n", "Slow Down")
     scenarios.wait(1s)
-    expect saved_puzzle() == 1
+    expect saved_game()?.puzzle_index == 1
 
     set_disk_fault(:ok)
     quit_after(app, "n")
-    expect saved_puzzle() == 3
+    expect saved_game()?.puzzle_index == 3
   })
 }
 
