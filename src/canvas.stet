@@ -1,35 +1,55 @@
 // A grid of cells that is drawn on in the board's own units, and then copied to the screen.
+//
+// A cell has only one color, and shows a symbol or else its dots. What's drawn later covers what
+// was there, in one of three ways:
+// - A gear adds its dots to a cell's, and removes any symbol.
+// - A hand or an outline does as `landing` says, which depends on how close it is to a mesh.
+// - A symbol hides any dots, even a glint.
 import extra/tui { Color, Frame, Style }
 import ./dots { Projection, braille }
 import ./geometry { Layer }
 import ./palette
 import ./pose { Point }
 
-// How close a cell is to the place where two gears meet, from the farthest to the closest.
-pub type Role = plain | near_mesh | mesh | glint
+// How close a cell is to the place where two gears meet.
+pub type Zone = clear | near_mesh | mesh | glint
 
-// A cell shows its symbol if it has one, and otherwise its dots. If a gear was the last to paint
-// it, `layer` is that gear's.
+// A line that's drawn across the gears. An outline is crowded if most of it is near a mesh.
+type Overlay = hand | outline | crowded_outline
+
+// Whether an overlay takes a cell for itself, adds its dots and its color to the teeth there, or
+// leaves the cell as it is.
+type Landing = over | among_teeth | behind
+
+table landing(zone: Zone, overlay: Overlay) -> Landing {
+  :clear              | _                => :over
+  :near_mesh          | :hand            => :over
+  :mesh               | :hand            => :among_teeth
+  :near_mesh or :mesh | :outline         => :behind
+  :near_mesh or :mesh | :crowded_outline => :among_teeth
+  :glint              | _                => :behind
+}
+
+// If a gear was the last to paint a cell, `layer` is that gear's.
 type Cell {
   dots: u8 = 0,
   symbol: Char? = none,
   ink: Style = Style {},
   background: Color = palette.pegboard,
   layer: Layer? = none,
-  role: Role = :plain,
+  zone: Zone = :clear,
 }
 
 fn Cell.glint(edit self, layer: Layer, ink: Style) {
-  if @layer == layer and @dots != 0 { (@ink, @role) = (ink, :glint) }
+  if @layer == layer and @dots != 0 { (@ink, @zone) = (ink, :glint) }
 }
 
-fn Cell.draw_over(edit self, dots: u8, ink: Style) {
-  self = Cell { dots, ink, background: @background, role: @role }
-}
-
-// A cell has only one color, so the teeth in it take this ink. A glint is left as it is.
-fn Cell.draw_among_teeth(edit self, dots: u8, ink: Style) {
-  if @role is not :glint { (@dots, @symbol, @ink) = (@dots | dots, none, ink) }
+fn Cell.draw_overlay(edit self, overlay: Overlay, dots: u8, ink: Style) {
+  match landing(@zone, overlay) {
+    :over => self = Cell { dots, ink, background: @background, zone: @zone }
+    :among_teeth => (@dots, @symbol, @ink) = (@dots | dots, none, ink)
+    :behind => {}
+  }
 }
 
 pub type Canvas { projection: Projection, cells: List<Cell> }
@@ -47,96 +67,32 @@ fn Canvas.cell(self, column: Int, row: Int) -> edit Cell {
   @cells[row * @projection.columns + column]
 }
 
-// Draws the points within `reach` of `middle` that the shape covers. A cell has only one color, so
-// any dots that it had take this ink too.
-pub fn Canvas.paint(
-  edit self,
-  layer: Layer,
-  middle: Point,
-  reach: F64,
-  ink: Style,
-  covers: fn(Point) -> Bool,
-) {
-  projection = @projection
-  projection.trace(middle, reach, covers, (column, row, dots) => {
-    edit cell = @cell(column, row)
-    cell = Cell { dots: cell.dots | dots, ink, background: cell.background, layer }
-  })
-}
-
-// Removes all the dots from each of a layer's cells that the shape touches.
-pub fn Canvas.erase(edit self, layer: Layer, middle: Point, reach: F64, covers: fn(Point) -> Bool) {
-  projection = @projection
-  projection.trace(middle, reach, covers, (column, row, _) => {
-    edit cell = @cell(column, row)
-    if cell.layer == layer { cell.dots = 0 }
-  })
-}
-
-// Like `paint`, but the shape has its cells to itself, except that no mesh loses a dot or a glint.
-pub fn Canvas.paint_over(
+// Changes each cell that a shape touches, given its dots there. Here and below, a shape is the
+// points within `reach` of `middle` for which `covers` is true.
+fn Canvas.edit_shape(
   edit self,
   middle: Point,
   reach: F64,
-  ink: Style,
   covers: fn(Point) -> Bool,
+  change: fn(edit Cell, u8),
 ) {
-  projection = @projection
-  projection.trace(middle, reach, covers, (column, row, dots) => {
-    edit cell = @cell(column, row)
-    match cell.role {
-      :plain | :near_mesh => cell.draw_over(dots, ink)
-      :mesh | :glint => cell.draw_among_teeth(dots, ink)
-    }
-  })
-}
-
-// Like `paint_over`, but the shape passes behind all that's near a mesh. If that would hide most of
-// it, it's drawn among those teeth.
-pub fn Canvas.paint_behind_meshes(
-  edit self,
-  middle: Point,
-  reach: F64,
-  ink: Style,
-  covers: fn(Point) -> Bool,
-) {
-  var pieces = List<(Int, Int, u8)>()
-  @projection.trace(middle, reach, covers, (column, row, dots) => pieces.push((column, row, dots)))
-  in_the_clear = pieces.count(((column, row, _)) => @cell(column, row).role is :plain)
-  for (column, row, dots) in pieces {
-    edit cell = @cell(column, row)
-    if cell.role is :plain {
-      cell.draw_over(dots, ink)
-    } else if 2 * in_the_clear < pieces.size {
-      cell.draw_among_teeth(dots, ink)
-    }
-  }
-}
-
-// Gives a role to each cell that a circle touches, unless it has a closer one. That includes blank
-// cells, so that what passes behind them doesn't flicker as the teeth turn.
-pub fn Canvas.mark(edit self, middle: Point, radius: F64, role: Role) {
-  projection = @projection
+  projection = @projection  // The closure edits self, so this can't be borrowed from it meanwhile.
   projection.trace(
     middle,
-    radius,
-    _ => true,
-    (column, row, _) => {
-      edit cell = @cell(column, row)
-      if Int(cell.role) < Int(role) { cell.role = role }
-    },
+    reach,
+    covers,
+    (column, row, dots) => change(edit @cell(column, row), dots),
   )
 }
 
 // Changes the cells that are mostly inside a circle.
 fn Canvas.edit_circle(edit self, middle: Point, radius: F64, change: fn(edit Cell)) {
-  projection = @projection
-  projection.trace(
+  @edit_shape(
     middle,
     radius,
     _ => true,
-    (column, row, dots) => {
-      if dots.count_ones() > 4 { change(edit @cell(column, row)) }
+    (edit cell, dots) => {
+      if dots.count_ones() > 4 { change(edit cell) }
     },
   )
 }
@@ -144,6 +100,32 @@ fn Canvas.edit_circle(edit self, middle: Point, radius: F64, change: fn(edit Cel
 // Colors the background of a circle.
 pub fn Canvas.tint(edit self, middle: Point, radius: F64, color: Color) {
   @edit_circle(middle, radius, (edit cell) => { cell.background = color })
+}
+
+// Removes all the dots from each of a layer's cells that the shape touches.
+pub fn Canvas.erase(edit self, layer: Layer, middle: Point, reach: F64, covers: fn(Point) -> Bool) {
+  @edit_shape(middle, reach, covers, (edit cell, _) => {
+    if cell.layer == layer { cell.dots = 0 }
+  })
+}
+
+pub fn Canvas.paint_gear(
+  edit self,
+  layer: Layer,
+  middle: Point,
+  reach: F64,
+  ink: Style,
+  covers: fn(Point) -> Bool,
+) {
+  @edit_shape(middle, reach, covers, (edit cell, dots) => {
+    cell = Cell { dots: cell.dots | dots, ink, background: cell.background, layer }
+  })
+}
+
+// Puts each cell that a circle touches in a zone, whichever it was in before. That includes blank
+// cells, so that what passes behind them doesn't flicker as the teeth turn.
+pub fn Canvas.set_zone(edit self, middle: Point, radius: F64, zone: Zone) {
+  @edit_shape(middle, radius, _ => true, (edit cell, _) => { cell.zone = zone })
 }
 
 // Makes a layer's cells in a circle glint. One that's smaller than a cell takes the cell that it's
@@ -154,12 +136,35 @@ pub fn Canvas.glint(edit self, layer: Layer, middle: Point, radius: F64, ink: St
   @edit_circle(middle, radius, (edit cell) => cell.glint(layer, ink))
 }
 
-// Centers the text on a point that's well inside the board. A space leaves its cell as it is.
-pub fn Canvas.write(edit self, middle: Point, text: Str, ink: Style) {
+pub fn Canvas.paint_hand(
+  edit self,
+  middle: Point,
+  reach: F64,
+  ink: Style,
+  covers: fn(Point) -> Bool,
+) {
+  @edit_shape(middle, reach, covers, (edit cell, dots) => cell.draw_overlay(:hand, dots, ink))
+}
+
+pub fn Canvas.paint_outline(
+  edit self,
+  middle: Point,
+  reach: F64,
+  ink: Style,
+  covers: fn(Point) -> Bool,
+) {
+  var pieces = List<(Int, Int, u8)>()
+  @projection.trace(middle, reach, covers, (column, row, dots) => pieces.push((column, row, dots)))
+  in_the_clear = pieces.count(((column, row, _)) => @cell(column, row).zone is :clear)
+  overlay: Overlay = if 2 * in_the_clear < pieces.size { :crowded_outline } else { :outline }
+  for (column, row, dots) in pieces { @cell(column, row).draw_overlay(overlay, dots, ink) }
+}
+
+// Centers the text on a point that's well inside the board, or `shift` columns to the right of it.
+pub fn Canvas.write(edit self, middle: Point, text: Str, ink: Style, shift: Int = 0) {
   (column, row) = @projection.cell_at(middle)
   for offset, symbol in text.char_list() {
-    if symbol == ' ' { continue }
-    edit cell = @cell(column - text.char_count() / 2 + offset, row)
+    edit cell = @cell(column + shift - text.char_count() / 2 + offset, row)
     (cell.symbol, cell.ink) = (symbol, ink)
   }
 }

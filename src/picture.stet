@@ -57,7 +57,7 @@ pub fn draw(edit frame: Frame, game: Game, pace: Pace) {
   for hand in board.puzzle.hands { scene.draw_hand(edit canvas, hand) }
   if has_guides { scene.draw_meshing_pegs(edit canvas) }
   scene.draw_labels(edit canvas)
-  canvas.write(center(game.cursor), "[ ]", Style { color: palette.highlight, bold: true })
+  scene.draw_cursor(edit canvas)
   canvas.copy_to(edit frame)
 }
 
@@ -73,15 +73,17 @@ fn Scene.draw_pegs(self, edit canvas: Canvas) {
   }
 }
 
-// The teeth glint where they mesh. On a large screen, a single cell could fall between them.
+// The zones go from the widest to the narrowest, so a cell that's near two meshes gets the closer.
 fn Scene.draw_meshes(self, edit canvas: Canvas) {
-  for mesh in @meshes {
-    canvas.mark(contact(mesh), tooth_pitch, :near_mesh)
-    canvas.mark(contact(mesh), tooth_pitch / 2.0, :mesh)
-    if not @offenders.has(mesh.from) {
-      glint = Style { color: palette.highlight, dim: mesh.from.layer != @game.layer }
-      canvas.glint(mesh.from.layer, contact(mesh), tooth_depth, glint)
-    }
+  contacts = @meshes.map(contact)
+  for place in contacts { canvas.set_zone(place, tooth_pitch, :near_mesh) }
+  for place in contacts { canvas.set_zone(place, tooth_pitch / 2.0, :mesh) }
+
+  // A glint is a circle, since on a large screen a single cell could fall between the teeth.
+  for index, mesh in @meshes {
+    if @offenders.has(mesh.from) { continue }
+    ink = Style { color: palette.highlight, dim: mesh.from.layer != @game.layer }
+    canvas.glint(mesh.from.layer, contacts[index], tooth_depth, ink)
   }
 }
 
@@ -126,7 +128,7 @@ fn Scene.draw_gear(self, edit canvas: Canvas, gear: Gear) {
     has_blurred_spokes: @is_blurred(gear.peg, spoke_count),
   )
 
-  canvas.paint(gear.layer, hub, radius + tooth_depth, @ink(gear), point => shape.covers(point))
+  canvas.paint_gear(gear.layer, hub, radius + tooth_depth, @ink(gear), point => shape.covers(point))
 }
 
 // A gear's teeth, rim and spokes at one moment. `dot` is the width of a dot.
@@ -185,7 +187,7 @@ fn Scene.draw_hand(self, edit canvas: Canvas, hand: Hand) {
   // A hand near the edge is shorter, so that it fits all the way round.
   length = min(full_length, canvas.room_around(hub))
   needle = Ray(hub, angle, dots_wide * canvas.dot())
-  canvas.paint_over(hub, length, @hand_ink(hand), point => needle.covers(point))
+  canvas.paint_hand(hub, length, @hand_ink(hand), point => needle.covers(point))
 }
 
 // The held gear is only a thin circle, with no teeth that could look meshed.
@@ -200,7 +202,7 @@ fn Scene.draw_outline(self, edit canvas: Canvas) {
     palette.outline
   }
 
-  canvas.paint_behind_meshes(
+  canvas.paint_outline(
     hub,
     radius + dot / 2.0,
     Style { color },
@@ -208,10 +210,11 @@ fn Scene.draw_outline(self, edit canvas: Canvas) {
   )
 }
 
+// A + goes on its peg, or just to the right of a letter or a hub.
 fn Scene.draw_meshing_pegs(self, edit canvas: Canvas) {
   for peg in @game.meshing_pegs() {
-    mark = if @has_symbol(peg) { "  +" } else { "+" }
-    canvas.write(center(peg), mark, Style { color: palette.good, bold: true })
+    shift = if @has_symbol(peg) { 1 } else { 0 }
+    canvas.write(center(peg), "+", Style { color: palette.good, bold: true }, shift)
   }
 }
 
@@ -263,4 +266,11 @@ fn Scene.draw_labels(self, edit canvas: Canvas) {
 fn Scene.hub_symbol(self, peg: Peg) -> Str {
   if @game.is_running and @speeds.get(peg) is some(speed) { return speed.arrow() }
   if @game.board().gears.count(gear => gear.peg == peg) > 1 { "◉" } else { "●" }
+}
+
+// The brackets go on each side of the peg, and leave what's on it to be seen.
+fn Scene.draw_cursor(self, edit canvas: Canvas) {
+  ink = Style { color: palette.highlight, bold: true }
+  canvas.write(center(@game.cursor), "[", ink, shift: -1)
+  canvas.write(center(@game.cursor), "]", ink, shift: 1)
 }
