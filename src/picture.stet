@@ -30,10 +30,10 @@ type Scene {
   offenders: Set<Gear>,
 }
 
-pub fn draw(edit frame: Frame, game: Game, pace: Pace) {
+fn Scene.new(game: Game, pace: Pace) -> Scene {
   board = game.board()
   meshes = board.meshes()
-  scene = Scene {
+  Scene {
     game,
     exposure: pace.exposure(game),
     meshes,
@@ -41,22 +41,29 @@ pub fn draw(edit frame: Frame, game: Game, pace: Pace) {
     angles: pose.gear_angles(board.gears, meshes, peg => game.angle(peg)),
     offenders: if game.status() is :jammed { board.offending_gears() } else { Set() },
   }
+}
 
+// This goes from the bottom up. Each thing covers those before it, in the ways that canvas.stet
+// gives.
+pub fn draw(edit frame: Frame, game: Game, pace: Pace) {
+  scene = Scene(game, pace)
+  has_guides = game.status() is not :solved
   var canvas = Canvas(frame.columns, frame.rows)
   scene.draw_pegs(edit canvas)
-
-  // The layer that's being worked on is drawn over the other, whichever of them is in front, and
-  // the gears that jam are drawn over all the rest.
-  gears = board.gears.sorted_by(gear => (scene.offenders.has(gear), gear.layer == game.layer))
-  for gear in gears { scene.draw_gear(edit canvas, gear) }
+  scene.draw_gears(edit canvas)
   scene.draw_meshes(edit canvas)
 
   // The outline goes under the hands, since it could hide the whole of a short one.
-  has_guides = game.status() is not :solved
   if has_guides { scene.draw_outline(edit canvas) }
-  for hand in board.puzzle.hands { scene.draw_hand(edit canvas, hand) }
+  for hand in game.board().puzzle.hands { scene.draw_hand(edit canvas, hand) }
+
+  // The rest are symbols, which hide any dots under them.
   if has_guides { scene.draw_meshing_pegs(edit canvas) }
-  scene.draw_labels(edit canvas)
+  scene.draw_tooth_counts(edit canvas)
+  scene.draw_hubs(edit canvas)
+  scene.draw_crosses(edit canvas)
+  scene.draw_posts(edit canvas)
+  scene.draw_letters(edit canvas)
   scene.draw_cursor(edit canvas)
   canvas.copy_to(edit frame)
 }
@@ -73,26 +80,6 @@ fn Scene.draw_pegs(self, edit canvas: Canvas) {
   }
 }
 
-// The zones go from the widest to the narrowest, so a cell that's near two meshes gets the closer.
-fn Scene.draw_meshes(self, edit canvas: Canvas) {
-  contacts = @meshes.map(contact)
-  for place in contacts { canvas.set_zone(place, tooth_pitch, :near_mesh) }
-  for place in contacts { canvas.set_zone(place, tooth_pitch / 2.0, :mesh) }
-
-  // A glint is a circle, since on a large screen a single cell could fall between the teeth.
-  for index, mesh in @meshes {
-    if @offenders.has(mesh.from) { continue }
-    ink = Style { color: palette.highlight, dim: mesh.from.layer != @game.layer }
-    canvas.glint(mesh.from.layer, contacts[index], tooth_depth, ink)
-  }
-}
-
-fn contact(mesh: Mesh) -> Point {
-  (from, to) = (center(mesh.from.peg), center(mesh.to.peg))
-  share = F64(mesh.from.wheel.radius) / F64(mesh.from.wheel.radius + mesh.to.wheel.radius)
-  from.toward(from.angle_to(to), share * from.distance_to(to))
-}
-
 // Whether a pattern that repeats so many times around the axle on this peg is too fast to see.
 fn Scene.is_blurred(self, peg: Peg, repeats: Int) -> Bool {
   @speeds.get(peg) is some(speed) and @exposure.blurs(speed, repeats)
@@ -102,6 +89,13 @@ fn Scene.ink(self, gear: Gear) -> Style {
   if @offenders.has(gear) { return Style { color: palette.jam, bold: true } }
   is_clockwise = @speeds.get(gear.peg) is some(speed) and speed.is_clockwise()
   Style { color: palette.metal(gear.layer, is_clockwise), dim: gear.layer != @game.layer }
+}
+
+// The layer that's being worked on is drawn over the other, whichever of them is in front, and the
+// gears that jam are drawn over all the rest.
+fn Scene.draw_gears(self, edit canvas: Canvas) {
+  gears = @game.board().gears.sorted_by(gear => (@offenders.has(gear), gear.layer == @game.layer))
+  for gear in gears { @draw_gear(edit canvas, gear) }
 }
 
 fn Scene.draw_gear(self, edit canvas: Canvas, gear: Gear) {
@@ -169,25 +163,24 @@ fn GearShape.covers(self, point: Point) -> Bool {
   @gear.wheel is :t6 or distance > root - 1.2 * @dot or @spokes.any(spoke => spoke.covers(point))
 }
 
-fn Scene.hand_ink(self, hand: Hand) -> Style {
-  is_right = hand.is_satisfied(@speeds)
-  Style { color: if is_right { palette.good } else { palette.wrong_hand }, bold: true }
+// The zones go from the widest to the narrowest, so a cell that's near two meshes gets the closer.
+fn Scene.draw_meshes(self, edit canvas: Canvas) {
+  contacts = @meshes.map(contact)
+  for place in contacts { canvas.set_zone(place, tooth_pitch, :near_mesh) }
+  for place in contacts { canvas.set_zone(place, tooth_pitch / 2.0, :mesh) }
+
+  // A glint is a circle, since on a large screen a single cell could fall between the teeth.
+  for index, mesh in @meshes {
+    if @offenders.has(mesh.from) { continue }
+    ink = Style { color: palette.highlight, dim: mesh.from.layer != @game.layer }
+    canvas.glint(mesh.from.layer, contacts[index], tooth_depth, ink)
+  }
 }
 
-fn Scene.draw_hand(self, edit canvas: Canvas, hand: Hand) {
-  if @is_blurred(hand.peg, repeats: 1) { return }
-
-  (hub, angle) = (center(hand.peg), @game.angle(hand.peg))
-  (full_length, dots_wide) = match hand.kind {
-    :second => (2.9, 1.2)
-    :minute => (2.9, 2.0)
-    :hour => (2.2, 2.6)
-  }
-
-  // A hand near the edge is shorter, so that it fits all the way round.
-  length = min(full_length, canvas.room_around(hub))
-  needle = Ray(hub, angle, dots_wide * canvas.dot())
-  canvas.paint_hand(hub, length, @hand_ink(hand), point => needle.covers(point))
+fn contact(mesh: Mesh) -> Point {
+  (from, to) = (center(mesh.from.peg), center(mesh.to.peg))
+  share = F64(mesh.from.wheel.radius) / F64(mesh.from.wheel.radius + mesh.to.wheel.radius)
+  from.toward(from.angle_to(to), share * from.distance_to(to))
 }
 
 // The held gear is only a thin circle, with no teeth that could look meshed.
@@ -210,6 +203,27 @@ fn Scene.draw_outline(self, edit canvas: Canvas) {
   )
 }
 
+fn Scene.hand_ink(self, hand: Hand) -> Style {
+  is_right = hand.is_satisfied(@speeds)
+  Style { color: if is_right { palette.good } else { palette.wrong_hand }, bold: true }
+}
+
+fn Scene.draw_hand(self, edit canvas: Canvas, hand: Hand) {
+  if @is_blurred(hand.peg, repeats: 1) { return }
+
+  (hub, angle) = (center(hand.peg), @game.angle(hand.peg))
+  (full_length, dots_wide) = match hand.kind {
+    :second => (2.9, 1.2)
+    :minute => (2.9, 2.0)
+    :hour => (2.2, 2.6)
+  }
+
+  // A hand near the edge is shorter, so that it fits all the way round.
+  length = min(full_length, canvas.room_around(hub))
+  needle = Ray(hub, angle, dots_wide * canvas.dot())
+  canvas.paint_hand(hub, length, @hand_ink(hand), point => needle.covers(point))
+}
+
 // A + goes on its peg, or just to the right of a letter or a hub.
 fn Scene.draw_meshing_pegs(self, edit canvas: Canvas) {
   for peg in @game.meshing_pegs() {
@@ -226,9 +240,8 @@ fn Scene.has_symbol(self, peg: Peg) -> Bool {
     or board.gears.any(gear => gear.peg == peg)
 }
 
-fn Scene.draw_labels(self, edit canvas: Canvas) {
-  board = @game.board()
-  for gear in board.gears {
+fn Scene.draw_tooth_counts(self, edit canvas: Canvas) {
+  for gear in @game.board().gears {
     // In a jam, a blameless gear's label could fall on a red gear, and pass for that one's.
     is_on_top = gear.layer == @game.layer and (@offenders.is_empty() or @offenders.has(gear))
     if is_on_top and gear.wheel is not :t6 {
@@ -237,28 +250,11 @@ fn Scene.draw_labels(self, edit canvas: Canvas) {
       canvas.write(below_hub, "{gear.wheel.teeth}", @ink(gear))
     }
   }
+}
 
-  for gear in board.gears {
+fn Scene.draw_hubs(self, edit canvas: Canvas) {
+  for gear in @game.board().gears {
     canvas.write(center(gear.peg), @hub_symbol(gear.peg), Style { color: palette.text })
-  }
-
-  // This marks a jam even where the hub has a letter, or the terminal has no colors.
-  for gear in @offenders {
-    canvas.write(center(gear.peg).toward(0.0, 0.8), "✗", @ink(gear))
-  }
-
-  for post in board.puzzle.posts {
-    canvas.write(center(post), "▐█▌", Style { color: palette.post })
-  }
-
-  canvas.write(center(board.puzzle.drive), "D", Style {
-    color: palette.highlight,
-    bold: true,
-    reverse: true,
-  })
-
-  for hand in board.puzzle.hands {
-    canvas.write(center(hand.peg), hand.kind.letter, Style { ..@hand_ink(hand), reverse: true })
   }
 }
 
@@ -266,6 +262,28 @@ fn Scene.draw_labels(self, edit canvas: Canvas) {
 fn Scene.hub_symbol(self, peg: Peg) -> Str {
   if @game.is_running and @speeds.get(peg) is some(speed) { return speed.arrow() }
   if @game.board().gears.count(gear => gear.peg == peg) > 1 { "◉" } else { "●" }
+}
+
+// A ✗ marks a jam even where the hub has a letter, or the terminal has no colors.
+fn Scene.draw_crosses(self, edit canvas: Canvas) {
+  for gear in @offenders {
+    canvas.write(center(gear.peg).toward(0.0, 0.8), "✗", @ink(gear))
+  }
+}
+
+fn Scene.draw_posts(self, edit canvas: Canvas) {
+  for post in @game.board().puzzle.posts {
+    canvas.write(center(post), "▐█▌", Style { color: palette.post })
+  }
+}
+
+fn Scene.draw_letters(self, edit canvas: Canvas) {
+  puzzle = @game.board().puzzle
+  drive_ink = Style { color: palette.highlight, bold: true, reverse: true }
+  canvas.write(center(puzzle.drive), "D", drive_ink)
+  for hand in puzzle.hands {
+    canvas.write(center(hand.peg), hand.kind.letter, Style { ..@hand_ink(hand), reverse: true })
+  }
 }
 
 // The brackets go on each side of the peg, and leave what's on it to be seen.
