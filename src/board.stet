@@ -244,5 +244,5 @@ pub fn Board.is_solved(self) -> Bool {
   claim result == (can_turn and must_meet_goal)
 
   speeds = @speeds() else return false
-  @puzzle.hands.all(hand => hand.is_satisfied(speeds))
+  @puzzle.hands.all(hand => hand.is_satisfied(speeds.get(hand.peg)))
 }

@@ -86,7 +86,7 @@ fn speed_text(speed: Speed) -> Text {
 }
 
 fn hand_card(hand: Hand, motion: Motion) {
-  is_right = motion == :turning(hand.needs)
+  is_right = motion is :turning(speed) and hand.is_satisfied(speed)
   style = Style { color: if is_right { palette.good } else { palette.text } }
   gets = match motion {
     :turning(speed) => speed_text(speed)

@@ -204,7 +204,7 @@ fn Scene.draw_outline(self, edit canvas: Canvas) {
 }
 
 fn Scene.hand_ink(self, hand: Hand) -> Style {
-  is_right = hand.is_satisfied(@speeds)
+  is_right = hand.is_satisfied(@speeds.get(hand.peg))
   Style { color: if is_right { palette.good } else { palette.wrong_hand }, bold: true }
 }
 

@@ -1,7 +1,6 @@
 // What a puzzle gives the tinkerer, and what it asks for.
 import ./geometry { Peg, Wheel, all_pegs }
 import ./speed { Speed }
-import ./train { Speeds }
 
 pub table HandKind | letter: Str | title: Str {
   second           | "S"         | "Second hand"
@@ -11,8 +10,9 @@ pub table HandKind | letter: Str | title: Str {
 
 pub data Hand { kind: HandKind, peg: Peg, needs: Speed }
 
-pub fn Hand.is_satisfied(self, speeds: Speeds) -> Bool {
-  speeds.get(@peg) is some(speed) and speed.equals(@needs)
+// `speed` is what the hand gets, or none if its axle doesn't turn.
+pub fn Hand.is_satisfied(self, speed: Speed?) -> Bool {
+  speed is some(gets) and gets.equals(@needs)
 }
 
 pub data Puzzle {
