@@ -76,7 +76,7 @@ fn expect_red_all_round(gears: [Gear], working: Layer, size: TerminalSize) {
     partners = gears.filter(other => fit(gear, other) is :meshed)
     lit = snapshot.marks.filter(mark => {
       is_glint =
-        mark.ink.color == palette.highlight and partners.any(other => mark.height_over(other) < 1.3)
+        mark.ink.color == palette.glint and partners.any(other => mark.height_over(other) < 1.3)
       mark.height_over(gear).abs() < 0.5 and (mark.ink.color == palette.jam or is_glint)
     })
 

@@ -219,7 +219,7 @@ test "with the drive stopped, a mesh has one glint, and the same gears on two la
   glints = [back(:t30, 5, 4), front(:t30, 5, 4)].map(second => {
     snapshot = Snapshot(game_with(3, [back(:t6, 2, 4), second]), (80, 24))
     snapshot.cells.count(cell => {
-      Style { ..cell.style, background: :usual, dim: false } == Style { color: palette.highlight }
+      Style { ..cell.style, background: :usual, dim: false } == Style { color: palette.glint }
     })
   })
 
@@ -416,7 +416,7 @@ test "only a mesh has the color of a glint, with any hand or outline, on any ter
 
   for color in colors_of(far_from_meshes) {
     for terminal in [ColorSupport.ansi16, :ansi256, :true_color] {
-      expect as_shown(color, terminal) != as_shown(palette.highlight, terminal)
+      expect as_shown(color, terminal) != as_shown(palette.glint, terminal)
     }
   }
 }

@@ -172,7 +172,7 @@ fn Scene.draw_meshes(self, edit canvas: Canvas) {
   // A glint is a circle, since on a large screen a single cell could fall between the teeth.
   for index, mesh in @meshes {
     if @offenders.has(mesh.from) { continue }
-    ink = Style { color: palette.highlight, dim: mesh.from.layer != @game.layer }
+    ink = Style { color: palette.glint, dim: mesh.from.layer != @game.layer }
     canvas.glint(mesh.from.layer, contacts[index], tooth_depth, ink)
   }
 }
@@ -279,7 +279,7 @@ fn Scene.draw_posts(self, edit canvas: Canvas) {
 
 fn Scene.draw_letters(self, edit canvas: Canvas) {
   puzzle = @game.board().puzzle
-  drive_ink = Style { color: palette.highlight, bold: true, reverse: true }
+  drive_ink = Style { color: palette.drive, bold: true, reverse: true }
   canvas.write(center(puzzle.drive), "D", drive_ink)
   for hand in puzzle.hands {
     canvas.write(center(hand.peg), hand.kind.letter, Style { ..@hand_ink(hand), reverse: true })
@@ -288,7 +288,7 @@ fn Scene.draw_letters(self, edit canvas: Canvas) {
 
 // The brackets go on each side of the peg, and leave what's on it to be seen.
 fn Scene.draw_cursor(self, edit canvas: Canvas) {
-  ink = Style { color: palette.highlight, bold: true }
+  ink = Style { color: palette.cursor, bold: true }
   canvas.write(center(@game.cursor), "[", ink, shift: -1)
   canvas.write(center(@game.cursor), "]", ink, shift: 1)
 }

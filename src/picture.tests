@@ -68,8 +68,7 @@ test "neighbors that turn opposite ways have different shades" {
 
 test "each layer, each direction and a jam has a color of its own" {
   metals = Layer.all.flat_map(layer => [true, false].map(way => palette.metal(layer, way)))
-  expect Set.of(metals + [palette.jam, palette.highlight, palette.good, palette.wrong_hand]).size
-    == 8
+  expect Set.of(metals + [palette.jam, palette.glint, palette.good, palette.wrong_hand]).size == 8
 }
 
 // Pegs, and what's written on the board.

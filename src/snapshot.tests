@@ -76,7 +76,7 @@ pub fn Snapshot.marks_in(self, color: Color) -> List<Mark> {
   @marks.filter(mark => mark.ink.color == color)
 }
 
-pub fn Snapshot.glints(self) -> List<Mark> { @marks_in(palette.highlight) }
+pub fn Snapshot.glints(self) -> List<Mark> { @marks_in(palette.glint) }
 
 // The dots of every hand. No others are bold, but for those of a gear that jams.
 pub fn Snapshot.hands(self) -> List<Mark> {
