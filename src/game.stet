@@ -1,10 +1,11 @@
 // The state of play, and what the tinkerer can do to it. This knows nothing about the screen.
+part game_saves, game_specs
+
 import ./board { Board, Refusal }
 import ./catalog
 import ./geometry { Gear, Layer, Peg, Wheel, all_pegs, fit }
 import ./puzzle { Puzzle }
 import ./time_lapse { TimeLapse }
-import ./workshop { Work, Workshop }
 
 pub type Step = Int where -1 <= it <= 1
 
@@ -58,16 +59,6 @@ pub type Game {
 } where puzzle_index < benches.size
   claim every method { keeps_progress(old @benches, @benches) }
 
-// No puzzle is ever lost or altered, none loses its ✓, and no best train grows.
-spec fn keeps_progress(before: [Bench], after: [Bench]) -> Bool {
-  after.size == before.size and every index, bench in before {
-    identical(after[index].board.puzzle, bench.board.puzzle)
-      and if bench.best is some(earlier) {
-        after[index].best is some(best) and best.gears.size <= earlier.gears.size
-      }
-  }
-}
-
 pub fn Game.new(puzzles: [Puzzle] = catalog.puzzles) -> Game {
   require not puzzles.is_empty()
   claim result.puzzle_index == 0 and not result.is_running and result.angles.is_empty()
@@ -80,74 +71,6 @@ pub fn Game.new(puzzles: [Puzzle] = catalog.puzzles) -> Game {
   }
 
   open(puzzles.map(puzzle => Bench { board: Board(puzzle) }), 0)
-}
-
-// Why a saved workshop couldn't have come from play. A puzzle's number counts from 1.
-pub type Flaw = wrong_puzzles | refused_gear(number: Int, reason: Refusal) | false_best(number: Int)
-
-pub Flaw is Shown {
-  fn text(self) -> Text {
-    match self {
-      :wrong_puzzles => "its puzzles aren't those of this game"
-      :refused_gear(number, reason) =>
-        "puzzle {number} has a gear that can't be set down. {reason.message}"
-      :false_best(number) => "the best train of puzzle {number} doesn't solve it"
-    }
-  }
-}
-
-spec fn Bench.holds(self, work: Work) -> Bool {
-  @board.gears == work.gears
-    and if @best is some(best) { work.best == best.gears } else { work.best is none }
-}
-
-spec fn Game.holds(self, workshop: Workshop) -> Bool {
-  @puzzle_index == workshop.open
-    and @benches.size == workshop.puzzles.size
-    and every index, bench in @benches { bench.holds(workshop.puzzles[index]) }
-}
-
-pub fn Game.workshop(self) -> Workshop {
-  claim @holds(result)
-
-  puzzles = @benches.map(bench => Work { gears: bench.board.gears, best: bench.best?.gears })
-  Workshop { open: @puzzle_index, puzzles }
-}
-
-pub fn Game.resume(workshop: Workshop, puzzles: [Puzzle] = catalog.puzzles) -> Game {
-  claim if succeeds {
-    result.holds(workshop) and result.benches.size == puzzles.size
-  }
-
-  claim if succeeds { not result.is_running and result.angles.is_empty() }
-  claim if succeeds {
-    every index, bench in result.benches {
-      identical(bench.board.puzzle, puzzles[index]) and bench.history.is_empty()
-    }
-  }
-
-  if workshop.puzzles.size != puzzles.size or workshop.open >= puzzles.size {
-    fail Flaw.wrong_puzzles
-  }
-
-  var benches = List<Bench>()
-  for index, work in workshop.puzzles {
-    benches.push(Bench.resume(puzzles[index], work, index + 1))
-  }
-
-  open(benches, workshop.open)
-}
-
-fn Bench.resume(puzzle: Puzzle, work: Work, number: Int) -> Bench {
-  claim if succeeds {
-    result.holds(work) and identical(result.board.puzzle, puzzle) and result.history.is_empty()
-  }
-
-  board = Board.build(puzzle, work.gears) catch reason { fail Flaw.refused_gear(number, reason) }
-  gears = work.best else return Bench { board }
-  best = Board.build(puzzle, gears) catch reason { fail Flaw.refused_gear(number, reason) }
-  if not best.is_solved() { fail Flaw.false_best(number) }
-  Bench { board, best }
 }
 
 fn open(take benches: List<Bench>, puzzle_index: Size) -> Game {
@@ -197,10 +120,6 @@ pub fn Game.preview(self) -> Gear? {
   if is_under_cursor or @board().in_tray(@held) == 0 { none } else { @next_gear() }
 }
 
-spec fn Game.would_mesh(self, gear: Gear) -> Bool {
-  @board().refusal(gear) is none and any other in @board().gears { fit(gear, other) is :meshed }
-}
-
 // The pegs where the held gear could be set down on this layer, and would mesh.
 pub fn Game.meshing_pegs(self) -> List<Peg> {
   claim every peg: Peg {
@@ -211,54 +130,6 @@ pub fn Game.meshing_pegs(self) -> List<Peg> {
     gear = Gear { peg, layer: @layer, wheel: @held }
     @board().partners(gear) > 0 and @board().refusal(gear) is none
   })
-}
-
-// The gears that an action leaves on this puzzle's board.
-spec fn Game.gears_after(self, action: Action) -> [Gear] {
-  gears = @board().gears
-  match action {
-    :set_down if @board().refusal(@next_gear()) is none => gears + [@next_gear()]
-    :lift => gears.filter(gear => not @would_lift(gear))
-    :flip if @board().can_flip(@cursor) and not @board().is_flip_of(@board(), @cursor) =>
-      @board().gears_flipped(@cursor)
-    :clear => []
-    :undo if @benches[@puzzle_index].history.last() is some(earlier) => earlier.gears
-    :recall_best if @benches[@puzzle_index].best is some(best) => if @board().has_same_gears(best) {
-      gears
-    } else {
-      best.gears
-    }
-    else => gears
-  }
-}
-
-spec fn Game.has_gear_here(self) -> Bool {
-  any gear in @board().gears { gear.peg == @cursor and gear.layer == @layer }
-}
-
-// From a stack, only the gear on this layer is lifted.
-spec fn Game.would_lift(self, gear: Gear) -> Bool {
-  gear.peg == @cursor and (gear.layer == @layer or not @has_gear_here())
-}
-
-spec fn Game.layer_after_flip(self) -> Layer {
-  if not @board().can_flip(@cursor) { return @layer }
-  match (@board().gear_at(@cursor, :back), @board().gear_at(@cursor, :front)) {
-    (some(_), none) => :front
-    (none, some(_)) => :back
-    else => @layer
-  }
-}
-
-// Undo steps back through the history, and each other change to the board adds a step to it.
-spec fn keeps_history(before: Bench, after: Bench, action: Action) -> Bool {
-  if action is :undo and not before.history.is_empty() {
-    identical(after.history + [after.board], before.history)
-  } else if after.board.gears != before.board.gears {
-    identical(after.history, before.history + [before.board])
-  } else {
-    identical(after.history, before.history)
-  }
 }
 
 pub fn Game.apply(edit self, action: Action) {
@@ -353,26 +224,6 @@ pub fn Game.apply(edit self, action: Action) {
     is_smallest = bench.best.map(best => bench.board.gears.size < best.gears.size) else true
     if is_smallest { bench.best = bench.board }
   }
-}
-
-// Undo gives back the board from before any action that changed it, and the history too, so the
-// next undo goes back another step. This is only here for its claim.
-pub fn undo_takes_back(game: Game, action: Action) -> ProofOnly<Bool> {
-  claim result
-
-  var played = copy game
-  played.apply(action)
-  has_changed = played.benches[game.puzzle_index].board.gears != game.board().gears
-  played.apply(:undo)
-  proof_only(
-    if has_changed and action is not :undo {
-      identical(played.board(), game.board())
-        and identical(
-          played.benches[game.puzzle_index].history,
-          game.benches[game.puzzle_index].history,
-        )
-    }
-  )
 }
 
 pub fn Game.is_moving(self) -> Bool { @status() is :turning | :solved }
