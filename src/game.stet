@@ -45,6 +45,14 @@ type Bench { board: Board, history: List<Board> = [], best: Board? = none }
   claim every earlier in @history { identical(earlier.puzzle, @board.puzzle) }
   claim if @best is some(best) { identical(best.puzzle, @board.puzzle) and best.is_solved() }
 
+// A tie keeps the earlier train.
+fn Bench.keep_if_best(edit self) {
+  proved require @board.is_solved()
+
+  is_smallest = @best.map(best => @board.gears.size < best.gears.size) else true
+  if is_smallest { @best = @board }
+}
+
 pub type Game {
   benches: List<Bench>,
   pub readonly puzzle_index: Size = 0,
@@ -79,13 +87,16 @@ fn open(take benches: List<Bench>, puzzle_index: Size) -> Game {
   Game { benches, puzzle_index, cursor: puzzle.drive, held: puzzle.tray[0], time_lapse }
 }
 
-pub fn Game.board(self) -> read Board { @benches[@puzzle_index].board }
+// The open puzzle's bench. It's lent only to read, since Game's claim couldn't cover an edit.
+fn Game.bench(self) -> read Bench { @benches[@puzzle_index] }
+
+pub fn Game.board(self) -> read Board { @bench().board }
 
 // How far the axle on this peg has turned, in turns clockwise.
 pub fn Game.angle(self, peg: Peg) -> F64 { @angles.get(peg) else 0.0 }
 
 // How many gears the open puzzle's best train has.
-pub fn Game.best_size(self) -> Int? { @benches[@puzzle_index].best.map(best => best.gears.size) }
+pub fn Game.best_size(self) -> Int? { @bench().best.map(best => best.gears.size) }
 
 // Whether each puzzle has its ✓.
 pub fn Game.progress(self) -> List<Bool> {
@@ -114,7 +125,8 @@ pub fn Game.next_gear(self) -> Gear {
   Gear { peg: @cursor, layer: if is_taken { @layer.other() } else { @layer }, wheel: @held }
 }
 
-// The gear to show in outline. There's none right after one is set down, so that it can be seen.
+// The gear to show in outline. There's none if the tray has run out of the held size, or if that
+// size is at the cursor, so that a gear can be seen right after it's set down.
 pub fn Game.preview(self) -> Gear? {
   is_under_cursor = @board().gears.any(gear => gear.peg == @cursor and gear.wheel == @held)
   if is_under_cursor or @board().in_tray(@held) == 0 { none } else { @next_gear() }
@@ -133,74 +145,29 @@ pub fn Game.meshing_pegs(self) -> List<Peg> {
 }
 
 pub fn Game.apply(edit self, action: Action) {
-  // A ✓ is earned when the drive runs a solved board, and in no other way.
-  claim every index, bench in @benches {
-    (bench.best is not none)
-      == ((old @benches)[index].best is not none
-        or (index == @puzzle_index and @is_running and @board().is_solved()))
-  }
-
-  // That board becomes the best, unless the best so far is as small. Nothing else changes a best.
-  claim every index, bench in old @benches {
-    if index == @puzzle_index
-        and @is_running
-        and @board().is_solved()
-        and not (bench.best is some(best) and best.gears.size <= @board().gears.size) {
-      identical(@benches[index].best, some(@board()))
-    } else {
-      identical(@benches[index].best, bench.best)
-    }
-  }
-
-  // An action changes no puzzle but the open one.
-  claim every index, bench in old @benches {
-    index == old @puzzle_index or identical(@benches[index], bench)
-  }
-
   claim @benches[old @puzzle_index].board.gears == (old self).gears_after(action)
-  claim keeps_history((old @benches)[old @puzzle_index], @benches[old @puzzle_index], action)
+  claim keeps_history((old self).bench(), @benches[old @puzzle_index], action)
+  claim @is_running == (old self).is_running_after(action)
+  claim @puzzle_index == (old self).puzzle_after(action)
+  claim earns_tick_only_by_winning(old self, self)
+  claim keeps_smallest_train(old self, self)
+  claim leaves_other_puzzles(old self, self)
+  claim turns_no_axle(old self, self, action)
 
-  // The drive starts only when it's asked to, and stops at a change of puzzle too.
-  claim @is_running == match action {
-    :toggle_drive => not old @is_running
-    :next_puzzle | :previous_puzzle => false
-    else => old @is_running
-  }
-
-  claim @puzzle_index == match action {
-    :next_puzzle => if old @puzzle_index == @benches.size - 1 { 0 } else { old @puzzle_index + 1 }
-    :previous_puzzle => if old @puzzle_index == 0 {
-      @benches.size - 1
-    } else {
-      old @puzzle_index - 1
-    }
-    else => old @puzzle_index
-  }
-
-  // A flip never changes the tray, or the gears on any other peg.
-  claim if action is :flip {
-    every wheel: Wheel { @board().in_tray(wheel) == (old self).board().in_tray(wheel) }
-  }
-
-  claim every gear: Gear {
-    if action is :flip and gear.peg != old @cursor {
-      @board().gears.has(gear) == (old self).board().gears.has(gear)
-    }
-  }
-
-  // It leaves the cursor and the held size, and the working layer follows only a lone gear.
+  claim if action is :flip { keeps_tray(old self, self) }
+  claim if action is :flip { leaves_other_pegs(old self, self) }
   claim if action is :flip {
     @cursor == old @cursor and @held == old @held and @layer == (old self).layer_after_flip()
   }
 
-  // No action turns an axle, but a puzzle opens with its hands at twelve.
-  claim if action is :next_puzzle | :previous_puzzle {
-    @angles.is_empty()
-  } else {
-    identical(@angles, old @angles)
-  }
-
   @notice = none
+  @perform(action)
+
+  // Any action can win, since gears can be moved while the drive runs.
+  if @status() is :solved { @benches[@puzzle_index].keep_if_best() }
+}
+
+fn Game.perform(edit self, action: Action) {
   match action {
     :move(right, down) => @cursor = @cursor.step(right, down) else @cursor
     :pick(wheel) => @pick(wheel)
@@ -217,12 +184,6 @@ pub fn Game.apply(edit self, action: Action) {
     :toggle_help => @is_help_open = not @is_help_open
     :next_puzzle => self = open(@benches, (@puzzle_index + 1) % @benches.size)
     :previous_puzzle => self = open(@benches, (@puzzle_index - 1).floor_mod(@benches.size))
-  }
-
-  if @status() is :solved {
-    edit bench = @benches[@puzzle_index]
-    is_smallest = bench.best.map(best => bench.board.gears.size < best.gears.size) else true
-    if is_smallest { bench.best = bench.board }
   }
 }
 
@@ -281,11 +242,11 @@ fn Game.lift(edit self) {
 fn Game.flip(edit self) {
   claim @board().gears == (old self).gears_after(:flip)
   claim @layer == (old self).layer_after_flip()
-  claim keeps_history((old @benches)[@puzzle_index], @benches[@puzzle_index], :flip)
+  claim keeps_history((old self).bench(), @bench(), :flip)
   claim every wheel: Wheel { @board().in_tray(wheel) == (old self).board().in_tray(wheel) }
 
   (front, back) = (@board().gear_at(@cursor, :front), @board().gear_at(@cursor, :back))
-  if front is none and back is none {
+  gear = front else back else {
     @notice = :nothing_to_flip
     return
   }
@@ -295,8 +256,8 @@ fn Game.flip(edit self) {
     return
   }
 
-  if back is none { @layer = :back }
-  if front is none { @layer = :front }
+  is_stack = front is not none and back is not none
+  if not is_stack { @layer = gear.flipped().layer }
   if not @board().has_same_gears(board) { @change_to(board) }
 }
 
@@ -309,7 +270,7 @@ fn Game.clear(edit self) {
 }
 
 fn Game.recall_best(edit self) {
-  best = @benches[@puzzle_index].best else {
+  best = @bench().best else {
     @notice = :no_best
     return
   }

@@ -40,8 +40,8 @@ spec fn Game.gears_after(self, action: Action) -> [Gear] {
     :flip if @board().can_flip(@cursor) and not @board().is_flip_of(@board(), @cursor) =>
       @board().gears_flipped(@cursor)
     :clear => []
-    :undo if @benches[@puzzle_index].history.last() is some(earlier) => earlier.gears
-    :recall_best if @benches[@puzzle_index].best is some(best) => if @board().has_same_gears(best) {
+    :undo if @bench().history.last() is some(earlier) => earlier.gears
+    :recall_best if @bench().best is some(best) => if @board().has_same_gears(best) {
       gears
     } else {
       best.gears
@@ -59,6 +59,7 @@ spec fn Game.would_lift(self, gear: Gear) -> Bool {
   gear.peg == @cursor and (gear.layer == @layer or not @has_gear_here())
 }
 
+// The working layer follows only a lone gear.
 spec fn Game.layer_after_flip(self) -> Layer {
   if not @board().can_flip(@cursor) { return @layer }
   match (@board().gear_at(@cursor, :back), @board().gear_at(@cursor, :front)) {
@@ -76,6 +77,78 @@ spec fn keeps_history(before: Bench, after: Bench, action: Action) -> Bool {
     identical(after.history, before.history + [before.board])
   } else {
     identical(after.history, before.history)
+  }
+}
+
+// The drive starts only when it's asked to, and stops at a change of puzzle too.
+spec fn Game.is_running_after(self, action: Action) -> Bool {
+  match action {
+    :toggle_drive => not @is_running
+    :next_puzzle | :previous_puzzle => false
+    else => @is_running
+  }
+}
+
+spec fn Game.puzzle_after(self, action: Action) -> Int {
+  match action {
+    :next_puzzle => if @puzzle_index == @benches.size - 1 { 0 } else { @puzzle_index + 1 }
+    :previous_puzzle => if @puzzle_index == 0 { @benches.size - 1 } else { @puzzle_index - 1 }
+    else => @puzzle_index
+  }
+}
+
+// Whether the drive is running this puzzle's solved board.
+spec fn Game.is_winning(self, index: Int) -> Bool {
+  index == @puzzle_index and @is_running and @board().is_solved()
+}
+
+// A ✓ is earned when the drive runs a solved board, and in no other way.
+spec fn earns_tick_only_by_winning(before: Game, after: Game) -> Bool {
+  every index, bench in after.benches {
+    (bench.best is not none) == (before.benches[index].best is not none or after.is_winning(index))
+  }
+}
+
+// That board becomes the best, unless the best so far is as small. Nothing else changes a best.
+spec fn keeps_smallest_train(before: Game, after: Game) -> Bool {
+  every index, bench in before.benches {
+    if after.is_winning(index)
+        and not (bench.best is some(best) and best.gears.size <= after.board().gears.size) {
+      identical(after.benches[index].best, some(after.board()))
+    } else {
+      identical(after.benches[index].best, bench.best)
+    }
+  }
+}
+
+// An action changes no puzzle but the open one.
+spec fn leaves_other_puzzles(before: Game, after: Game) -> Bool {
+  every index, bench in before.benches {
+    index == before.puzzle_index or identical(after.benches[index], bench)
+  }
+}
+
+// No action turns an axle, but a puzzle opens with its hands at twelve.
+spec fn turns_no_axle(before: Game, after: Game, action: Action) -> Bool {
+  if action is :next_puzzle | :previous_puzzle {
+    after.angles.is_empty()
+  } else {
+    identical(after.angles, before.angles)
+  }
+}
+
+spec fn keeps_tray(before: Game, after: Game) -> Bool {
+  every wheel: Wheel {
+    after.board().in_tray(wheel) == before.board().in_tray(wheel)
+  }
+}
+
+// The gears on every peg but the cursor's are as they were.
+spec fn leaves_other_pegs(before: Game, after: Game) -> Bool {
+  every gear: Gear {
+    if gear.peg != before.cursor {
+      after.board().gears.has(gear) == before.board().gears.has(gear)
+    }
   }
 }
 
