@@ -173,8 +173,12 @@ pub fn Canvas.copy_to(self, edit frame: Frame) {
   for row in 0..@projection.rows {
     for column in 0..@projection.columns {
       cell = @cell(column, row)
-      symbol = cell.symbol else if cell.dots == 0 { ' ' } else { braille(cell.dots) }
-      frame.put(column, row, "{symbol}", Style { ..cell.ink, background: cell.background })
+      style = Style { ..cell.ink, background: cell.background }
+      if cell.symbol is none and cell.dots == 0 {
+        frame.put(column, row, " ", style)  // Most cells are blank, and need no text built.
+      } else {
+        frame.put(column, row, "{cell.symbol else braille(cell.dots)}", style)
+      }
     }
   }
 }

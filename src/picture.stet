@@ -2,7 +2,7 @@
 import extra/tui { Frame, Style }
 import ./blur { Exposure, Pace }
 import ./canvas { Canvas }
-import ./game { Game }
+import ./game { Game, Status }
 import ./geometry { Gear, Peg, all_pegs }
 import ./palette
 import ./pose { Point, Ray, center }
@@ -23,6 +23,7 @@ const spoke_count = 3
 // What one picture is drawn from.
 type Scene {
   game: read Game,
+  status: Status,
   exposure: Exposure,
   meshes: List<Mesh>,
   speeds: Speeds,
@@ -32,14 +33,15 @@ type Scene {
 
 fn Scene.new(game: Game, pace: Pace) -> Scene {
   board = game.board()
-  meshes = board.meshes()
+  (meshes, status) = (board.meshes(), game.status())
   Scene {
     game,
+    status,
     exposure: pace.exposure(game),
     meshes,
     speeds: board.speeds() else Speeds(),
     angles: pose.gear_angles(board.gears, meshes, peg => game.angle(peg)),
-    offenders: if game.status() is :jammed { board.offending_gears() } else { Set() },
+    offenders: if status is :jammed { board.offending_gears() } else { Set() },
   }
 }
 
@@ -47,7 +49,7 @@ fn Scene.new(game: Game, pace: Pace) -> Scene {
 // gives.
 pub fn draw(edit frame: Frame, game: Game, pace: Pace) {
   scene = Scene(game, pace)
-  has_guides = game.status() is not :solved
+  has_guides = scene.status is not :solved
   var canvas = Canvas(frame.columns, frame.rows)
   scene.draw_pegs(edit canvas)
   scene.draw_gears(edit canvas)
