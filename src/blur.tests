@@ -104,7 +104,14 @@ fn teeth_in_frames(gaps: [Duration]) -> List<F64?> {
 test "teeth that are sharp at the full rate go clockwise or blur on a slower terminal" {
   expect teeth_in_frames([frame_time]).all(teeth => teeth is not none)
 
-  cases: List<List<Duration>> = [[40ms], [52ms], [55ms], [59ms], [40ms, 55ms], [55ms, 40ms]]
+  cases: List<List<Duration>> = [
+    [frame_time],
+    [52ms],
+    [55ms],
+    [59ms],
+    [frame_time, 55ms],
+    [55ms, frame_time],
+  ]
   sharp = teeth_in_frames(each(cases)).filter_map(teeth => teeth)
   for index in 1..sharp.size { expect seeming_step(sharp[index - 1], sharp[index]) > 0.0 }
 }

@@ -1,4 +1,4 @@
-// The puzzles, from easiest to hardest. catalog.tests has a solution to each.
+// The puzzles, from easiest to hardest. solutions.tests has a solution to each.
 import ./puzzle { Puzzle }
 import ./speed { Speed }
 

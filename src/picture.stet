@@ -260,7 +260,7 @@ fn Scene.draw_hubs(self, edit canvas: Canvas) {
   }
 }
 
-// The arrow shows which way an axle turns, even if it's too slow to watch.
+// The arrow shows which way an axle turns, even if it's too slow or too fast to watch.
 fn Scene.hub_symbol(self, peg: Peg) -> Str {
   if @game.is_running and @speeds.get(peg) is some(speed) { return speed.arrow() }
   if @game.board().gears.count(gear => gear.peg == peg) > 1 { "◉" } else { "●" }

@@ -72,7 +72,8 @@ fn SaveFile.adopt_contents(edit self, found: [u8]) {
   @contents = copy found
 }
 
-// While this game had no lock, another may have saved. That save is left free for it to reopen.
+// While this game had no lock, another may have saved. If so, this fails and lets the lock go, so
+// that the other can reopen its save.
 fn SaveFile.lock_late(edit self) {
   lock = Lock(@path)
   if contents_of(@path) is some(found) { @adopt_contents(found) }

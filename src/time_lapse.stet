@@ -14,7 +14,8 @@ pub table TimeLapse | factor: Int {
 
 const lively_rpm = 5
 
-// The least time-lapse at which the drive, or one of the hands, will look lively.
+// The least time-lapse at which the drive, or one of the hands, will look lively, or else the
+// greatest.
 pub fn TimeLapse.suited_to(puzzle: Puzzle) -> TimeLapse {
   speeds = puzzle.hands.map(hand => hand.needs) + [puzzle.drive_speed]
   TimeLapse.all.first_where(lapse => {
