@@ -29,7 +29,7 @@
 - The time-lapse changes only the animation. Each puzzle starts at the least one that makes its drive or a hand turn five times a minute.
 
 ### Saving
-- A game that changes nothing doesn't create a save.
+- A game that changes nothing doesn't write the save, unless it had one and that was removed.
 - If there's no home folder, or the save's lock can't be made, "not saved" shows from the start. A missing folder isn't created.
 - A save counts as changed by something else only if its bytes differ. Saving works again if they're put back, or the file is removed.
 - Ctrl-Z waits for the disk however long it takes, and the screen stands still meanwhile.
